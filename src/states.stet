@@ -1,0 +1,67 @@
+// The sleep states of a core or a cluster, and what it costs to spend an idle stretch in each.
+import ./units { Micros, Microwatts, Picojoules }
+
+// The depth of the state in which a core or a cluster idles without sleeping.
+pub const awake = 0
+
+pub data Costs {
+  power: Microwatts,  // while it rests in the state
+  entry: Micros = 0,  // An entry can't be abandoned once it has begun.
+  exit: Micros = 0,
+  transition: Picojoules = 0,  // for one entry and one exit together
+}
+
+// The longest wait for a wakeup, which is when it's asked for just as the entry begins.
+pub fn Costs.delay(self) -> Int { @entry + @exit }
+
+// The picojoules that an idle stretch takes. Even a very short one pays for the whole transition.
+pub fn Costs.energy(self, length: Micros) -> i128 {
+  i128(@power) * max(length - @delay(), 0) + @transition
+}
+
+// Whether there's time to get in and out, and doing so takes no more energy than staying awake.
+pub spec fn Costs.pays_off(self, length: Int, awake_power: Int) -> Bool {
+  resting = length - @entry - @exit
+  resting >= 0 and @transition + @power * resting <= awake_power * length
+}
+
+// Returns the shortest idle stretch for which the state pays off.
+fn Costs.break_even(self, awake_power: Microwatts) -> Int {
+  require @power < awake_power
+  claim result >= @delay()
+  claim every length: Int { (length >= result) == @pays_off(length, awake_power) }
+
+  overhead = i128(@transition) - i128(@power) * @delay()
+  if overhead <= 0 { return @delay() }
+  max(@delay(), Int(overhead).ceil_div(awake_power - @power))
+}
+
+pub data State { name: Text, costs: Costs, break_even: Int }
+
+// The states from lightest to deepest. A state's position is its depth.
+pub type Ladder { pub readonly states: List<State> } where states.size > 0
+  claim @states[awake].costs.delay() == 0 and @states[awake].break_even == 0
+  claim every state in @states { state.break_even >= state.costs.delay() }
+  claim every state in @states {
+    every length: Int {
+      (length >= state.break_even) == state.costs.pays_off(length, @states[awake].costs.power)
+    }
+  }
+
+pub fn Ladder.new(awake_power: Microwatts) -> Ladder {
+  Ladder { states: [State { name: "awake", costs: Costs { power: awake_power }, break_even: 0 }] }
+}
+
+pub type BadState = name_taken | saves_no_power
+
+// Adds a state that's deeper than all the others.
+pub fn Ladder.add(edit self, name: Str, costs: Costs) {
+  if @find(name) is not none { fail BadState.name_taken }
+  awake_power = @states[awake].costs.power
+  deepest_power = @states[@states.size - 1].costs.power
+  if costs.power >= min(awake_power, deepest_power) { fail BadState.saves_no_power }
+  @states.push(State { name, costs, break_even: costs.break_even(awake_power) })
+}
+
+// Returns the depth of the state with this name.
+pub fn Ladder.find(self, name: Str) -> Size? { @states.find_where(state => state.name == name) }
