@@ -1,0 +1,63 @@
+// Chooses how deeply to sleep. The same rules serve a core and the cluster.
+import ./states { Ladder, State, awake }
+import ./units { Micros }
+
+// What's known for certain as an idle stretch begins.
+pub data Bounds {
+  until_timer: Micros,
+  limit: Micros,  // on the wakeup delay
+}
+
+pub fn Bounds.allows(self, state: State) -> Bool {
+  state.costs.delay() <= @limit and state.break_even <= @until_timer
+}
+
+// Returns the depth of the allowed state that takes the least energy over a stretch of this length.
+// In a tie, the lighter state wins.
+pub fn cheapest(ladder: Ladder, bounds: Bounds, length: Micros) -> Size {
+  claim result < ladder.states.size and bounds.allows(ladder.states[result])
+  claim every state in ladder.states {
+    if bounds.allows(state) {
+      ladder.states[result].costs.energy(length) <= state.costs.energy(length)
+    }
+  }
+
+  var best: Size = awake, least = ladder.states[awake].costs.energy(length)
+  for depth in 1..ladder.states.size {
+    invariant best < ladder.states.size and least == ladder.states[best].costs.energy(length)
+    invariant every seen in ladder.states[..depth] {
+      if bounds.allows(seen) { least <= seen.costs.energy(length) }
+    }
+
+    state = ladder.states[depth]
+    if not bounds.allows(state) { continue }
+    energy = state.costs.energy(length)
+    if energy < least { (best, least) = (depth, energy) }
+  }
+
+  best
+}
+
+pub table Verdict | text: Str {
+  right           | "right"
+  too_deep        | "too deep"
+  too_light       | "too light"
+}
+
+pub data Hindsight { verdict: Verdict, wasted: i128 }
+
+// Judges a choice once the stretch's length is known. It was a mistake only if a state that was
+// allowed would have taken less energy.
+pub fn judge(ladder: Ladder, bounds: Bounds, depth: Size, length: Micros) -> Hindsight {
+  require depth < ladder.states.size
+  claim (result.verdict == :right) == every state in ladder.states {
+    if bounds.allows(state) {
+      ladder.states[depth].costs.energy(length) <= state.costs.energy(length)
+    }
+  }
+
+  best = cheapest(ladder, bounds, length)
+  wasted = ladder.states[depth].costs.energy(length) - ladder.states[best].costs.energy(length)
+  if wasted <= 0 { return Hindsight { verdict: :right, wasted: 0 } }
+  Hindsight { verdict: if depth > best { :too_deep } else { :too_light }, wasted }
+}

@@ -1,0 +1,30 @@
+import ./samples { core_ladder, nap, off }
+
+const roomy = Bounds { until_timer: 10_000, limit: 10_000 }
+
+test "a longer stretch gets a deeper state, and a tie gets the lighter one" {
+  lengths: List<Micros> = [0, 2, 3, 222, 223, 10_000]
+  expect lengths.map(length => cheapest(core_ladder(), roomy, length))
+    == [awake, awake, nap, nap, off, off]
+}
+
+test "a limit counts both the entry and the exit" {
+  limits: List<Micros> = [0, 1, 2, 49, 50]
+  expect limits.map(limit => cheapest(core_ladder(), Bounds { ..roomy, limit }, 5000))
+    == [awake, awake, nap, nap, off]
+}
+
+test "even a wild prediction can't choose a state that breaks even after the timer" {
+  expect cheapest(core_ladder(), Bounds { ..roomy, until_timer: 99 }, 5000) == nap
+  expect cheapest(core_ladder(), Bounds { ..roomy, until_timer: 100 }, 5000) == off
+}
+
+test "hindsight says which way a choice was wrong, and by how much" {
+  expect judge(core_ladder(), roomy, off, 10) == Hindsight { verdict: :too_deep, wasted: 8900 }
+  expect judge(core_ladder(), roomy, nap, 1000) == Hindsight { verdict: :too_light, wasted: 31_100 }
+  expect judge(core_ladder(), roomy, off, 1000) == Hindsight { verdict: :right, wasted: 0 }
+}
+
+test "keeping to a limit is no mistake" {
+  expect judge(core_ladder(), Bounds { ..roomy, limit: 10 }, nap, 1000).verdict == :right
+}
