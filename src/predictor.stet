@@ -1,0 +1,83 @@
+// Predicts the length of an idle stretch from the next timer and the interrupts that came before.
+//
+// A stretch that a timer ends says only that no interrupt came sooner. Counting it by its length
+// would teach a plain histogram to expect short stretches even when the next timer is far away. So
+// each bin holds a risk: the share of the stretches that got as far as that bin, and were
+// interrupted there. A stretch updates only the bins that it reached.
+import cost
+import ./units { Micros }
+
+must not panic
+
+const bin_count = 16
+const first_bin_bits = 4  // The first bin ends at 16 us, and the ends double. The last has no end.
+const certain = 1 << 16   // A risk of 1, in fixed point.
+const decay = 8           // Each stretch replaces an eighth of what a bin remembers.
+
+type Risk = Int where 0 <= it <= certain
+
+data Bin {
+  risk: Risk = 0,
+  length: Micros = 0,  // a decaying mean of the stretches that were interrupted in this bin
+}
+
+type Histogram { bins: [Bin; bin_count] = [Bin {}; bin_count] }
+
+fn bin_of(length: Micros) -> Size {
+  min(u64(length >> first_bin_bits).bit_width(), bin_count - 1)
+}
+
+fn Histogram.expected_length(self, until_timer: Micros) -> Micros {
+  claim result <= until_timer
+
+  var still_idle: Risk = certain, lost = 0
+  for bin in @bins {
+    invariant 0 <= lost <= (certain - still_idle) * until_timer
+
+    interrupted = still_idle * bin.risk / certain
+    lost += interrupted * max(until_timer - bin.length, 0)
+    still_idle -= interrupted
+  }
+
+  until_timer - lost / certain
+}
+
+// Steps are rounded up, so that a risk can get all the way to 0 or 1.
+fn Histogram.record(edit self, length: Micros, ending: Ending) {
+  last = bin_of(length)
+  for index in 0..bin_count {
+    edit bin = @bins[index]
+    if ending == :interrupt and index == last {
+      bin.length = if bin.risk == 0 { length } else { bin.length + (length - bin.length) / decay }
+      bin.risk += (certain - bin.risk).ceil_div(decay)
+    } else if bin.length < length {
+      bin.risk -= bin.risk.ceil_div(decay)
+    }
+  }
+}
+
+pub type Ending = timer | interrupt
+
+// There's a histogram for each way that the previous stretch can end. A timer often starts a
+// request that's answered soon, while the answer is followed by quiet.
+pub type Predictor { histograms: [Histogram; 2] = [Histogram {}; 2], previous: Ending = :timer }
+
+pub fn Predictor.new() -> Predictor { Predictor {} }
+
+// A state's energy grows in a straight line once its transitions are over, so the mean length is
+// enough to choose by.
+pub fn Predictor.predict(self, until_timer: Micros) -> Micros {
+  claim result <= until_timer
+  claim cost.steps() <= 16
+  claim never allocates
+
+  @histograms[Int(@previous)].expected_length(until_timer)
+}
+
+pub fn Predictor.learn(edit self, length: Micros, ending: Ending) {
+  claim cost.steps() <= 16
+  claim never allocates
+
+  @histograms[Int(@previous)].record(length, ending)
+  @previous = ending
+}
