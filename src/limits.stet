@@ -1,0 +1,57 @@
+// Follows the tightest wakeup limit among a core's current tasks.
+import ./units { Micros, max_time }
+
+// A task is current from `start` up to, but not including, `until`.
+pub data Task { limit: Micros, start: Micros = 0, until: Micros = max_time }
+
+// A limit, and the time at which it has to be looked up again.
+pub data Window { limit: Micros, until: Micros }
+
+// Whether `limit` is tight enough for every task that's current at any time in start..until.
+pub spec fn respects(tasks: [Task], limit: Int, start: Int, until: Int) -> Bool {
+  every task in tasks {
+    if task.start < until and start < task.until { limit <= task.limit }
+  }
+}
+
+// Of two equal limits, the one that lasts longer comes first, which saves a wakeup.
+fn is_tighter(a: Task, b: Task) -> Bool {
+  a.limit < b.limit or (a.limit == b.limit and a.until > b.until)
+}
+
+pub type Limits {
+  pub readonly tasks: List<Task>,
+  pub readonly now: Micros = 0,
+  started: Size = 0,             // how many of the tasks
+  current: Heap<Task> = Heap(),  // A task that has ended stays until it comes to the top.
+} where started <= tasks.size
+  claim every i in 0..@tasks.size {
+    every j in i..@tasks.size { @tasks[i].start <= @tasks[j].start }
+  }
+  claim is_heap(@current.items(), is_tighter)
+  claim every task in @tasks[..@started] { task.until <= @now or @current.items().has(task) }
+
+pub fn Limits.new(tasks: [Task]) -> Limits {
+  claim is_permutation(result.tasks, tasks) and result.now == 0
+
+  Limits { tasks: tasks.sorted_by(task => task.start) }
+}
+
+// Returns the limit that's in force now. It holds until a task starts, or the tightest one ends.
+pub fn Limits.advance(edit self, now: Micros) -> Window {
+  require @now <= now < max_time
+  claim respects(@tasks, result.limit, now, result.until)
+  claim result.until > now and @now == now and @tasks == old @tasks
+
+  @now = now
+  while @started < @tasks.size and @tasks[@started].start <= now {
+    @current.push(@tasks[@started], is_tighter)
+    @started += 1
+  }
+
+  while @current.peek() is some(task) and task.until <= now { @current.pop(is_tighter) }
+
+  next_start = @tasks.get(@started)?.start else max_time
+  tightest = @current.peek() else return Window { limit: max_time, until: next_start }
+  Window { limit: tightest.limit, until: min(tightest.until, next_start) }
+}

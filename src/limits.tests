@@ -1,0 +1,19 @@
+test "the tightest current task sets the limit" {
+  var limits =
+    Limits([Task { limit: 5, start: 20, until: 30 }, Task { limit: 50, start: 10, until: 40 }])
+
+  expect limits.advance(0) == Window { limit: max_time, until: 10 }
+  expect limits.advance(10) == Window { limit: 50, until: 20 }
+  expect limits.advance(29) == Window { limit: 5, until: 30 }
+  expect limits.advance(30) == Window { limit: 50, until: 40 }
+  expect limits.advance(40) == Window { limit: max_time, until: max_time }
+}
+
+test "it agrees with looking at every task" (drawn: List<(u8, u8, u8)>, times: List<u8>) {
+  tasks = drawn.map(((limit, start, until)) => Task { limit, start, until })
+  var limits = Limits(tasks)
+  for now in times.sorted() {
+    current = tasks.filter(task => task.start <= now < task.until)
+    expect limits.advance(now).limit == (current.map(task => task.limit).min() else max_time)
+  }
+}
