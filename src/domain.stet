@@ -1,0 +1,107 @@
+// A power domain is a core or the cluster. It plans each idle stretch, wakes from it, and learns.
+import ./governor { Bounds, Verdict }
+import ./ledger { Ledger, Visit }
+import ./predictor { Predictor }
+import ./states { Ladder, awake }
+import ./units { Micros }
+
+pub type Policy =
+  | predictive  // go by the next timer and the history of interrupts
+  | foresight   // know when the next interrupt will come
+
+// The governor's decision for one idle stretch.
+pub data Plan {
+  start: Micros,
+  bounds: Bounds,
+  predicted: Micros,
+  depth: Size,
+  asleep_at: Micros,
+  alarm: Micros,  // when the exit has to begin, to be over in time for the timer
+}
+
+pub fn Plan.timer(self) -> Int { @start + @bounds.until_timer }
+pub fn Plan.exit(self) -> Int { @timer() - @alarm }
+
+// The rules for a choice, in terms of the state's own costs.
+pub spec fn Plan.keeps_rules(self, ladder: Ladder) -> Bool {
+  state = ladder.states.get(@depth) else return false
+  state.costs.entry + state.costs.exit <= @bounds.limit
+    and state.costs.pays_off(@bounds.until_timer, ladder.states[awake].costs.power)
+    and @asleep_at == @start + state.costs.entry
+    and @alarm + state.costs.exit == @start + @bounds.until_timer
+}
+
+// An idle stretch that's over. Its length runs up to the timer or interrupt that ended it.
+pub data Stretch { visit: Visit, predicted: Micros, length: Micros, verdict: Verdict }
+
+pub type Domain {
+  pub readonly ladder: Ladder,
+  pub readonly ledger: Ledger,
+  pub readonly policy: Policy,
+  predictor: Predictor,
+}
+
+pub fn Domain.new(ladder: Ladder, policy: Policy) -> Domain {
+  Domain { ladder, ledger: Ledger(ladder.states.size), policy, predictor: Predictor() }
+}
+
+pub fn Domain.stay_busy(edit self, length: Micros) { @ledger.add_busy(length) }
+
+// Plans a stretch that begins now. Only foresight looks at the time of the next interrupt.
+pub fn Domain.plan(self, bounds: Bounds, interrupt: Micros) -> Plan {
+  claim result.keeps_rules(@ladder)
+  claim result.start == @ledger.clock and result.bounds == bounds
+
+  start = @ledger.clock
+  predicted: Micros = match @policy {
+    :predictive => @predictor.predict(bounds.until_timer)
+    :foresight => min(bounds.until_timer, interrupt - start)
+  }
+
+  depth = governor.cheapest(@ladder, bounds, predicted)
+  costs = @ladder.states[depth].costs
+  alarm = start + bounds.until_timer - costs.exit
+  Plan { start, bounds, predicted, depth, asleep_at: start + costs.entry, alarm }
+}
+
+pub proof fn only_foresight_looks_ahead(domain: Domain, bounds: Bounds, a: Micros, b: Micros) {
+  require domain.policy != :foresight, domain.ledger.clock + bounds.until_timer <= units.max_time
+  claim domain.plan(bounds, a) == domain.plan(bounds, b)
+}
+
+// Carries out a plan. The exit begins at the alarm or the interrupt, but has to wait for the entry
+// to finish, and for a core's cluster to be back at `powered_at`.
+pub fn Domain.rest(edit self, plan: Plan, interrupt: Micros, powered_at: Micros = 0) -> Stretch {
+  // Every stretch of every domain comes through here, so these hold for the whole run.
+  proved require plan.keeps_rules(@ladder), plan.start == @ledger.clock
+  proved require plan.can_wait_for(powered_at, interrupt)
+
+  claim result.visit.ready_at <= plan.timer()
+  claim result.visit.ready_at - interrupt <= plan.bounds.limit
+  claim result.visit.leave_at >= powered_at and result.visit.asleep_at == plan.asleep_at
+  claim result.visit.start == plan.start and result.visit.depth == plan.depth
+  claim @ledger.clock == result.visit.ready_at
+
+  leave_at = max(min(plan.alarm, interrupt), max(plan.asleep_at, powered_at))
+  visit = Visit {
+    depth: plan.depth,
+    start: plan.start,
+    asleep_at: plan.asleep_at,
+    leave_at,
+    ready_at: leave_at + plan.exit(),
+  }
+
+  length: Micros = min(plan.timer(), interrupt) - plan.start
+  hindsight = governor.judge(@ladder, plan.bounds, plan.depth, length)
+  @ledger.add_visit(visit, hindsight)
+  if @policy == :predictive {
+    @predictor.learn(length, if interrupt < plan.timer() { :interrupt } else { :timer })
+  }
+
+  Stretch { visit, predicted: plan.predicted, length, verdict: hindsight.verdict }
+}
+
+// Whether an exit that's held back until `powered_at` still meets the timer and the limit.
+pub spec fn Plan.can_wait_for(self, powered_at: Int, interrupt: Int) -> Bool {
+  powered_at <= @alarm and powered_at + @exit() - interrupt <= @bounds.limit
+}
