@@ -1,0 +1,102 @@
+// One core, which works off what its timers and interrupts bring, and idles in between.
+import ./domain { Domain, Plan, Policy, Stretch }
+import ./events { Feed, Schedule }
+import ./governor { Bounds }
+import ./limits { Limits, Task }
+import ./states { Ladder }
+import ./units { Micros }
+
+// One core's part of the workload.
+pub data Load {
+  tasks: List<Task> = [],
+  timers: Schedule = Schedule {},
+  interrupts: Schedule = Schedule {},
+}
+
+// Between calls a core is idle, or else has reached the end of the run and has no plan.
+pub type Core { pub readonly domain: Domain, pub readonly plan: Plan?, pub readonly agenda: Agenda }
+  claim if @plan is none { @domain.ledger.clock == @agenda.end() }
+  claim if @plan is some(plan) {
+    plan.start == @domain.ledger.clock and plan.keeps_rules(@domain.ladder) and @agenda.allows(plan)
+  }
+
+// What's still to come.
+pub type Agenda {
+  pub readonly timers: Feed,
+  pub readonly interrupts: Feed,
+  pub readonly limits: Limits,
+  pub readonly unfinished: i128 = 0,  // microseconds of work that didn't fit in the run
+}
+  claim @timers.end == @interrupts.end
+
+pub fn Agenda.end(self) -> Micros { @timers.end }
+
+// Whether a plan was made for the real next timer, and for every task that's current until then.
+pub spec fn Agenda.allows(self, plan: Plan) -> Bool {
+  plan.start < plan.timer() <= @timers.next_at
+    and plan.start < @interrupts.next_at
+    and limits.respects(@limits.tasks, plan.bounds.limit, plan.start, plan.timer())
+}
+
+// Works until nothing is due, and plans the stretch that follows. Returns none at the run's end.
+fn Agenda.work_until_idle(edit self, edit domain: Domain) -> Plan? {
+  loop {
+    now = domain.ledger.clock
+    work = @timers.take_due(now) + @interrupts.take_due(now)
+    done = Int(min(work, i128(@end() - now)))
+    @unfinished += work - done
+    if now == @end() { return none }
+    if done == 0 { break }
+    domain.stay_busy(done)
+  }
+
+  // A change of limit counts as a timer, so that a task never starts on a core that's asleep.
+  start = domain.ledger.clock
+  window = @limits.advance(start)
+  bounds = Bounds { until_timer: min(@timers.next_at, window.until) - start, limit: window.limit }
+  domain.plan(bounds, @interrupts.next_at)
+}
+
+pub fn Core.new(ladder: Ladder, policy: Policy, load: Load, end: Micros) -> Core {
+  claim result.agenda.end() == end and is_permutation(result.agenda.limits.tasks, load.tasks)
+
+  var domain = Domain(ladder, policy)
+  var agenda = Agenda {
+    timers: Feed(load.timers, end),
+    interrupts: Feed(load.interrupts, end),
+    limits: Limits(load.tasks),
+  }
+
+  plan = agenda.work_until_idle(edit domain)
+  Core { domain, plan, agenda }
+}
+
+// When the core will next be asked to wake, by its alarm or an interrupt.
+pub fn Core.wake_at(self) -> Micros? { min((try @plan).alarm, @agenda.interrupts.next_at) }
+
+// Ends the idle stretch, and runs until the next one. The cluster is back by `powered_at`.
+pub fn Core.wake(edit self, powered_at: Micros) -> Stretch {
+  proved require @can_wait_for(powered_at)
+
+  // No timer is late, and no interrupt waits longer than a task that's current meanwhile allows.
+  claim result.visit.ready_at <= old @agenda.timers.next_at
+  claim every task in @agenda.limits.tasks {
+    if task.start < result.visit.ready_at and result.visit.start < task.until {
+      result.visit.ready_at - old @agenda.interrupts.next_at <= task.limit
+    }
+  }
+
+  claim result.visit.leave_at >= powered_at
+  claim @domain.ledger.clock >= powered_at and @can_wait_for(powered_at)
+  claim @agenda.end() == old @agenda.end() and @agenda.limits.tasks == old @agenda.limits.tasks
+
+  plan = @plan else panic("a core that has finished isn't woken")
+  stretch = @domain.rest(plan, @agenda.interrupts.next_at, powered_at)
+  @plan = @agenda.work_until_idle(edit @domain)
+  stretch
+}
+
+pub spec fn Core.can_wait_for(self, powered_at: Int) -> Bool {
+  plan = @plan else return true
+  plan.can_wait_for(powered_at, @agenda.interrupts.next_at)
+}
