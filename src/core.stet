@@ -74,9 +74,10 @@ pub fn Core.new(ladder: Ladder, policy: Policy, load: Load, end: Micros) -> Core
 // When the core will next be asked to wake, by its alarm or an interrupt.
 pub fn Core.wake_at(self) -> Micros? { min((try @plan).alarm, @agenda.interrupts.next_at) }
 
-// Ends the idle stretch, and runs until the next one. The cluster is back by `powered_at`.
-pub fn Core.wake(edit self, powered_at: Micros) -> Stretch {
-  proved require @can_wait_for(powered_at)
+// Ends the idle stretch, and runs until the next one. The cluster's clock says when it came back
+// from its latest rest.
+pub fn Core.wake(edit self, cluster: Domain) -> Stretch {
+  proved require @can_wait_for(cluster.ledger.clock)
 
   // No timer is late, and no interrupt waits longer than a task that's current meanwhile allows.
   claim result.visit.ready_at <= old @agenda.timers.next_at
@@ -86,12 +87,14 @@ pub fn Core.wake(edit self, powered_at: Micros) -> Stretch {
     }
   }
 
-  claim result.visit.leave_at >= powered_at
-  claim @domain.ledger.clock >= powered_at and @can_wait_for(powered_at)
+  // The core stays asleep until the cluster is back.
+  claim result.visit.leave_at >= cluster.ledger.clock
+
+  claim @can_wait_for(cluster.ledger.clock)
   claim @agenda.end() == old @agenda.end() and @agenda.limits.tasks == old @agenda.limits.tasks
 
   plan = @plan else panic("a core that has finished isn't woken")
-  stretch = @domain.rest(plan, @agenda.interrupts.next_at, powered_at)
+  stretch = @domain.rest(plan, @agenda.interrupts.next_at, powered_at: cluster.ledger.clock)
   @plan = @agenda.work_until_idle(edit @domain)
   stretch
 }

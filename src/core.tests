@@ -5,7 +5,7 @@ import ./samples { core_ladder, nap, off }
 fn Core.finish(edit self) -> List<(Int, Int, Int)> {
   var visits = List<(Int, Int, Int)>()
   while @plan is not none {
-    visit = @wake(0).visit
+    visit = @wake(Domain(Ladder(0), :predictive)).visit
     visits.push((visit.depth, visit.start, visit.ready_at))
   }
 

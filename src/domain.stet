@@ -27,6 +27,7 @@ pub spec fn Plan.keeps_rules(self, ladder: Ladder) -> Bool {
   state = ladder.states.get(@depth) else return false
   state.costs.entry + state.costs.exit <= @bounds.limit
     and state.costs.pays_off(@bounds.until_timer, ladder.states[awake].costs.power)
+    and state.needs <= @bounds.lightest_core
     and @asleep_at == @start + state.costs.entry
     and @alarm + state.costs.exit == @start + @bounds.until_timer
 }

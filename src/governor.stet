@@ -5,11 +5,14 @@ import ./units { Micros }
 // What's known for certain as an idle stretch begins.
 pub data Bounds {
   until_timer: Micros,
-  limit: Micros,  // on the wakeup delay
+  limit: Micros,            // on the wakeup delay
+  lightest_core: Size = 0,  // for the cluster, the least depth among its cores
 }
 
 pub fn Bounds.allows(self, state: State) -> Bool {
-  state.costs.delay() <= @limit and state.break_even <= @until_timer
+  state.costs.delay() <= @limit
+    and state.break_even <= @until_timer
+    and state.needs <= @lightest_core
 }
 
 // Returns the depth of the allowed state that takes the least energy over a stretch of this length.

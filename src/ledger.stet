@@ -28,9 +28,11 @@ pub type Ledger {
 }
   claim @busy + idle_time(@by_depth) == @clock
 
-pub spec fn idle_time(by_depth: [Usage]) -> Int {
+spec fn idle_time(by_depth: [Usage]) -> Int {
   by_depth.sum(usage => usage.resting + usage.in_transition)
 }
+
+pub spec fn Ledger.adds_up_to(self, length: Int) -> Bool { @busy + idle_time(@by_depth) == length }
 
 pub fn Ledger.new(state_count: Size) -> Ledger {
   Ledger { by_depth: List.filled(state_count, Usage {}) }

@@ -3,11 +3,21 @@ import ./states { Costs, Ladder }
 
 pub const nap = 1
 pub const off = 2
+pub const retain = 1
+pub const down = 2
 
 // nap breaks even at 2 us, and off at 100 us. off is cheaper than nap from 223 us.
 pub fn core_ladder() -> Ladder {
   var ladder = Ladder(100)
   ladder.add("nap", Costs { power: 50, entry: 1, exit: 1, transition: 200 })
   ladder.add("off", Costs { power: 10, entry: 20, exit: 30, transition: 9500 })
+  ladder
+}
+
+// retain breaks even at 10 us. down breaks even at 200 us, and needs every core to be off.
+pub fn cluster_ladder() -> Ladder {
+  var ladder = Ladder(60)
+  ladder.add("retain", Costs { power: 30, entry: 5, exit: 5, transition: 600 })
+  ladder.add("down", Costs { power: 0, entry: 40, exit: 60, transition: 12_000 }, needs: off)
   ladder
 }

@@ -36,11 +36,17 @@ fn Costs.break_even(self, awake_power: Microwatts) -> Int {
   max(@delay(), Int(overhead).ceil_div(awake_power - @power))
 }
 
-pub data State { name: Text, costs: Costs, break_even: Int }
+pub data State {
+  name: Text,
+  costs: Costs,
+  break_even: Int,
+  needs: Size = 0,  // for a cluster's state, the depth that every core has to have reached
+}
 
 // The states from lightest to deepest. A state's position is its depth.
 pub type Ladder { pub readonly states: List<State> } where states.size > 0
   claim @states[awake].costs.delay() == 0 and @states[awake].break_even == 0
+  claim @states[awake].needs == 0
   claim every state in @states { state.break_even >= state.costs.delay() }
   claim every state in @states {
     every length: Int {
@@ -55,12 +61,12 @@ pub fn Ladder.new(awake_power: Microwatts) -> Ladder {
 pub type BadState = name_taken | saves_no_power
 
 // Adds a state that's deeper than all the others.
-pub fn Ladder.add(edit self, name: Str, costs: Costs) {
+pub fn Ladder.add(edit self, name: Str, costs: Costs, needs: Size = 0) {
   if @find(name) is not none { fail BadState.name_taken }
   awake_power = @states[awake].costs.power
   deepest_power = @states[@states.size - 1].costs.power
   if costs.power >= min(awake_power, deepest_power) { fail BadState.saves_no_power }
-  @states.push(State { name, costs, break_even: costs.break_even(awake_power) })
+  @states.push(State { name, costs, break_even: costs.break_even(awake_power), needs })
 }
 
 // Returns the depth of the state with this name.

@@ -1,0 +1,139 @@
+// Runs a workload on a cluster of cores, jumping from one wakeup to the next.
+//
+// Cores affect each other only through the cluster's sleep, and the cluster can't sleep while one
+// of them works. So a core that wakes runs straight on to its next idle stretch, and between steps
+// every core has a plan. If those plans overlap, the overlap is an idle stretch of the cluster.
+import ./core { Core, Load }
+import ./domain { Domain, Policy, Stretch }
+import ./governor { Bounds }
+import ./ledger { Ledger }
+import ./states { Ladder, awake }
+import ./units { Micros, Microwatts, max_time }
+
+pub data Chip { busy_power: Microwatts, core_states: Ladder, cluster_states: Ladder }
+
+// There's a load for each of the chip's cores.
+pub data Workload { length: Micros, loads: List<Load> }
+
+pub type Place = core(Size) | cluster
+
+pub data Outcome {
+  cores: List<Ledger>,
+  cluster: Ledger,   // It's busy whenever some core isn't asleep.
+  unfinished: i128,  // microseconds of work that didn't fit in the run
+}
+
+// Passes each idle stretch to `observe`, in the order of the wakeups that end them.
+pub fn run<E>(
+  chip: Chip,
+  workload: Workload,
+  policy: Policy,
+  observe: fn(Place, Stretch) fails E,
+) -> Outcome {
+  claim if succeeds {
+    result.cores.size == workload.loads.size
+      and result.cluster.adds_up_to(workload.length)
+      and every account in result.cores { account.adds_up_to(workload.length) }
+  }
+
+  var cores = workload.loads.map(load => Core(chip.core_states, policy, load, workload.length))
+  var cluster = Domain(chip.cluster_states, policy)
+  while next_to_wake(cores) is some(index) {
+    invariant cores.size == workload.loads.size
+    invariant every member in cores {
+      member.agenda.end() == workload.length and member.can_wait_for(cluster.ledger.clock)
+    }
+
+    if rest_cluster(edit cluster, cores) is some(stretch) { observe(:cluster, stretch) }
+    observe(:core(index), cores[index].wake(cluster))
+  }
+
+  cluster.stay_busy(workload.length - cluster.ledger.clock)
+  Outcome {
+    cores: cores.map(member => member.domain.ledger),
+    cluster: cluster.ledger,
+    unfinished: cores.sum(member => member.agenda.unfinished),
+  }
+}
+
+fn next_to_wake(cores: [Core]) -> Size? {
+  claim (result is none) == every member in cores { member.plan is none }
+
+  var first: Size? = none, earliest = Int.max_value()
+  for index, member in cores {
+    invariant (first is none) == every seen in cores[..index] { seen.plan is none }
+    invariant if first is none { earliest == Int.max_value() }
+
+    if member.wake_at() is some(at) and at < earliest { (first, earliest) = (index, at) }
+  }
+
+  first
+}
+
+// A time for which every core is asleep, as the last of them to rest sees it.
+data Overlap {
+  start: Micros = 0,
+  alarm: Micros = max_time,
+  interrupt: Micros = max_time,
+  limit: Micros = max_time,  // what's left of the cores' limits after their own exits
+  lightest_core: Size = 1 << 56,
+}
+
+spec fn Overlap.suits(self, member: Core) -> Bool {
+  plan = member.plan else return false
+  plan.depth != awake
+    and @lightest_core <= plan.depth
+    and plan.asleep_at <= @start
+    and @alarm <= plan.alarm
+    and @interrupt <= member.agenda.interrupts.next_at
+    and @limit + plan.exit() <= plan.bounds.limit
+}
+
+fn find_overlap(cores: [Core]) -> Overlap? {
+  claim if result is some(overlap) {
+    every member in cores { overlap.suits(member) }
+  }
+
+  var overlap = Overlap {}
+  for member in cores {
+    plan = try member.plan
+    if plan.depth == awake { return none }
+    overlap.start = max(overlap.start, plan.asleep_at)
+    overlap.alarm = min(overlap.alarm, plan.alarm)
+    overlap.interrupt = min(overlap.interrupt, member.agenda.interrupts.next_at)
+    overlap.limit = min(overlap.limit, plan.bounds.limit - plan.exit())
+    overlap.lightest_core = min(overlap.lightest_core, plan.depth)
+    if overlap.start >= min(overlap.alarm, overlap.interrupt) { return none }
+  }
+
+  overlap
+}
+
+// Takes the cluster through an idle stretch, if it has one before the next core wakes.
+fn rest_cluster(edit cluster: Domain, cores: [Core]) -> Stretch? {
+  proved require every member in cores { member.can_wait_for(cluster.ledger.clock) }
+
+  // Every core is asleep before the cluster's entry begins, and as deeply as its state needs.
+  claim if result is some(stretch) {
+    every member in cores {
+      member.plan is some(plan)
+        and plan.depth != awake
+        and plan.asleep_at <= stretch.visit.start
+        and plan.depth >= cluster.ladder.states[stretch.visit.depth].needs
+    }
+  }
+
+  // Every core can stay asleep until the cluster is back.
+  claim if result is some(stretch) { stretch.visit.ready_at == cluster.ledger.clock }
+  claim every member in cores { member.can_wait_for(cluster.ledger.clock) }
+
+  overlap = try find_overlap(cores)
+  cluster.stay_busy(overlap.start - cluster.ledger.clock)
+  bounds = Bounds {
+    until_timer: overlap.alarm - overlap.start,
+    limit: overlap.limit,
+    lightest_core: overlap.lightest_core,
+  }
+
+  cluster.rest(cluster.plan(bounds, overlap.interrupt), overlap.interrupt)
+}

@@ -1,0 +1,39 @@
+import ./events { Event, Schedule }
+import ./ledger { Visit }
+import ./limits { Task }
+import ./samples { cluster_ladder, core_ladder, down, off, retain }
+
+fn visits(place: Place, loads: List<Load>) -> List<Visit> {
+  chip = Chip { busy_power: 200, core_states: core_ladder(), cluster_states: cluster_ladder() }
+  var found = List<Visit>()
+  _ = run(chip, Workload { length: 2000, loads }, :predictive, (seen, stretch) => {
+    if seen == place { found.push(stretch.visit) }
+  })
+
+  found
+}
+
+fn once(at: Micros, work: Micros) -> Schedule { Schedule { singles: [Event { at, work }] } }
+
+test "the cluster follows the last core down, and is back before the first one's alarm" {
+  expect visits(:cluster, [Load { timers: once(0, 100) }, Load { timers: once(1000, 1000) }])
+    == [Visit { depth: down, start: 120, asleep_at: 160, leave_at: 910, ready_at: 970 }]
+}
+
+test "every core that's interrupted waits for the cluster" {
+  loads: List<Load> = [
+    Load { interrupts: once(500, 5) },
+    Load { interrupts: once(each(500, 559), 5) },
+  ]
+  expect visits(:core(each(0, 1)), loads)[0]
+    == Visit { depth: off, start: 0, asleep_at: 20, leave_at: 560, ready_at: 590 }
+}
+
+test "one core's limit covers the cluster's delay and its own exit" {
+  (limit, depth) = each((130, down), (129, retain), (11, retain), (10, awake))
+  expect visits(:cluster, [Load {}, Load { tasks: [Task { limit }] }])[0].depth == depth
+}
+
+test "a core that idles awake keeps the cluster up" {
+  expect visits(:cluster, [Load {}, Load { tasks: [Task { limit: 0 }] }]).is_empty()
+}
