@@ -8,6 +8,8 @@ import ./units { Micros }
 pub type Policy =
   | predictive  // go by the next timer and the history of interrupts
   | foresight   // know when the next interrupt will come
+  | lightest    // always take the lightest sleep that's allowed
+  | deepest     // always take the deepest sleep that's allowed
 
 // The governor's decision for one idle stretch.
 pub data Plan {
@@ -57,9 +59,15 @@ pub fn Domain.plan(self, bounds: Bounds, interrupt: Micros) -> Plan {
   predicted: Micros = match @policy {
     :predictive => @predictor.predict(bounds.until_timer)
     :foresight => min(bounds.until_timer, interrupt - start)
+    :lightest | :deepest => bounds.until_timer
   }
 
-  depth = governor.cheapest(@ladder, bounds, predicted)
+  depth = match @policy {
+    :predictive | :foresight => governor.cheapest(@ladder, bounds, predicted)
+    :lightest => governor.lightest(@ladder, bounds)
+    :deepest => governor.deepest(@ladder, bounds)
+  }
+
   costs = @ladder.states[depth].costs
   alarm = start + bounds.until_timer - costs.exit
   Plan { start, bounds, predicted, depth, asleep_at: start + costs.entry, alarm }

@@ -41,6 +41,20 @@ pub fn cheapest(ladder: Ladder, bounds: Bounds, length: Micros) -> Size {
   best
 }
 
+// Returns the depth of the lightest sleep that's allowed, or `awake` if none is.
+pub fn lightest(ladder: Ladder, bounds: Bounds) -> Size {
+  for depth in 1..ladder.states.size {
+    if bounds.allows(ladder.states[depth]) { return depth }
+  }
+
+  awake
+}
+
+pub fn deepest(ladder: Ladder, bounds: Bounds) -> Size {
+  ladder.states.find_last_where(state => bounds.allows(state))
+    else panic("staying awake is always allowed")
+}
+
 pub table Verdict | text: Str {
   right           | "right"
   too_deep        | "too deep"

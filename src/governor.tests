@@ -28,3 +28,10 @@ test "hindsight says which way a choice was wrong, and by how much" {
 test "keeping to a limit is no mistake" {
   expect judge(core_ladder(), Bounds { ..roomy, limit: 10 }, nap, 1000).verdict == :right
 }
+
+test "the lightest and the deepest choice keep to a limit too" {
+  limits: List<Micros> = [1, 49, 50]
+  bounds = limits.map(limit => Bounds { ..roomy, limit })
+  expect bounds.map(given => lightest(core_ladder(), given)) == [awake, nap, nap]
+  expect bounds.map(given => deepest(core_ladder(), given)) == [awake, nap, off]
+}
