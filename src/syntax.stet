@@ -1,0 +1,60 @@
+// The form that both input files share. A line has some words, then `key=value` fields in any
+// order, and then perhaps a comment that begins with #.
+import ./units { Quantity }
+
+pub data Invalid { message: Text }
+
+pub fn invalid(take message: Text) -> Invalid { Invalid { message } }
+
+// The words that haven't been read yet.
+pub type Line { words: List<Str> }
+
+pub fn Line.new(bytes: [u8]) -> Line {
+  text = bytes.cut('#').0.utf8() else fail invalid("the line isn't UTF-8")
+  Line { words: text.words().list() }
+}
+
+pub fn Line.is_empty(self) -> Bool { @words.is_empty() }
+
+pub fn Line.word(edit self, meaning: Str) -> Str {
+  from self
+
+  if @is_empty() or @words[0].has('=') { fail invalid("expected {meaning}") }
+  @words.remove(0)
+}
+
+pub fn Line.field(edit self, key: Str) -> Str? {
+  from self
+
+  index = try @words.find_where(word => word.get(key.size) == '=' and word.starts_with(key))
+  @words.remove(index)[key.size + 1..]
+}
+
+pub fn Line.optional(edit self, key: Str, quantity: Quantity) -> Int? {
+  amount(try @field(key), quantity)
+}
+
+pub fn Line.required(edit self, key: Str, quantity: Quantity) -> Int {
+  @optional(key, quantity) else fail invalid("{key}= is missing")
+}
+
+// Refuses whatever wasn't read, such as a field that's misspelled or given twice.
+pub fn Line.expect_end(self) {
+  if @words.first() is some(word) { fail invalid("didn't expect '{word}'") }
+}
+
+pub fn amount(text: Str, quantity: Quantity) -> Int {
+  smallest = quantity.units[0]
+  quantity.parse(text) catch problem {
+    fail invalid(match problem {
+      :malformed => "'{text}' should be a number with a unit ({quantity.units.join(", ")})"
+      :too_fine => "'{text}' isn't a whole number of {smallest}"
+      :too_large => "'{text}' is more than {quantity.most}{smallest}"
+    })
+  }
+}
+
+pub fn number(text: Str, meaning: Str, low: Int, high: Int) -> Int {
+  if text.to_int() is some(value) and low <= value <= high { return value }
+  fail invalid("{meaning} should be from {low} to {high}, not '{text}'")
+}
