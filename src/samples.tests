@@ -21,3 +21,14 @@ pub fn cluster_ladder() -> Ladder {
   ladder.add("down", Costs { power: 0, entry: 40, exit: 60, transition: 12_000 }, needs: off)
   ladder
 }
+
+// The same chip as a file.
+pub const chip_text = """
+  cores 2 busy=200uW awake=100uW
+  core-state nap power=50uW entry=1us exit=1us transition=200pJ
+  core-state off power=10uW entry=20us exit=30us transition=9.5nJ
+
+  cluster awake=60uW  # the shared cache
+  cluster-state retain power=30uW entry=5us exit=5us transition=600pJ
+  cluster-state down power=0 entry=40us exit=60us transition=12nJ needs=off
+  """
