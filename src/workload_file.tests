@@ -1,0 +1,50 @@
+fn parse(text: Str) -> Workload {
+  var reader = Reader(2)
+  for line in text.lines() { reader.add_line(line) }
+  reader.finish()
+}
+
+fn refusal(text: Str) -> Text {
+  _ = parse(text) catch e { return e.message }
+  "accepted"
+}
+
+test "a workload is read" {
+  workload = parse("""
+    task core=1 limit=50us
+    task core=1 limit=0 at=1ms until=2ms
+    timer core=0 every=4ms work=30us
+    run 1s
+    interrupt core=1 at=7us work=0
+    interrupt core=1 at=1us every=9us jitter=8us until=1ms work=2us
+    """)
+
+  tick = Series { first: Event { at: 0, work: 30 }, period: 4000 }
+  burst = Series { first: Event { at: 1, work: 2 }, period: 9, jitter: 8, until: 1000, seed: 1 }
+  expect workload.length == 1_000_000
+  expect workload.loads[0] == Load { timers: Schedule { series: [tick] } }
+  expect workload.loads[1] == Load {
+    tasks: [Task { limit: 50 }, Task { limit: 0, start: 1000, until: 2000 }],
+    interrupts: Schedule { singles: [Event { at: 7, work: 0 }], series: [burst] },
+  }
+}
+
+test "a mistake is refused with its reason" {
+  expect refusal("") == "there's no 'run' line"
+  expect refusal("run") == "expected the run's length"
+  expect refusal("run 0") == "the run has to last at least 1us"
+  expect refusal("run 10") == "'10' should be a number with a unit (us, ms, s)"
+  expect refusal("run 1.5us") == "'1.5us' isn't a whole number of us"
+  expect refusal("run 31536001s") == "'31536001s' is more than 31536000000000us"
+  expect refusal("run 1s\nrun 2s") == "there's already a 'run' line"
+  expect refusal("irq core=0") == "expected run, task, timer or interrupt"
+  expect refusal("task limit=1us") == "core= is missing"
+  expect refusal("task core=2 limit=1us") == "core= should be from 0 to 1, not '2'"
+  expect refusal("task core=0 limit=1us limit=2us") == "didn't expect 'limit=2us'"
+  expect refusal("task core=0 limit=1us at=1s until=1s") == "until= has to be later than at="
+  expect refusal("timer core=0 work=1us") == "at= is missing"
+  expect refusal("timer core=0 work=1us at=0 jitter=1us") == "didn't expect 'jitter=1us'"
+  expect refusal("timer core=0 work=1us every=0") == "every= has to be at least 1us"
+  expect refusal("timer core=0 work=0 every=1s jitter=1s") == "jitter= has to be less than every="
+  expect refusal("timer core=0 work=0 every=1s until=0") == "until= has to be later than at="
+}
