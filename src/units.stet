@@ -57,7 +57,10 @@ pub fn Quantity.show(self, amount: i128) -> Text {
 pub fn ratio(part: i128, whole: i128, places: Size) -> Text {
   require whole > 0
 
+  // Only the remainder is scaled, since the largest totals leave little room in an i128.
   scale = Int(10).pow(places)
-  rounded = (2 * part.abs() * scale + whole) / (2 * whole)
-  "{if part < 0 { "-" } else { "" }}{rounded / scale}.{Int(rounded % scale).zero_pad(places)}"
+  decimals =
+    (part.abs() % whole).mul_div(scale, whole, :half_up) else panic("it's at most the scale")
+  sign = if part < 0 { "-" } else { "" }
+  "{sign}{part.abs() / whole + decimals / scale}.{Int(decimals % scale).zero_pad(places)}"
 }

@@ -18,5 +18,7 @@ test "an amount is refused, and never rounded or wrapped" {
 test "amounts are shown in a unit that suits them" {
   expect time.show(999) == "999 us" and time.show(1000) == "1.000 ms"
   expect time.show(7_200_000_500) == "7200.001 s"
+  expect time.show(1_999_999) == "2.000 s"
+  expect energy.show(i128.max_value()) == "170141183460469231731687303.716 J"
   expect energy.show(-1_234_499) == "-1.234 uJ" and energy.show(0) == "0 pJ"
 }

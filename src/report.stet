@@ -1,0 +1,69 @@
+// Puts the outcome of a run into words and tables.
+import unicode
+import ./domain { Policy }
+import ./ledger { Ledger, Usage }
+import ./simulation { Chip, Outcome }
+import ./states { Ladder, awake }
+import ./units { Micros, Microwatts }
+
+// A ledger, with what's needed to price it.
+data Account { ledger: Ledger, ladder: Ladder, busy_power: Microwatts }
+
+fn accounts(chip: Chip, outcome: Outcome) -> List<Account> {
+  cores = outcome.cores.map(times => {
+    Account { ledger: times, ladder: chip.core_states, busy_power: chip.busy_power }
+  })
+
+  busy_power = chip.cluster_states.states[awake].costs.power
+  cores + [Account { ledger: outcome.cluster, ladder: chip.cluster_states, busy_power }]
+}
+
+fn Account.busy_energy(self) -> i128 { i128(@ledger.busy) * @busy_power }
+
+fn Account.energy(self) -> i128 {
+  var total = @busy_energy()
+  for depth, usage in @ledger.by_depth { total += usage.energy(@ladder.states[depth].costs) }
+  total
+}
+
+fn percent(part: i128, whole: i128) -> Text {
+  if whole == 0 { "" } else { " ({units.ratio(100 * part, whole, 1)}%)" }
+}
+
+// `ideal` is the outcome of the same workload under perfect foresight.
+pub fn summary(
+  chip: Chip,
+  length: Micros,
+  policy: Policy,
+  outcome: Outcome,
+  ideal: Outcome,
+) -> Text {
+  all = accounts(chip, outcome)
+  energy = all.sum(account => account.energy())
+  ideal_energy = accounts(chip, ideal).sum(account => account.energy())
+  gap = energy - ideal_energy
+  mean_power = energy.div_round(length, :half_up) else panic("a run lasts at least 1 us")
+
+  usages = all.flat_map(account => account.ledger.by_depth)
+  choices = usages.sum(usage => usage.visits)
+  too_deep = usages.sum(usage => usage.too_deep)
+  too_light = usages.sum(usage => usage.too_light)
+
+  var rows: List<List<Text>> = [
+    ["Governor", policy.name],
+    ["Run", units.time.show(length)],
+    ["Energy", "{units.energy.show(energy)}, a mean of {units.power.show(mean_power)}"],
+    ["With foresight", units.energy.show(ideal_energy)],
+    ["Gap", "{units.energy.show(gap)}{percent(gap, ideal_energy)}"],
+    ["Choices", "{choices}"],
+    ["Too deep", "{too_deep}{percent(too_deep, choices)}"],
+    ["Too light", "{too_light}{percent(too_light, choices)}"],
+  ]
+
+  if outcome.unfinished > 0 or ideal.unfinished > 0 {
+    (left, ideal_left) = (units.time.show(outcome.unfinished), units.time.show(ideal.unfinished))
+    rows.push(["Work left undone", "{left}, and {ideal_left} with foresight"])
+  }
+
+  unicode.format_table(rows, [])
+}
