@@ -55,6 +55,7 @@ fn print_report(chip: Chip, workload: Workload, policy: Policy) {
 
   io.with_stdout(add => {
     add(report.summary(chip, workload.length, policy, outcomes[0], ideal: outcomes[1]))
+    add(report.details(chip, outcomes[0]))
   })
 }
 

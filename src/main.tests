@@ -17,9 +17,9 @@ fn with_tool(scene: fn()) {
 // at 290 us, so they take 11,900 + 2,000 + 26,000, and 2 * 12,000 + 210 * 60.
 // With foresight, core 1 naps and the cluster retains until 205 us, so they take
 // 10,400 + 2,000 + 26,840, and 2,850 + 12,000 + 181 * 60.
-test "the report gives the energy, the mistakes and the gap" with scenarios {
+test "the report gives the energy, the mistakes, the gap and where the time went" with scenarios {
   with_tool(() => {
-    expect run_command("chip load").stdout.starts_with("""
+    expected = """
       Governor        predictive
       Run             2.000 ms
       Energy          124.500 nJ, a mean of 62 uW
@@ -28,7 +28,26 @@ test "the report gives the energy, the mistakes and the gap" with scenarios {
       Choices         5
       Too deep        2 (40.0%)
       Too light       0 (0.0%)
-      """)
+
+      Core 0    break-even  visits  in state  in transit     energy  mistakes    wasted
+        busy                          100 us              20.000 nJ
+        awake         0 us       0      0 us        0 us       0 pJ         0      0 pJ
+        nap           2 us       0      0 us        0 us       0 pJ         0      0 pJ
+        off         100 us       1  1,850 us       50 us  28.000 nJ         0      0 pJ
+
+      Core 1    break-even  visits  in state  in transit     energy  mistakes    wasted
+        busy                           10 us               2.000 nJ
+        awake         0 us       0      0 us        0 us       0 pJ         0      0 pJ
+        nap           2 us       0      0 us        0 us       0 pJ         0      0 pJ
+        off         100 us       2  1,890 us      100 us  37.900 nJ         1    900 pJ
+
+      Cluster   break-even  visits  in state  in transit     energy  mistakes    wasted
+        busy                          210 us              12.600 nJ
+        awake         0 us       0      0 us        0 us       0 pJ         0      0 pJ
+        retain       10 us       0      0 us        0 us       0 pJ         0      0 pJ
+        down        200 us       2  1,590 us      200 us  24.000 nJ         1  9.300 nJ
+      """
+    expect run_command("chip load") == CommandResult { stdout: "{expected}\n" }
     expect run_command("chip -", input: load_text) == run_command("chip load")
   })
 }

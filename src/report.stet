@@ -7,15 +7,22 @@ import ./states { Ladder, awake }
 import ./units { Micros, Microwatts }
 
 // A ledger, with what's needed to price it.
-data Account { ledger: Ledger, ladder: Ladder, busy_power: Microwatts }
+data Account { name: Text, ledger: Ledger, ladder: Ladder, busy_power: Microwatts }
 
 fn accounts(chip: Chip, outcome: Outcome) -> List<Account> {
-  cores = outcome.cores.map(times => {
-    Account { ledger: times, ladder: chip.core_states, busy_power: chip.busy_power }
+  cores = List.filled_by(outcome.cores.size, index => {
+    Account {
+      name: "Core {index}",
+      ledger: outcome.cores[index],
+      ladder: chip.core_states,
+      busy_power: chip.busy_power,
+    }
   })
 
   busy_power = chip.cluster_states.states[awake].costs.power
-  cores + [Account { ledger: outcome.cluster, ladder: chip.cluster_states, busy_power }]
+  cores + [
+    Account { name: "Cluster", ledger: outcome.cluster, ladder: chip.cluster_states, busy_power },
+  ]
 }
 
 fn Account.busy_energy(self) -> i128 { i128(@ledger.busy) * @busy_power }
@@ -55,9 +62,9 @@ pub fn summary(
     ["Energy", "{units.energy.show(energy)}, a mean of {units.power.show(mean_power)}"],
     ["With foresight", units.energy.show(ideal_energy)],
     ["Gap", "{units.energy.show(gap)}{percent(gap, ideal_energy)}"],
-    ["Choices", "{choices}"],
-    ["Too deep", "{too_deep}{percent(too_deep, choices)}"],
-    ["Too light", "{too_light}{percent(too_light, choices)}"],
+    ["Choices", choices.with_commas()],
+    ["Too deep", "{too_deep.with_commas()}{percent(too_deep, choices)}"],
+    ["Too light", "{too_light.with_commas()}{percent(too_light, choices)}"],
   ]
 
   if outcome.unfinished > 0 or ideal.unfinished > 0 {
@@ -66,4 +73,44 @@ pub fn summary(
   }
 
   unicode.format_table(rows, [])
+}
+
+// Shows where each core's and the cluster's time went. Times are exact, so that they add up.
+pub fn details(chip: Chip, outcome: Outcome) -> Text {
+  var rows = List<List<Text>>()
+  for account in accounts(chip, outcome) {
+    rows.push([])
+    rows.append(account.rows())
+  }
+
+  unicode.format_table(rows, [:left] + List.filled(headings.size, unicode.Align.right))
+}
+
+const headings: List<Text> = [
+  "break-even", "visits", "in state", "in transit", "energy", "mistakes", "wasted",
+]
+
+fn exact(time: Int) -> Text { "{time.with_commas()} us" }
+
+fn Account.rows(self) -> List<List<Text>> {
+  var rows: List<List<Text>> = [
+    [@name] + headings,
+    ["  busy", "", "", exact(@ledger.busy), "", units.energy.show(@busy_energy())],
+  ]
+
+  for depth, usage in @ledger.by_depth {
+    state = @ladder.states[depth]
+    rows.push([
+      "  {state.name}",
+      exact(state.break_even),
+      usage.visits.with_commas(),
+      exact(usage.resting),
+      exact(usage.in_transition),
+      units.energy.show(usage.energy(state.costs)),
+      (usage.too_deep + usage.too_light).with_commas(),
+      units.energy.show(usage.wasted),
+    ])
+  }
+
+  rows
 }
