@@ -54,6 +54,7 @@ fn Reader.core_depth(self, name: Str) -> Size {
 
 fn read_state(edit line: Line, edit ladder: Ladder, needs: Size) {
   name = line.word("the state's name")
+  if name.char_list().any(c => c.is_unsafe_to_print()) { fail invalid("the name can't be printed") }
   costs = Costs {
     power: line.required("power", units.power),
     entry: line.required("entry", units.time),

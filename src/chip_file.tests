@@ -16,13 +16,14 @@ test "a chip is read" {
   expect parse(chip_text) == (chip, 2)
 }
 
-test "a chip that's incomplete or out of order is refused" {
+test "a chip that's incomplete, malformed or out of order is refused" {
   expect refusal("") == "there's no 'cores' line"
   expect refusal("cores 1 busy=0 awake=0") == "there's no 'cluster' line"
   expect refusal("cores 1 busy=0") == "awake= is missing"
   expect refusal("cores 0") == "the number of cores should be from 1 to 1024, not '0'"
   expect refusal("core-state nap") == "the 'cores' line has to come first"
   expect refusal("cluster-state down") == "the 'cluster' line has to come first"
+  expect refusal("cluster awake=0\ncluster-state a\u{1b}") == "the name can't be printed"
   expect refusal("run 1s") == "expected cores, core-state, cluster or cluster-state"
 }
 

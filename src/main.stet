@@ -16,6 +16,7 @@ data Options {
   chip: cli.File,                  // the cores, the cluster and their sleep states
   workload: cli.FileOrDash,        // the tasks, timers and interrupts, or - for standard input
   governor: Policy = :predictive,  // how states are chosen
+  timeline: Bool,                  // list every idle stretch in place of the report
 }
 
 Options is cli.Cli {
@@ -59,6 +60,15 @@ fn print_report(chip: Chip, workload: Workload, policy: Policy) {
   })
 }
 
+fn print_timeline(chip: Chip, workload: Workload, policy: Policy) {
+  io.with_stdout(add => {
+    add(report.timeline_heading)
+    _ = simulation.run(chip, workload, policy, (place, stretch) => {
+      add(report.timeline_row(chip, place, stretch))
+    })
+  })
+}
+
 fn main() -> u8 {
   options = cli.read<Options>("doze") catch e { return cli.report(e) }
   (chip, workload) = read_inputs(options) catch e {
@@ -68,7 +78,13 @@ fn main() -> u8 {
     }
   }
 
-  print_report(chip, workload, options.governor) catch e {
+  {
+    if options.timeline {
+      print_timeline(chip, workload, options.governor)
+    } else {
+      print_report(chip, workload, options.governor)
+    }
+  } catch e {
     return io.report(3, "doze: the output is incomplete: {e}")
   }
 

@@ -70,3 +70,16 @@ test "a failure says where it is, and has its own exit code" with scenarios {
     expect run_command("chip load --governor psychic").exit_code == 2
   })
 }
+
+test "the timeline lists every idle stretch" with scenarios {
+  with_tool(() => {
+    expect run_command("chip load --timeline").stdout.replace("\t", "|").lines() == [
+      "place|state|start|asleep|leave|ready|predicted|actual|verdict",
+      "cluster|down|120|160|200|260|1850|80|too deep",
+      "core 1|off|0|20|260|290|2000|200|too deep",
+      "cluster|down|320|360|1910|1970|1650|1650|right",
+      "core 0|off|100|120|1970|2000|1900|1900|right",
+      "core 1|off|300|320|1970|2000|1700|1700|right",
+    ]
+  })
+}

@@ -1,8 +1,8 @@
 // Puts the outcome of a run into words and tables.
 import unicode
-import ./domain { Policy }
+import ./domain { Policy, Stretch }
 import ./ledger { Ledger, Usage }
-import ./simulation { Chip, Outcome }
+import ./simulation { Chip, Outcome, Place }
 import ./states { Ladder, awake }
 import ./units { Micros, Microwatts }
 
@@ -113,4 +113,19 @@ fn Account.rows(self) -> List<List<Text>> {
   }
 
   rows
+}
+
+pub const timeline_heading =
+  "place\tstate\tstart\tasleep\tleave\tready\tpredicted\tactual\tverdict\n"
+
+pub fn timeline_row(chip: Chip, place: Place, stretch: Stretch) -> Text {
+  visit = stretch.visit
+  var row = match place {
+    :core(index) => "core {index}\t{chip.core_states.states[visit.depth].name}"
+    :cluster => "cluster\t{chip.cluster_states.states[visit.depth].name}"
+  }
+
+  row.add("\t{visit.start}\t{visit.asleep_at}\t{visit.leave_at}\t{visit.ready_at}")
+  row.add("\t{stretch.predicted}\t{stretch.length}\t{stretch.verdict.text}\n")
+  row
 }
