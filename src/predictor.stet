@@ -7,8 +7,6 @@
 import cost
 import ./units { Micros }
 
-must not panic
-
 const bin_count = 16
 const first_bin_bits = 4  // The first bin ends at 16 us, and the ends double. The last has no end.
 const certain = 1 << 16   // A risk of 1, in fixed point.
@@ -70,6 +68,7 @@ pub fn Predictor.predict(self, until_timer: Micros) -> Micros {
   claim result <= until_timer
   claim cost.steps() <= 16
   claim never allocates
+  claim never panics
 
   @histograms[Int(@previous)].expected_length(until_timer)
 }
@@ -77,6 +76,7 @@ pub fn Predictor.predict(self, until_timer: Micros) -> Micros {
 pub fn Predictor.learn(edit self, length: Micros, ending: Ending) {
   claim cost.steps() <= 16
   claim never allocates
+  claim never panics
 
   @histograms[Int(@previous)].record(length, ending)
   @previous = ending
