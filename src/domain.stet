@@ -1,5 +1,5 @@
 // A power domain is a core or the cluster. It plans each idle stretch, wakes from it, and learns.
-import ./governor { Bounds, Verdict }
+import ./governor { Bounds, Choice, Verdict }
 import ./ledger { Ledger, Visit }
 import ./predictor { Predictor }
 import ./states { Ladder, awake }
@@ -53,24 +53,30 @@ pub fn Domain.stay_busy(edit self, length: Micros) { @ledger.add_busy(length) }
 // Plans a stretch that begins now. Only foresight looks at the time of the next interrupt.
 pub fn Domain.plan(self, bounds: Bounds, interrupt: Micros) -> Plan {
   claim result.keeps_rules(@ladder)
-  claim result.start == @ledger.clock and result.bounds == bounds
+  claim result.start == @ledger.clock and result.bounds.limit == bounds.limit
+  claim result.bounds.lightest_core == bounds.lightest_core
+  claim min(bounds.until_timer, 1) <= result.bounds.until_timer <= bounds.until_timer
 
   start = @ledger.clock
-  predicted: Micros = match @policy {
-    :predictive => @predictor.predict(bounds.until_timer)
-    :foresight => min(bounds.until_timer, interrupt - start)
-    :lightest | :deepest => bounds.until_timer
+  choice = match @policy {
+    :predictive => governor.choose_by_history(@ladder, bounds, @predictor)
+    :foresight => {
+      length: Micros = min(bounds.until_timer, interrupt - start)
+      Choice { depth: governor.cheapest(@ladder, bounds, length), predicted: length, bounds }
+    }
+    :lightest => Choice.by_timer(governor.lightest(@ladder, bounds), bounds)
+    :deepest => Choice.by_timer(governor.deepest(@ladder, bounds), bounds)
   }
 
-  depth = match @policy {
-    :predictive | :foresight => governor.cheapest(@ladder, bounds, predicted)
-    :lightest => governor.lightest(@ladder, bounds)
-    :deepest => governor.deepest(@ladder, bounds)
+  costs = @ladder.states[choice.depth].costs
+  Plan {
+    start,
+    bounds: choice.bounds,
+    predicted: choice.predicted,
+    depth: choice.depth,
+    asleep_at: start + costs.entry,
+    alarm: start + choice.bounds.until_timer - costs.exit,
   }
-
-  costs = @ladder.states[depth].costs
-  alarm = start + bounds.until_timer - costs.exit
-  Plan { start, bounds, predicted, depth, asleep_at: start + costs.entry, alarm }
 }
 
 pub proof fn only_foresight_looks_ahead(domain: Domain, bounds: Bounds, a: Micros, b: Micros) {

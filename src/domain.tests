@@ -33,6 +33,6 @@ test "the predictive governor stops repeating a mistake" {
     _ = domain.rest(domain.plan(bounds, interrupt), interrupt)
   }
 
-  // The first lesson goes to the other histogram. 12 more bring 5 + 995 * (7/8)^n below 223.
-  expect domain.ledger.by_depth.map(usage => usage.visits) == [0, 87, 13]
+  // The first lesson goes to the other histogram. 11 more bring 5 + 887 * (7/8)^n below 223.
+  expect domain.ledger.by_depth.map(usage => usage.visits) == [0, 88, 12]
 }

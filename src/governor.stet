@@ -1,4 +1,5 @@
 // Chooses how deeply to sleep. The same rules serve a core and the cluster.
+import ./predictor { Predictor }
 import ./states { Ladder, State, awake }
 import ./units { Micros }
 
@@ -39,6 +40,33 @@ pub fn cheapest(ladder: Ladder, bounds: Bounds, length: Micros) -> Size {
   }
 
   best
+}
+
+// The timer in `bounds` may be one that the governor has set itself, in order to choose again.
+pub data Choice { depth: Size, predicted: Micros, bounds: Bounds }
+
+pub fn Choice.by_timer(depth: Size, bounds: Bounds) -> Choice {
+  Choice { depth, predicted: bounds.until_timer, bounds }
+}
+
+// With 4, a deep sleep is worth trying if about one stretch in four goes uninterrupted.
+const horizon_factor = 4
+
+// Chooses by the history of interrupts, looking no further than a horizon that's a few times what
+// the deepest useful state needs. If it chooses a lighter state, it wakes there to choose again.
+//
+// Without that wakeup, the last interrupt of a burst could leave it in a light sleep for hours. And
+// without the horizon, the faintest chance of such a silence would call for deep sleep mid-burst.
+pub fn choose_by_history(ladder: Ladder, bounds: Bounds, history: Predictor) -> Choice {
+  claim never panics
+
+  if_quiet = cheapest(ladder, bounds, bounds.until_timer)
+  horizon = horizon_factor * ladder.states[if_quiet].beats_lighter
+  near = Bounds { ..bounds, until_timer: min(horizon, bounds.until_timer) }
+  predicted = history.predict(near.until_timer)
+  depth = cheapest(ladder, near, predicted)
+  if depth != if_quiet or near == bounds { return Choice { depth, predicted, bounds: near } }
+  Choice { depth, predicted: history.predict(bounds.until_timer), bounds }
 }
 
 // Returns the depth of the lightest sleep that's allowed, or `awake` if none is.

@@ -35,3 +35,20 @@ test "the lightest and the deepest choice keep to a limit too" {
   expect bounds.map(given => lightest(core_ladder(), given)) == [awake, nap, nap]
   expect bounds.map(given => deepest(core_ladder(), given)) == [awake, nap, off]
 }
+
+test "with no interrupts in its history, the governor chooses as foresight would" (
+  drawn: List<(u8, u8, u8, u16)>,
+  until_timer: Micros,
+  limit: u16,
+) {
+  var ladder = Ladder(256)
+  for depth, (power, entry, exit, transition) in drawn.sorted().reversed() {
+    if power < ladder.states[ladder.states.size - 1].costs.power {
+      ladder.add("{depth}", states.Costs { power, entry, exit, transition })
+    }
+  }
+
+  bounds = Bounds { until_timer, limit }
+  expect choose_by_history(ladder, bounds, Predictor())
+    == Choice { depth: cheapest(ladder, bounds, until_timer), predicted: until_timer, bounds }
+}

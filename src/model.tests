@@ -48,6 +48,27 @@ fn Unit.energy(self, depth: Int, length: Int) -> Int {
   costs.transition + costs.power * max(length - costs.entry - costs.exit, 0)
 }
 
+fn Unit.break_even(self, depth: Int) -> Int {
+  var length = @rungs[depth].costs.entry + @rungs[depth].costs.exit
+  while @energy(depth, length) > @energy(0, length) { length += 1 }
+  length
+}
+
+// A state's energy as a straight line, which runs on below the time that its transitions take.
+fn Unit.line(self, depth: Int, length: Int) -> Int {
+  costs = @rungs[depth].costs
+  costs.transition + costs.power * (length - costs.entry - costs.exit)
+}
+
+fn Unit.beats_lighter(self, depth: Int) -> Int {
+  var length = max(@break_even(depth), 1)
+  for lighter in 0..depth {
+    while @line(depth, length) >= @line(lighter, length) { length += 1 }
+  }
+
+  length
+}
+
 fn Unit.best(self, length: Int) -> Int { @allowed.sorted_by(depth => @energy(depth, length))[0] }
 
 fn Unit.predict(self, room: Int) -> Int {
@@ -77,21 +98,34 @@ fn Unit.learn(edit self, length: Int, was_interrupted: Bool) {
   @offset = if was_interrupted { 16 } else { 0 }
 }
 
-// Begins a stretch, whose timer, interrupt and limit have been set.
-fn Unit.go_idle(edit self, now: Int, policy: Policy, lightest_core: Int) {
-  room = @timer - now
+fn Unit.find_allowed(edit self, room: Int, lightest_core: Int) {
   @allowed = List.filled_by(@rungs.size, depth => Int(depth)).filter(depth => {
     rung = @rungs[depth]
     rung.costs.entry + rung.costs.exit <= min(@limit, room)
       and @energy(depth, room) <= @energy(0, room)
       and rung.needs <= lightest_core
   })
+}
 
+// Begins a stretch, whose timer, interrupt and limit have been set.
+fn Unit.go_idle(edit self, now: Int, policy: Policy, lightest_core: Int) {
+  room = @timer - now
+  @find_allowed(room, lightest_core)
+  if_quiet = @best(room)
+  horizon = min(room, 4 * @beats_lighter(if_quiet))
   @depth = match policy {
-    :predictive => @best(@predict(room))
+    :predictive => {
+      near = @allowed.filter(depth => @break_even(depth) <= horizon)
+      near.sorted_by(depth => @energy(depth, @predict(horizon)))[0]
+    }
     :foresight => @best(min(@timer, @interrupt) - now)
     :lightest => @allowed.get(1) else 0
     :deepest => @allowed[@allowed.size - 1]
+  }
+
+  if policy == :predictive and @depth != if_quiet {
+    @timer = now + horizon
+    @find_allowed(horizon, lightest_core)
   }
 
   (@start, @phase, @phase_ends) = (now, :entering, now + @costs().entry)

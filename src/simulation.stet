@@ -44,7 +44,8 @@ pub fn run<E>(
       member.agenda.end() == workload.length and member.can_wait_for(cluster.ledger.clock)
     }
 
-    if rest_cluster(edit cluster, cores) is some(stretch) { observe(:cluster, stretch) }
+    // The cluster may wake to choose again, so it can have several stretches in a row.
+    while rest_cluster(edit cluster, cores) is some(stretch) { observe(:cluster, stretch) }
     observe(:core(index), cores[index].wake(cluster))
   }
 
@@ -72,7 +73,7 @@ fn next_to_wake(cores: [Core]) -> Size? {
 
 // A time for which every core is asleep, as the last of them to rest sees it.
 data Overlap {
-  start: Micros = 0,
+  start: Micros,
   alarm: Micros = max_time,
   interrupt: Micros = max_time,
   limit: Micros = max_time,  // what's left of the cores' limits after their own exits
@@ -89,12 +90,12 @@ spec fn Overlap.suits(self, member: Core) -> Bool {
     and @limit + plan.exit() <= plan.bounds.limit
 }
 
-fn find_overlap(cores: [Core]) -> Overlap? {
+fn find_overlap(cores: [Core], not_before: Micros) -> Overlap? {
   claim if result is some(overlap) {
     every member in cores { overlap.suits(member) }
   }
 
-  var overlap = Overlap {}
+  var overlap = Overlap { start: not_before }
   for member in cores {
     plan = try member.plan
     if plan.depth == awake { return none }
@@ -127,7 +128,7 @@ fn rest_cluster(edit cluster: Domain, cores: [Core]) -> Stretch? {
   claim if result is some(stretch) { stretch.visit.ready_at == cluster.ledger.clock }
   claim every member in cores { member.can_wait_for(cluster.ledger.clock) }
 
-  overlap = try find_overlap(cores)
+  overlap = try find_overlap(cores, not_before: cluster.ledger.clock)
   cluster.stay_busy(overlap.start - cluster.ledger.clock)
   bounds = Bounds {
     until_timer: overlap.alarm - overlap.start,

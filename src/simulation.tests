@@ -1,12 +1,12 @@
-import ./events { Event, Schedule }
+import ./events { Event, Schedule, Series }
 import ./ledger { Visit }
 import ./limits { Task }
-import ./samples { cluster_ladder, core_ladder, down, off, retain }
+import ./samples { cluster_ladder, core_ladder, down, nap, off, retain }
 
-fn visits(place: Place, loads: List<Load>) -> List<Visit> {
+fn visits(place: Place, loads: List<Load>, length: Micros = 2000) -> List<Visit> {
   chip = Chip { busy_power: 200, core_states: core_ladder(), cluster_states: cluster_ladder() }
   var found = List<Visit>()
-  _ = run(chip, Workload { length: 2000, loads }, :predictive, (seen, stretch) => {
+  _ = run(chip, Workload { length, loads }, :predictive, (seen, stretch) => {
     if seen == place { found.push(stretch.visit) }
   })
 
@@ -36,4 +36,18 @@ test "one core's limit covers the cluster's delay and its own exit" {
 
 test "a core that idles awake keeps the cluster up" {
   expect visits(:cluster, [Load {}, Load { tasks: [Task { limit: 0 }] }]).is_empty()
+}
+
+test "after a burst, a long silence with no timers is spent in deep sleep" {
+  burst = Series { first: Event { at: 0, work: 1 }, period: 50, until: 10_000 }
+  loads: List<Load> = [Load { interrupts: Schedule { series: [burst] } }]
+  [.., hopeful, settled] = visits(:core(0), loads, length: 1_000_000) else panic("too few visits")
+  expect hopeful.depth == nap and hopeful.ready_at - hopeful.start == 4 * 223
+  expect settled.depth == off and settled.start == hopeful.ready_at
+
+  // However far off the next timer is, it soon stops sleeping deeply during the burst.
+  expect visits(:core(0), loads, length: max_time).count(visit => visit.depth == off) < 20
+
+  last = try visits(:cluster, loads, length: 1_000_000).last()
+  expect last.depth == down and last.start == settled.asleep_at
 }

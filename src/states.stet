@@ -25,13 +25,16 @@ pub spec fn Costs.pays_off(self, length: Int, awake_power: Int) -> Bool {
   resting >= 0 and @transition + @power * resting <= awake_power * length
 }
 
+// What the transition takes beyond resting in the state for as long.
+fn Costs.overhead(self) -> i128 { i128(@transition) - i128(@power) * @delay() }
+
 // Returns the shortest idle stretch for which the state pays off.
 fn Costs.break_even(self, awake_power: Microwatts) -> Int {
   require @power < awake_power
   claim result >= @delay()
   claim every length: Int { (length >= result) == @pays_off(length, awake_power) }
 
-  overhead = i128(@transition) - i128(@power) * @delay()
+  overhead = @overhead()
   if overhead <= 0 { return @delay() }
   max(@delay(), Int(overhead).ceil_div(awake_power - @power))
 }
@@ -40,6 +43,7 @@ pub data State {
   name: Text,
   costs: Costs,
   break_even: Int,
+  beats_lighter: Micros = 1,  // Over any longer stretch, it's cheaper than every lighter state.
   needs: Size = 0,  // for a cluster's state, the depth that every core has to have reached
 }
 
@@ -47,7 +51,9 @@ pub data State {
 pub type Ladder { pub readonly states: List<State> } where states.size > 0
   claim @states[awake].costs.delay() == 0 and @states[awake].break_even == 0
   claim @states[awake].needs == 0
-  claim every state in @states { state.break_even >= state.costs.delay() }
+  claim every state in @states {
+    state.break_even >= state.costs.delay() and state.beats_lighter > 0
+  }
   claim every state in @states {
     every length: Int {
       (length >= state.break_even) == state.costs.pays_off(length, @states[awake].costs.power)
@@ -63,10 +69,17 @@ pub type BadState = name_taken | saves_no_power
 // Adds a state that's deeper than all the others.
 pub fn Ladder.add(edit self, name: Str, costs: Costs, needs: Size = 0) {
   if @find(name) is not none { fail BadState.name_taken }
-  awake_power = @states[awake].costs.power
-  deepest_power = @states[@states.size - 1].costs.power
-  if costs.power >= min(awake_power, deepest_power) { fail BadState.saves_no_power }
-  @states.push(State { name, costs, break_even: costs.break_even(awake_power), needs })
+  if @states.any(lighter => lighter.costs.power <= costs.power) { fail BadState.saves_no_power }
+
+  break_even = costs.break_even(@states[awake].costs.power)
+  var last_crossing = i128(max(break_even, 1))
+  for lighter in @states {
+    crossing = (costs.overhead() - lighter.costs.overhead()) / (lighter.costs.power - costs.power)
+    last_crossing = max(last_crossing, crossing + 1)
+  }
+
+  beats_lighter = Int(min(last_crossing, i128(units.max_time)))  // No stretch is longer.
+  @states.push(State { name, costs, break_even, beats_lighter, needs })
 }
 
 // Returns the depth of the state with this name.
