@@ -1,5 +1,5 @@
 // These tests run the real main on a simulated machine.
-import server/scenarios { CommandResult, run_command }
+import server/scenarios { CommandResult, run_command, write_file }
 import ./samples { chip_text }
 
 const load_text = """
@@ -81,5 +81,62 @@ test "the timeline lists every idle stretch" with scenarios {
       "core 0|off|100|120|1970|2000|1900|1900|right",
       "core 1|off|300|320|1970|2000|1700|1700|right",
     ]
+  })
+}
+
+// Foresight goes down again between the two interrupts, and takes 50 + 50 + 10 pJ. The lightest
+// governor's slow exit happens to serve both with one wakeup, and it takes 51 + 10 pJ.
+test "a lucky late wakeup makes the gap negative" with scenarios {
+  with_tool(() => {
+    write_file(
+      "chip",
+      """
+        cores 1 busy=0 awake=10uW
+        core-state slow power=1uW entry=0 exit=10us transition=51pJ
+        core-state quick power=0 entry=0 exit=0 transition=50pJ
+        cluster awake=0
+        """,
+    )
+    load = "run 20us\ninterrupt core=0 at=10us work=0\ninterrupt core=0 at=19us work=0"
+    expect run_command("chip - -g lightest", input: load).stdout.contains(" -49 pJ (-44.5%)\n")
+  })
+}
+
+test "the largest and the smallest amounts give exact totals" with scenarios {
+  with_tool(() => {
+    most = "{Int.max_value()}uW"
+    write_file(
+      "chip",
+      """
+        cores 1024 busy={most} awake={most}
+        core-state slow power=1uW entry=31536000s exit=31536000s transition={Int.max_value()}pJ
+        cluster awake={most}
+        """,
+    )
+
+    // 1,025 domains * (2^63 - 1) uW * a year
+    expect run_command("chip -", input: "run 31536000s").stdout
+      .contains("298139967068108515095790.800 J")
+
+    write_file("chip", "cores 1 busy=0 awake=0\ncluster awake=0")
+    expect run_command("chip -", input: "run 1us").stdout.contains("Gap             0 pJ\n")
+  })
+}
+
+test "a damaged file is refused or run, and never crashes the tool" (
+  is_chip: Bool,
+  position: u16,
+  new_byte: u8?,
+) with scenarios {
+  load = "{load_text}\ntask core=1 limit=40us until=1ms\ntimer core=0 every=90us jitter=9us work=0"
+  var damaged = copy (if is_chip { chip_text } else { load }).bytes
+  index = Int(position) % damaged.size
+  if new_byte is some(byte) { damaged[index] = byte } else { damaged.truncate(index) }
+  with_tool(() => {
+    write_file(if is_chip { "chip" } else { "load" }, damaged)
+    ending = run_command("chip load")
+    expect ending.exit_code is 0 | 1
+    expect ending.stdout.is_empty() == (ending.exit_code == 1)
+    expect ending.stderr.is_empty() == (ending.exit_code == 0)
   })
 }
