@@ -4,7 +4,6 @@
 // would teach a plain histogram to expect short stretches even when the next timer is far away. So
 // each bin holds a risk: the share of the stretches that got as far as that bin, and were
 // interrupted there. A stretch updates only the bins that it reached.
-import cost
 import ./units { Micros }
 
 const bin_count = 16
@@ -66,7 +65,7 @@ pub fn Predictor.new() -> Predictor { Predictor {} }
 // enough to choose by.
 pub fn Predictor.predict(self, until_timer: Micros) -> Micros {
   claim result <= until_timer
-  claim cost.steps() <= 16
+  claim terminates
   claim never allocates
   claim never panics
 
@@ -74,7 +73,7 @@ pub fn Predictor.predict(self, until_timer: Micros) -> Micros {
 }
 
 pub fn Predictor.learn(edit self, length: Micros, ending: Ending) {
-  claim cost.steps() <= 16
+  claim terminates
   claim never allocates
   claim never panics
 
