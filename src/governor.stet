@@ -29,6 +29,8 @@ pub fn cheapest(ladder: Ladder, bounds: Bounds, length: Micros) -> Size {
   var best: Size = awake, least = ladder.states[awake].costs.energy(length)
   for depth in 1..ladder.states.size {
     invariant best < ladder.states.size and least == ladder.states[best].costs.energy(length)
+
+    // No allowed state so far is cheaper than the best.
     invariant every seen in ladder.states[..depth] {
       if bounds.allows(seen) { least <= seen.costs.energy(length) }
     }

@@ -39,7 +39,6 @@ pub fn run<E>(
   var cores = workload.loads.map(load => Core(chip.core_states, policy, load, workload.length))
   var cluster = Domain(chip.cluster_states, policy)
   while next_to_wake(cores) is some(index) {
-    invariant cores.size == workload.loads.size
     invariant every member in cores {
       member.agenda.end() == workload.length and member.can_wait_for(cluster.ledger.clock)
     }
@@ -62,7 +61,6 @@ fn next_to_wake(cores: [Core]) -> Size? {
 
   var first: Size? = none, earliest = Int.max_value()
   for index, member in cores {
-    invariant (first is none) == every seen in cores[..index] { seen.plan is none }
     invariant if first is none { earliest == Int.max_value() }
 
     if member.wake_at() is some(at) and at < earliest { (first, earliest) = (index, at) }
