@@ -36,3 +36,13 @@ test "the predictive governor stops repeating a mistake" {
   // The first lesson goes to the other histogram. 11 more bring 5 + 887 * (7/8)^n below 223.
   expect domain.ledger.by_depth.map(usage => usage.visits) == [0, 88, 12]
 }
+
+test "an interrupt that ties with the timer isn't learned as an early wakeup" {
+  var domain = Domain(core_ladder(), :predictive)
+  for _ in 0..10 {
+    interrupt = domain.ledger.clock + bounds.until_timer
+    _ = domain.rest(domain.plan(bounds, interrupt), interrupt)
+  }
+
+  expect domain.predictor.predict(5000) == 5000
+}

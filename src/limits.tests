@@ -17,3 +17,9 @@ test "it agrees with looking at every task" (drawn: List<(u8, u8, u8)>, times: L
     expect limits.advance(now).limit == (current.map(task => task.limit).min() else max_time)
   }
 }
+
+test "there's no wakeup for the end of a task whose limit another keeps" {
+  (first, second) = each((10, 20), (20, 10))
+  var limits = Limits([Task { limit: 5, until: first }, Task { limit: 5, until: second }])
+  expect limits.advance(0) == Window { limit: 5, until: 20 }
+}
