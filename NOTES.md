@@ -3,7 +3,8 @@
 ## Open questions about the spec
 - **What is a state's wakeup delay?** Taken as its entry time plus its exit time, since an interrupt can come just after an entry has begun. Under a sleeping cluster, it's the cluster's entry and exit plus the core's exit.
 - **What does a state break even against?** Taken as staying awake and idle. The time is worked out from the state's costs, and is never less than its entry plus its exit.
-- **What does perfect foresight know?** Taken as the exact length of each idle stretch as it begins. It keeps the same rules, and doesn't plan across stretches or cores.
+- **What does perfect foresight know?** Taken as the exact length of each idle stretch as it begins. It keeps the same rules, and doesn't plan across stretches or cores. So it isn't a strict lower bound, and a lucky governor can have a negative gap.
+- **How large can a chip or a run be?** The spec doesn't say. There's one cluster of up to 1,024 cores that are all alike, and times go up to 365 days, which keeps every total exact.
 
 ## Rules that must always hold
 1. No state is chosen whose wakeup delay exceeds a current task's limit, so sleep never keeps a task waiting longer than it allows.
@@ -12,3 +13,14 @@
 4. For each core and for the cluster, time in all states and transitions adds up exactly to the run's length.
 5. A prediction takes a fixed number of steps, however long the history is.
 6. The governor never sees an interrupt before it comes.
+
+## Other rules
+- An entry can't be abandoned. An interrupt's work begins once its core has left its state, and work that arrives meanwhile queues behind it.
+- An exit begins early enough to end just as the next timer is due. The cluster's next timer is the first such exit among its cores.
+- A task's start, the end of the task with the tightest limit, and the end of the run all count as timers. So every run ends with everything awake.
+- `until` and the run's end are exclusive, and events from the run's end on don't happen. Work that doesn't fit in the run is reported as left undone.
+- The cluster chooses when the last core has finished its entry, by histograms of its own stretches. While any core isn't asleep, even if it's idle, the cluster counts as busy, at its `awake` power.
+- If the predictive governor sleeps lightly because it expects an interrupt, it sets a timer of its own to choose again. That's at four times the stretch from which the deeper state would beat all lighter ones, and the new choice is counted separately.
+- Of two states that would take equal energy, the lighter is chosen, and neither is a mistake.
+- Jitter is the same in every run and for every governor. It depends on the order of the `every=` lines.
+- A percentage is left out when it would be a share of zero.
