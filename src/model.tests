@@ -8,6 +8,7 @@ import ./ledger { Usage }
 import ./limits { Task }
 import ./simulation { Chip, Workload }
 import ./states { Costs, Ladder }
+import ./units
 
 const never_due = 1_000_000
 
@@ -252,19 +253,43 @@ fn draw_load(edit rng: random.Rng, edit unit: Unit, end: Int) -> Load {
     is_timer = rng.chance(0.4)
     first = Event { at: rng.below(end + 2) / rng.between(1, 4), work: rng.below(8) }
     edit schedule = if is_timer { load.timers } else { load.interrupts }
-    period = if rng.chance(0.5) { rng.between(1, 120) } else { never_due }
-    if period == never_due {
+    var times: List<Int> = [first.at]
+    if rng.chance(0.5) {
       schedule.singles.push(first)
     } else {
-      schedule.series.push(Series { first, period })
+      series = draw_series(edit rng, first, end)
+      schedule.series.push(series)
+      times = times_of(series, end)
     }
 
-    for at in first.at..end by period {
+    for at in times.filter(time => time < end) {
       unit.arrivals.push(Arrival { at, work: first.work, is_timer })
     }
   }
 
   load
+}
+
+fn draw_series(edit rng: random.Rng, first: Event, end: Int) -> Series {
+  period = rng.between(1, 120)
+  until = match rng.below(3) {
+    0 => units.max_time
+    1 => first.at + period * rng.between(1, 6)  // Without jitter, this ties with an event.
+    else => first.at + 1 + rng.below(end)
+  }
+
+  jitter = if rng.chance(0.5) { rng.below(period) } else { 0 }
+  Series { first, period, until, jitter, seed: rng.below(100) }
+}
+
+fn times_of(series: Series, end: Int) -> List<Int> {
+  var times = List<Int>(), at = Int(series.first.at), jitter = random.new(series.seed)
+  while at < min(series.until, end) {
+    times.push(at)
+    at += series.period + jitter.between(-series.jitter, series.jitter)
+  }
+
+  times
 }
 
 fn Unit.new(rungs: [Rung]) -> Unit { Unit { rungs, usages: List.filled(rungs.size, Usage {}) } }
