@@ -1,16 +1,17 @@
-// A plain model of the whole simulation, which ticks one microsecond at a time. It uses the
-// program's types to compare answers, and none of its logic.
+// A plain model of the whole simulation, in which one clock drives every core and the cluster. It
+// uses the program's types to compare answers, and none of its logic.
 import random
 import ./core { Load }
-import ./domain { Policy }
+import ./domain { Policy, Stretch }
 import ./events { Event, Series }
-import ./ledger { Usage }
+import ./governor { Verdict }
+import ./ledger { Usage, Visit }
 import ./limits { Task }
 import ./simulation { Chip, Workload }
 import ./states { Costs, Ladder }
 import ./units
 
-const never_due = 1_000_000
+const never_due = units.max_time
 
 data Rung { costs: Costs, needs: Int = 0 }
 data Arrival { at: Int, work: Int, is_timer: Bool }
@@ -32,6 +33,7 @@ data Unit {
   limit: Int = 0,
   allowed: List<Int> = [],
   depth: Int = 0,
+  predicted: Int = 0,
 
   // Both histograms, one after the other, and where the current one begins.
   risks: List<Int> = List.filled(32, 0),
@@ -40,6 +42,7 @@ data Unit {
 
   busy: Int = 0,
   usages: List<Usage>,
+  stretches: List<Stretch> = [],
 }
 
 fn Unit.costs(self) -> Costs { @rungs[@depth].costs }
@@ -49,10 +52,20 @@ fn Unit.energy(self, depth: Int, length: Int) -> Int {
   costs.transition + costs.power * max(length - costs.entry - costs.exit, 0)
 }
 
+// Finds by halving the first length from `least` on that passes a test, as all later ones do.
+fn first_length(least: Int, passes: fn(Int) -> Bool) -> Int {
+  var low = least, high = never_due
+  while low < high {
+    middle = (low + high) / 2
+    if passes(middle) { high = middle } else { low = middle + 1 }
+  }
+
+  low
+}
+
 fn Unit.break_even(self, depth: Int) -> Int {
-  var length = @rungs[depth].costs.entry + @rungs[depth].costs.exit
-  while @energy(depth, length) > @energy(0, length) { length += 1 }
-  length
+  delay = @rungs[depth].costs.entry + @rungs[depth].costs.exit
+  first_length(delay, length => @energy(depth, length) <= @energy(0, length))
 }
 
 // A state's energy as a straight line, which runs on below the time that its transitions take.
@@ -64,7 +77,7 @@ fn Unit.line(self, depth: Int, length: Int) -> Int {
 fn Unit.beats_lighter(self, depth: Int) -> Int {
   var length = max(@break_even(depth), 1)
   for lighter in 0..depth {
-    while @line(depth, length) >= @line(lighter, length) { length += 1 }
+    length = first_length(length, tried => @line(depth, tried) < @line(lighter, tried))
   }
 
   length
@@ -85,7 +98,7 @@ fn Unit.predict(self, room: Int) -> Int {
 
 fn Unit.learn(edit self, length: Int, was_interrupted: Bool) {
   var hit = 0
-  while length >= 16 << hit { hit += 1 }
+  while hit < 15 and length >= 16 << hit { hit += 1 }
   for bin in @offset..@offset + 16 {
     if was_interrupted and bin == @offset + hit {
       if @risks[bin] == 0 { @lengths[bin] = length }
@@ -129,6 +142,12 @@ fn Unit.go_idle(edit self, now: Int, policy: Policy, lightest_core: Int) {
     @find_allowed(horizon, lightest_core)
   }
 
+  @predicted = match policy {
+    :predictive => @predict(@timer - now)
+    :foresight => min(@timer, @interrupt) - now
+    :lightest | :deepest => room
+  }
+
   (@start, @phase, @phase_ends) = (now, :entering, now + @costs().entry)
 }
 
@@ -149,14 +168,41 @@ fn Unit.advance(edit self, now: Int, has_power: Bool) {
   if wasted > 0 and @depth > best { @usages[@depth].too_deep += 1 }
   if wasted > 0 and @depth < best { @usages[@depth].too_light += 1 }
   @learn(length, @interrupt < @timer)
+
+  verdict: Verdict = if wasted == 0 {
+    :right
+  } else if @depth > best {
+    :too_deep
+  } else {
+    :too_light
+  }
+
+  visit = Visit {
+    depth: @depth,
+    start: @start,
+    asleep_at: @start + @costs().entry,
+    leave_at: now - @costs().exit,
+    ready_at: now,
+  }
+
+  @stretches.push(Stretch { visit, predicted: @predicted, length, verdict })
 }
 
-fn Unit.tick(edit self) {
+fn Unit.spend(edit self, time: Int) {
   match @phase {
-    :busy => @busy += 1
-    :resting => @usages[@depth].resting += 1
-    :entering | :leaving => @usages[@depth].in_transition += 1
+    :busy => @busy += time
+    :resting => @usages[@depth].resting += time
+    :entering | :leaving => @usages[@depth].in_transition += time
   }
+}
+
+// The next time at which anything at all may happen to the unit.
+fn Unit.next_change(self, now: Int) -> Int {
+  var times: List<Int> = [@phase_ends, @timer - @costs().exit]
+  if @phase == :busy { times.push(now + @backlog) }
+  for next in @arrivals { times.push(next.at) }
+  for task in @tasks { times.extend([task.start, task.until]) }
+  least(times.filter(time => time > now))
 }
 
 fn least(times: [Int]) -> Int { times.min() else never_due }
@@ -183,6 +229,7 @@ fn Unit.look_ahead(edit self, now: Int, end: Int) {
 
 fn Unit.is_asleep(self) -> Bool { @phase == :resting and @depth > 0 }
 
+// Makes every change that's due now.
 fn step(edit cores: [Unit], edit cluster: Unit, now: Int, end: Int, policy: Policy) {
   cluster.advance(now, true)
   for edit unit in cores { unit.advance(now, cluster.phase == :busy) }
@@ -204,12 +251,6 @@ fn step(edit cores: [Unit], edit cluster: Unit, now: Int, end: Int, policy: Poli
     cluster.go_idle(now, policy, least(cores.map(unit => unit.depth)))
     cluster.advance(now, true)
   }
-
-  cluster.tick()
-  for edit unit in cores {
-    if unit.phase == :busy { unit.backlog -= 1 }
-    unit.tick()
-  }
 }
 
 // The harms that must never happen, looked for without regard to how the states were chosen.
@@ -223,41 +264,51 @@ fn is_harmless(cores: [Unit], cluster: Unit, now: Int) -> Bool {
     )
 }
 
-// The numbers are small and often zero, so that there are many ties.
-fn draw_rungs(edit rng: random.Rng, core_rungs: Int) -> List<Rung> {
+// Draws amounts as small multiples of `scale`, often zero, so that there are many ties. If it's
+// rough, they fall between the multiples too.
+data Dice { rng: random.Rng, scale: Int, is_rough: Bool }
+
+fn Dice.below(edit self, bound: Int) -> Int {
+  @rng.below(bound) * @scale + if @is_rough { @rng.below(@scale) } else { 0 }
+}
+
+fn draw_rungs(edit dice: Dice, core_rungs: Int) -> List<Rung> {
   var rungs: List<Rung> = [Rung { costs: Costs { power: 12 } }]
-  for depth in 1..=min(rng.below(8), 3) {
+  for depth in 1..=min(dice.rng.below(8), 3) {
     costs = Costs {
-      power: 12 - 4 * depth + rng.below(4),
-      entry: rng.below(3 * depth),
-      exit: rng.below(3 * depth),
-      transition: rng.below(40 * depth * depth),
+      power: 12 - 4 * depth + dice.rng.below(4),
+      entry: dice.below(3 * depth),
+      exit: dice.below(3 * depth),
+      transition: dice.below(40 * depth * depth),
     }
 
-    rungs.push(Rung { costs, needs: rng.below(core_rungs) })
+    rungs.push(Rung { costs, needs: dice.rng.below(core_rungs) })
   }
 
   rungs
 }
 
 // Gives the unit a random workload, and returns the same for the program.
-fn draw_load(edit rng: random.Rng, edit unit: Unit, end: Int) -> Load {
+fn draw_load(edit dice: Dice, edit unit: Unit, end: Int) -> Load {
   var load = Load {}
-  for _ in 0..rng.below(4) {
-    start = rng.below(end)
-    load.tasks.push(Task { limit: rng.below(25), start, until: start + 1 + rng.below(end) })
+  span = end / dice.scale
+  for _ in 0..dice.rng.below(4) {
+    start = dice.below(span)
+    until = start + dice.scale + dice.below(span)
+    load.tasks.push(Task { limit: dice.below(25), start, until })
   }
 
   unit.tasks = load.tasks
-  for _ in 0..rng.below(6) {
-    is_timer = rng.chance(0.4)
-    first = Event { at: rng.below(end + 2) / rng.between(1, 4), work: rng.below(8) }
+  for _ in 0..dice.rng.below(6) {
+    is_timer = dice.rng.chance(0.4)
+    latest = (span + 2).ceil_div(dice.rng.between(1, 4))
+    first = Event { at: dice.below(latest), work: dice.below(8) }
     edit schedule = if is_timer { load.timers } else { load.interrupts }
     var times: List<Int> = [first.at]
-    if rng.chance(0.5) {
+    if dice.rng.chance(0.5) {
       schedule.singles.push(first)
     } else {
-      series = draw_series(edit rng, first, end)
+      series = draw_series(edit dice, first, span)
       schedule.series.push(series)
       times = times_of(series, end)
     }
@@ -270,16 +321,16 @@ fn draw_load(edit rng: random.Rng, edit unit: Unit, end: Int) -> Load {
   load
 }
 
-fn draw_series(edit rng: random.Rng, first: Event, end: Int) -> Series {
-  period = rng.between(1, 120)
-  until = match rng.below(3) {
+fn draw_series(edit dice: Dice, first: Event, span: Int) -> Series {
+  period = dice.scale + dice.below(120)
+  until = match dice.rng.below(3) {
     0 => units.max_time
-    1 => first.at + period * rng.between(1, 6)  // Without jitter, this ties with an event.
-    else => first.at + 1 + rng.below(end)
+    1 => first.at + period * dice.rng.between(1, 6)  // Without jitter, this ties with an event.
+    else => first.at + dice.scale + dice.below(span)
   }
 
-  jitter = if rng.chance(0.5) { rng.below(period) } else { 0 }
-  Series { first, period, until, jitter, seed: rng.below(100) }
+  jitter = if dice.rng.chance(0.5) { dice.rng.below(period) } else { 0 }
+  Series { first, period, until, jitter, seed: dice.rng.below(100) }
 }
 
 fn times_of(series: Series, end: Int) -> List<Int> {
@@ -303,19 +354,37 @@ fn to_ladder(rungs: [Rung]) -> Ladder {
   ladder
 }
 
-test "the simulation agrees with the model" (seed: u64, policy: Policy) {
-  set_time_limit(120s)
-  var rng = random.new(seed)
-  end = rng.between(1, 500)
-  core_rungs = draw_rungs(edit rng, 1)
-  var cluster = Unit(draw_rungs(edit rng, core_rungs.size))
-  var cores = List.filled(rng.between(1, 3), Unit(core_rungs)), loads = List<Load>()
-  for edit unit in cores { loads.push(draw_load(edit rng, edit unit, end)) }
+// Runs a random chip and workload through the model and the program. At a scale of 1, the model
+// ticks through every microsecond. At any other, it passes over those in which nothing can change.
+fn compare(seed: u64, policy: Policy, scale: Int) {
+  var dice = Dice { rng: random.new(seed), scale, is_rough: seed % 2 == 1 }
+  end = scale + dice.below(500)
+  core_rungs = draw_rungs(edit dice, 1)
+  var cluster = Unit(draw_rungs(edit dice, core_rungs.size))
+  var cores = List.filled(dice.rng.between(1, 3), Unit(core_rungs)), loads = List<Load>()
+  for edit unit in cores { loads.push(draw_load(edit dice, edit unit, end)) }
 
-  for now in 0..=end {
+  var now = 0
+  while now < end {
     step(edit cores, edit cluster, now, end, policy)
-    expect is_harmless(cores, cluster, now)
+    next = if scale == 1 {
+      now + 1
+    } else {
+      least(cores.map(unit => unit.next_change(now)) + [cluster.next_change(now), end])
+    }
+
+    expect is_harmless(cores, cluster, next - 1)
+    cluster.spend(next - now)
+    for edit unit in cores {
+      if unit.phase == :busy { unit.backlog -= next - now }
+      unit.spend(next - now)
+    }
+
+    now = next
   }
+
+  step(edit cores, edit cluster, end, end, policy)
+  expect is_harmless(cores, cluster, end)
 
   chip = Chip {
     busy_power: 20,
@@ -323,8 +392,24 @@ test "the simulation agrees with the model" (seed: u64, policy: Policy) {
     cluster_states: to_ladder(cluster.rungs),
   }
 
-  outcome = simulation.run(chip, Workload { length: end, loads }, policy, (_, _) => {})
+  var stretches = List.filled(cores.size + 1, List<Stretch>())
+  outcome = simulation.run(chip, Workload { length: end, loads }, policy, (place, stretch) => {
+    stretches[if place is :core(index) { index } else { cores.size }].push(stretch)
+  })
+
+  expect stretches == (cores + [cluster]).map(unit => unit.stretches)
   expect (outcome.cores + [outcome.cluster]).map(account => (Int(account.busy), account.by_depth))
     == (cores + [cluster]).map(unit => (unit.busy, unit.usages))
   expect outcome.unfinished == cores.sum(unit => unit.backlog)
+}
+
+test "the simulation agrees with the model on short runs" (seed: u64, policy: Policy) {
+  set_time_limit(120s)
+  compare(seed, policy, 1)
+}
+
+// Stretches last up to about a hundred times the scale, so these reach every bin, and then months.
+test "the simulation agrees with the model on long runs" (seed: u64, policy: Policy) {
+  set_time_limit(120s)
+  for scale in [10, 100, 1000, 10_000, 20_000_000_000] { compare(seed, policy, scale) }
 }
