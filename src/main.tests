@@ -1,6 +1,8 @@
 // These tests run the real main on a simulated machine.
 import server/scenarios { CommandResult, run_command, write_file }
+import ./model { Trial }
 import ./samples { chip_text }
+import ./transcript
 
 const load_text = """
   run 2ms
@@ -82,6 +84,32 @@ test "the timeline lists every idle stretch" with scenarios {
       "core 1|off|300|320|1970|2000|1700|1700|right",
     ]
   })
+}
+
+// Returns what the tool prints for a trial of the model.
+fn output_for(trial: Trial, options: Str) -> Text {
+  write_file("chip", transcript.chip_file(trial))
+  write_file("load", transcript.workload_file(trial))
+  ending = run_command("chip load {options}")
+  expect ending.exit_code == 0 and ending.stderr == ""
+  ending.stdout
+}
+
+// Short runs, runs like real ones, and runs of months.
+const scales = [1, 1000, 20_000_000_000]
+
+test "each governor's timeline is the model's" (seed: u64) with scenarios {
+  set_time_limit(120s)
+  trial = Trial.draw(seed, scales[seed % 3])
+  places = List.filled_by(trial.cores.size, index => "core {index}\t") + ["cluster\t"]
+  with_tool(
+    () => for policy in Policy.all {
+      expected = transcript.timeline(trial.run(policy))
+      rows = output_for(trial, "--timeline --governor {policy.name}").lines().map(row => "{row}")
+      expect places.map(place => rows.filter(row => row.starts_with(place))) == expected
+      expect rows.size == 1 + expected.sum(listed => listed.size)
+    }
+  )
 }
 
 // Foresight goes down again between the two interrupts, and takes 50 + 50 + 10 pJ. The lightest

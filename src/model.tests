@@ -13,12 +13,12 @@ import ./units
 
 const never_due = units.max_time
 
-data Rung { costs: Costs, needs: Int = 0 }
-data Arrival { at: Int, work: Int, is_timer: Bool }
-type Phase = busy | entering | resting | leaving
+pub data Rung { costs: Costs, needs: Int = 0 }
+pub data Arrival { at: Int, work: Int, is_timer: Bool }
+pub type Phase = busy | entering | resting | leaving
 
 // A core, or the cluster.
-data Unit {
+pub data Unit {
   rungs: List<Rung>,
   arrivals: List<Arrival> = [],
   tasks: List<Task> = [],
@@ -63,7 +63,7 @@ fn first_length(least: Int, passes: fn(Int) -> Bool) -> Int {
   low
 }
 
-fn Unit.break_even(self, depth: Int) -> Int {
+pub fn Unit.break_even(self, depth: Int) -> Int {
   delay = @rungs[depth].costs.entry + @rungs[depth].costs.exit
   first_length(delay, length => @energy(depth, length) <= @energy(0, length))
 }
@@ -266,7 +266,7 @@ fn is_harmless(cores: [Unit], cluster: Unit, now: Int) -> Bool {
 
 // Draws amounts as small multiples of `scale`, often zero, so that there are many ties. If it's
 // rough, they fall between the multiples too.
-data Dice { rng: random.Rng, scale: Int, is_rough: Bool }
+data Dice { rng: random.Rng, scale: Int, is_rough: Bool, series_count: Int = 0 }
 
 fn Dice.below(edit self, bound: Int) -> Int {
   @rng.below(bound) * @scale + if @is_rough { @rng.below(@scale) } else { 0 }
@@ -330,7 +330,8 @@ fn draw_series(edit dice: Dice, first: Event, span: Int) -> Series {
   }
 
   jitter = if dice.rng.chance(0.5) { dice.rng.below(period) } else { 0 }
-  Series { first, period, until, jitter, seed: dice.rng.below(100) }
+  dice.series_count += 1
+  Series { first, period, until, jitter, seed: dice.series_count - 1 }
 }
 
 fn times_of(series: Series, end: Int) -> List<Int> {
@@ -354,23 +355,39 @@ fn to_ladder(rungs: [Rung]) -> Ladder {
   ladder
 }
 
-// Runs a random chip and workload through the model and the program. At a scale of 1, the model
-// ticks through every microsecond. At any other, it passes over those in which nothing can change.
-fn compare(seed: u64, policy: Policy, scale: Int) {
+// A random chip and workload. The loads are what the program is given.
+pub data Trial { scale: Int, end: Int, cores: List<Unit>, cluster: Unit, loads: List<Load> }
+
+pub const busy_power = 20
+
+pub fn Trial.draw(seed: u64, scale: Int) -> Trial {
   var dice = Dice { rng: random.new(seed), scale, is_rough: seed % 2 == 1 }
   end = scale + dice.below(500)
   core_rungs = draw_rungs(edit dice, 1)
-  var cluster = Unit(draw_rungs(edit dice, core_rungs.size))
+  cluster = Unit(draw_rungs(edit dice, core_rungs.size))
   var cores = List.filled(dice.rng.between(1, 3), Unit(core_rungs)), loads = List<Load>()
   for edit unit in cores { loads.push(draw_load(edit dice, edit unit, end)) }
+  Trial { scale, end, cores, cluster, loads }
+}
 
-  var now = 0
-  while now < end {
-    step(edit cores, edit cluster, now, end, policy)
-    next = if scale == 1 {
+pub fn Trial.chip(self) -> Chip {
+  Chip {
+    busy_power,
+    core_states: to_ladder(@cores[0].rungs),
+    cluster_states: to_ladder(@cluster.rungs),
+  }
+}
+
+// Returns the cores and then the cluster, as the run leaves them. At a scale of 1, it ticks through
+// every microsecond. At any other, it passes over those in which nothing can change.
+pub fn Trial.run(self, policy: Policy) -> List<Unit> {
+  var cores = copy @cores, cluster = copy @cluster, now = 0
+  while now < @end {
+    step(edit cores, edit cluster, now, @end, policy)
+    next = if @scale == 1 {
       now + 1
     } else {
-      least(cores.map(unit => unit.next_change(now)) + [cluster.next_change(now), end])
+      least(cores.map(unit => unit.next_change(now)) + [cluster.next_change(now), @end])
     }
 
     expect is_harmless(cores, cluster, next - 1)
@@ -383,33 +400,32 @@ fn compare(seed: u64, policy: Policy, scale: Int) {
     now = next
   }
 
-  step(edit cores, edit cluster, end, end, policy)
-  expect is_harmless(cores, cluster, end)
+  step(edit cores, edit cluster, @end, @end, policy)
+  expect is_harmless(cores, cluster, @end)
+  cores + [cluster]
+}
 
-  chip = Chip {
-    busy_power: 20,
-    core_states: to_ladder(core_rungs),
-    cluster_states: to_ladder(cluster.rungs),
-  }
-
-  var stretches = List.filled(cores.size + 1, List<Stretch>())
-  outcome = simulation.run(chip, Workload { length: end, loads }, policy, (place, stretch) => {
-    stretches[if place is :core(index) { index } else { cores.size }].push(stretch)
+fn compare(trial: Trial, policy: Policy) {
+  modeled = trial.run(policy)
+  workload = Workload { length: trial.end, loads: trial.loads }
+  var stretches = List.filled(modeled.size, List<Stretch>())
+  outcome = simulation.run(trial.chip(), workload, policy, (place, stretch) => {
+    stretches[if place is :core(index) { index } else { trial.cores.size }].push(stretch)
   })
 
-  expect stretches == (cores + [cluster]).map(unit => unit.stretches)
+  expect stretches == modeled.map(unit => unit.stretches)
   expect (outcome.cores + [outcome.cluster]).map(account => (Int(account.busy), account.by_depth))
-    == (cores + [cluster]).map(unit => (unit.busy, unit.usages))
-  expect outcome.unfinished == cores.sum(unit => unit.backlog)
+    == modeled.map(unit => (unit.busy, unit.usages))
+  expect outcome.unfinished == modeled.sum(unit => unit.backlog)
 }
 
 test "the simulation agrees with the model on short runs" (seed: u64, policy: Policy) {
   set_time_limit(120s)
-  compare(seed, policy, 1)
+  compare(Trial.draw(seed, 1), policy)
 }
 
 // Stretches last up to about a hundred times the scale, so these reach every bin, and then months.
 test "the simulation agrees with the model on long runs" (seed: u64, policy: Policy) {
   set_time_limit(120s)
-  for scale in [10, 100, 1000, 10_000, 20_000_000_000] { compare(seed, policy, scale) }
+  for scale in [10, 100, 1000, 10_000, 20_000_000_000] { compare(Trial.draw(seed, scale), policy) }
 }
