@@ -112,6 +112,18 @@ test "each governor's timeline is the model's" (seed: u64) with scenarios {
   )
 }
 
+test "each governor's report is the model's, with its energy and gap" (seed: u64) with scenarios {
+  set_time_limit(120s)
+  trial = Trial.draw(seed, scales[seed % 3])
+  with_tool(
+    () => for policy in Policy.all {
+      printed = output_for(trial, "--governor {policy.name}")
+      expect printed.lines().map(line => line.words().list().join(" "))
+        == transcript.report(trial, policy)
+    }
+  )
+}
+
 // Foresight goes down again between the two interrupts, and takes 50 + 50 + 10 pJ. The lightest
 // governor's slow exit happens to serve both with one wakeup, and it takes 51 + 10 pJ.
 test "a lucky late wakeup makes the gap negative" with scenarios {

@@ -41,6 +41,7 @@ pub data Unit {
   offset: Int = 0,
 
   busy: Int = 0,
+  idle_energy: List<Int>,  // for each state, metered as the run goes
   usages: List<Usage>,
   stretches: List<Stretch> = [],
 }
@@ -163,6 +164,7 @@ fn Unit.advance(edit self, now: Int, has_power: Bool) {
   length = min(@timer, @interrupt) - @start
   best = @best(length)
   wasted = @energy(@depth, length) - @energy(best, length)
+  @idle_energy[@depth] += @costs().transition
   @usages[@depth].visits += 1
   @usages[@depth].wasted += wasted
   if wasted > 0 and @depth > best { @usages[@depth].too_deep += 1 }
@@ -191,7 +193,10 @@ fn Unit.advance(edit self, now: Int, has_power: Bool) {
 fn Unit.spend(edit self, time: Int) {
   match @phase {
     :busy => @busy += time
-    :resting => @usages[@depth].resting += time
+    :resting => {
+      @usages[@depth].resting += time
+      @idle_energy[@depth] += time * @costs().power
+    }
     :entering | :leaving => @usages[@depth].in_transition += time
   }
 }
@@ -344,7 +349,9 @@ fn times_of(series: Series, end: Int) -> List<Int> {
   times
 }
 
-fn Unit.new(rungs: [Rung]) -> Unit { Unit { rungs, usages: List.filled(rungs.size, Usage {}) } }
+fn Unit.new(rungs: [Rung]) -> Unit {
+  Unit { rungs, idle_energy: List.filled(rungs.size, 0), usages: List.filled(rungs.size, Usage {}) }
+}
 
 fn to_ladder(rungs: [Rung]) -> Ladder {
   var ladder = Ladder(rungs[0].costs.power)

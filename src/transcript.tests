@@ -1,5 +1,6 @@
 // Writes a trial of the model as the tool's two files, and works out what the tool has to print for
 // it. None of the program's code for parsing, pricing or printing is used.
+import ./domain { Policy }
 import ./events { Schedule }
 import ./model { Trial, Unit }
 import ./states { Costs }
@@ -68,4 +69,91 @@ pub fn timeline(modeled: [Unit]) -> List<List<Text>> {
     row.add("\t{visit.start}\t{visit.asleep_at}\t{visit.leave_at}\t{visit.ready_at}")
     "{row}\t{stretch.predicted}\t{stretch.length}\t{stretch.verdict.name.replace("_", " ")}"
   }))
+}
+
+// A fraction to one or three places, with halves rounded away from zero.
+fn decimal(part: Int, whole: Int, places: Size) -> Text {
+  scale = Int(10).pow(places)
+  rounded = Int((2 * i128(part.abs()) * scale + whole) / (2 * i128(whole)))
+  "{if part < 0 { "-" } else { "" }}{rounded / scale}.{(rounded % scale).zero_pad(places)}"
+}
+
+fn amount(count: Int, names: Str) -> Text {
+  units = names.words().list()
+  for step in reverse 1..units.size {
+    size = Int(1000).pow(step)
+    if count.abs() >= size { return "{decimal(count, size, 3)} {units[step]}" }
+  }
+
+  "{count} {units[0]}"
+}
+
+fn joules(picojoules: Int) -> Text { amount(picojoules, "pJ nJ uJ mJ J") }
+fn seconds(micros: Int) -> Text { amount(micros, "us ms s") }
+
+fn share(part: Int, whole: Int) -> Text {
+  if whole == 0 { "" } else { " ({decimal(100 * part, whole, 1)}%)" }
+}
+
+// A busy cluster draws its awake power.
+fn busy_energy(modeled: [Unit], index: Int) -> Int {
+  unit = modeled[index]
+  unit.busy * if index + 1 < modeled.size { model.busy_power } else { unit.rungs[0].costs.power }
+}
+
+fn total_energy(modeled: [Unit]) -> Int {
+  var total = 0
+  for index, unit in modeled {
+    total += busy_energy(modeled, index) + unit.idle_energy.sum()
+  }
+
+  total
+}
+
+// The lines of the report, with one space between words.
+pub fn report(trial: Trial, policy: Policy) -> List<Text> {
+  (modeled, ideal) = (trial.run(policy), trial.run(:foresight))
+  (energy, ideal_energy) = (total_energy(modeled), total_energy(ideal))
+  mean_power = (2 * energy + trial.end) / (2 * trial.end)
+  verdicts = modeled.flat_map(unit => unit.stretches.map(stretch => stretch.verdict))
+  too_deep = verdicts.count(verdict => verdict == :too_deep)
+  too_light = verdicts.count(verdict => verdict == :too_light)
+  var lines: List<Text> = [
+    "Governor {policy.name}",
+    "Run {seconds(trial.end)}",
+    "Energy {joules(energy)}, a mean of {amount(mean_power, "uW mW W")}",
+    "With foresight {joules(ideal_energy)}",
+    "Gap {joules(energy - ideal_energy)}{share(energy - ideal_energy, ideal_energy)}",
+    "Choices {verdicts.size.with_commas()}",
+    "Too deep {too_deep.with_commas()}{share(too_deep, verdicts.size)}",
+    "Too light {too_light.with_commas()}{share(too_light, verdicts.size)}",
+  ]
+
+  (left, ideal_left) = (modeled.sum(unit => unit.backlog), ideal.sum(unit => unit.backlog))
+  if left + ideal_left > 0 {
+    lines.push("Work left undone {seconds(left)}, and {seconds(ideal_left)} with foresight")
+  }
+
+  for index in 0..modeled.size { lines.append(table_of(modeled, index)) }
+  lines
+}
+
+fn table_of(modeled: [Unit], index: Int) -> List<Text> {
+  unit = modeled[index]
+  (title, prefix) = if index + 1 < modeled.size { ("Core {index}", "c") } else { ("Cluster", "k") }
+  var lines: List<Text> = [
+    "",
+    "{title} break-even visits in state in transit energy mistakes wasted",
+    "busy {unit.busy.with_commas()} us {joules(busy_energy(modeled, index))}",
+  ]
+
+  for depth, usage in unit.usages {
+    var line = "{state_name(prefix, depth)} {unit.break_even(depth).with_commas()} us"
+    line.add(" {usage.visits.with_commas()} {usage.resting.with_commas()} us")
+    line.add(" {usage.in_transition.with_commas()} us {joules(unit.idle_energy[depth])}")
+    line.add(" {(usage.too_deep + usage.too_light).with_commas()} {joules(Int(usage.wasted))}")
+    lines.push(line)
+  }
+
+  lines
 }
