@@ -18,65 +18,180 @@ pub data Series {
 // Neither list has to be in order.
 pub data Schedule { singles: List<Event> = [], series: List<Series> = [] }
 
+// What the schedule means: whether one of its events happens at this time.
+pub spec fn Schedule.has_event_at(self, time: Int) -> Bool {
+  @singles.any(event => event.at == time) or @series.any(series => Cursor(series).reaches(time))
+}
+
+// One event of a series.
 type Cursor { at: Micros, series: Series, rng: random.Rng }
 
+fn Cursor.new(series: Series) -> Cursor {
+  Cursor { at: series.first.at, series, rng: random.new(series.seed) }
+}
+
+// Returns the series' next event, or none after its last.
+fn Cursor.following(self) -> Cursor? {
+  // `has_event_at` calls this too, so these pin down all but the jitter that's drawn.
+  claim if result is some(next) {
+    (next.at - @at - @series.period).abs() <= @series.jitter
+      and next.at < @series.until
+      and next.series == @series
+  }
+
+  claim if result is none { @at + @series.period + @series.jitter >= @series.until }
+
+  var rng = @rng
+  offset = if @series.jitter == 0 { 0 } else { rng.between(-@series.jitter, @series.jitter) }
+  at = @at + @series.period + offset
+  if at < @series.until { Cursor { at, series: @series, rng } } else { none }
+}
+
+// Whether this event or a later one of its series happens at this time.
+spec fn Cursor.reaches(self, time: Int) -> Bool {
+  decreases max(time - @at, 0)
+  claim if result { time >= @at }
+
+  if time <= @at { return time == @at }
+  next = @following() else return false
+  next.reaches(time)
+}
+
+// Without jitter, a series has an event at each multiple of its period, and at no other time.
+pub proof fn steady_series_repeats(series: Series, time: Int) {
+  require series.jitter == 0
+  claim Schedule { series: [series] }.has_event_at(time)
+    == (series.first.at <= time < series.until and (time - series.first.at) % series.period == 0)
+
+  steady_cursor_repeats(Cursor(series), time)
+}
+
+proof fn steady_cursor_repeats(cursor: Cursor, time: Int) {
+  require cursor.series.jitter == 0, cursor.at < cursor.series.until
+  decreases max(time - cursor.at, 0)
+  claim cursor.reaches(time)
+    == (cursor.at <= time < cursor.series.until and (time - cursor.at) % cursor.series.period == 0)
+
+  if time > cursor.at and cursor.following() is some(next) { steady_cursor_repeats(next, time) }
+}
+
 fn is_earlier(a: Cursor, b: Cursor) -> Bool { a.at < b.at }
+
+// The events that haven't been taken yet.
+type Pending {
+  singles: List<Event>,  // latest first
+  cursors: Heap<Cursor>,
+}
+  claim every i in 0..@singles.size {
+    every j in i..@singles.size { @singles[i].at >= @singles[j].at }
+  }
+  claim is_heap(@cursors.items(), is_earlier)
+
+spec fn Pending.has_event_at(self, time: Int) -> Bool {
+  @singles.any(event => event.at == time)
+    or @cursors.items().count(cursor => cursor.reaches(time)) > 0
+}
+
+fn Pending.new(schedule: Schedule) -> Pending {
+  claim every time: Int { result.has_event_at(time) == schedule.has_event_at(time) }
+
+  var singles = schedule.singles
+  singles.sort_by_int(event => -event.at)
+  Pending { singles, cursors: Heap.of(schedule.series.map(series => Cursor(series)), is_earlier) }
+}
+
+// Whether the first event is at `at`, or else `at` is `end` and there's no event before it.
+spec fn Pending.starts_at(self, at: Int, end: Int) -> Bool {
+  (at == end or @has_event_at(at)) and every time: Int {
+    if @has_event_at(time) { at <= time }
+  }
+}
+
+fn Pending.first_before(self, end: Micros) -> Micros {
+  claim result <= end and @starts_at(result, end)
+
+  min(end, min(@singles.last()?.at else end, @cursors.peek()?.at else end))
+}
+
+// Removes one of the first events, which are due `at` this time, and returns its work.
+fn Pending.take_first(edit self, at: Micros) -> Micros {
+  proved require @starts_at(at, at + 1)
+  claim every time: Int {
+    if time != at { @has_event_at(time) == (old self).has_event_at(time) }
+  }
+
+  if @singles.last() is some(event) and event.at == at {
+    @singles.pop()
+    return event.work
+  }
+
+  cursor = @cursors.peek() else panic("the next event is a single or is in a series")
+  proof heap_root_is_minimum(@cursors.items(), is_earlier)
+  prove every other in @cursors.items() { cursor.at <= other.at }
+  prove cursor.reaches(cursor.at)
+  prove if @singles.last() is some(event) { @has_event_at(event.at) and event.at > at }
+  prove @singles.all(event => event.at != at)
+  prove @has_event_at(cursor.at)
+  prove cursor.at >= at
+  prove @cursors.items().any(other => other.reaches(at))
+  prove cursor.at == at
+  work = cursor.series.first.work
+  if cursor.following() is some(next) {
+    @cursors.replace_first(next, is_earlier)
+  } else {
+    @cursors.pop(is_earlier)
+  }
+
+  work
+}
 
 pub type Feed {
   pub readonly next_at: Micros,  // This is `end` once there are no more events before it.
   pub readonly end: Micros,
-  singles: List<Event>,  // latest first
-  cursors: Heap<Cursor>,
+  pub readonly schedule: ProofOnly<Schedule>,
+  pub readonly taken_until: ProofOnly<Int> = proof_only(-1),
+  pending: Pending,
 }
+  // `next_at` is the schedule's first event after those that have been taken.
   claim @next_at <= @end
+  claim @next_at == @end or (@next_at > @taken_until and @schedule.has_event_at(@next_at))
+  claim every time: Int {
+    if time > @taken_until and @schedule.has_event_at(time) { @next_at <= time }
+  }
+
+  claim @pending.starts_at(@next_at, @end)
+  claim every time: Int {
+    if time > @taken_until { @pending.has_event_at(time) == @schedule.has_event_at(time) }
+  }
 
 pub fn Feed.new(schedule: Schedule, end: Micros) -> Feed {
-  var singles = schedule.singles
-  singles.sort_by_int(event => -event.at)
-  starts = schedule.series.map(series => {
-    Cursor { at: series.first.at, series, rng: random.new(series.seed) }
-  })
+  claim result.schedule == schedule and result.end == end and result.taken_until == -1
 
-  var feed = Feed { next_at: end, end, singles, cursors: Heap.of(starts, is_earlier) }
-  feed.find_next()
-  feed
-}
-
-fn Feed.find_next(edit self) {
-  @next_at = min(@end, min(@singles.last()?.at else @end, @cursors.peek()?.at else @end))
+  pending = Pending(schedule)
+  Feed { next_at: pending.first_before(end), end, schedule: proof_only(schedule), pending }
 }
 
 // Removes the events that are due by now, and returns their total work. It's an i128 because a
 // workload may ask for far more work than fits in the run.
 pub fn Feed.take_due(edit self, now: Micros) -> i128 {
   claim result >= 0
-  claim @next_at > now or @next_at == @end
+  claim @taken_until == max(old @taken_until, now)
+  claim @schedule == old @schedule and @end == old @end
 
   var work = i128(0)
   while @next_at <= now and @next_at < @end {
-    work += @take_next()
-    @find_next()
+    invariant @next_at <= @end and @pending.starts_at(@next_at, @end)
+    invariant @next_at == @end or @next_at > @taken_until or now > @taken_until
+    invariant every time: Int {
+      if time > max(@taken_until, now) {
+        @pending.has_event_at(time) == @schedule.has_event_at(time)
+      }
+    }
+
+    work += @pending.take_first(@next_at)
+    @next_at = @pending.first_before(@end)
   }
 
+  @taken_until = proof_only(max(@taken_until, now))
   work
-}
-
-fn Feed.take_next(edit self) -> Micros {
-  if @singles.last() is some(event) and event.at == @next_at {
-    @singles.pop()
-    return event.work
-  }
-
-  var cursor = @cursors.peek() else panic("the next event is a single or is in a series")
-  series = cursor.series
-  offset = if series.jitter == 0 { 0 } else { cursor.rng.between(-series.jitter, series.jitter) }
-  following = cursor.at + series.period + offset
-  if following < series.until {
-    cursor.at = following
-    @cursors.replace_first(cursor, is_earlier)
-  } else {
-    @cursors.pop(is_earlier)
-  }
-
-  series.first.work
 }
