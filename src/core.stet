@@ -2,8 +2,9 @@
 import ./domain { Domain, Plan, Policy, Stretch }
 import ./events { Feed, Schedule }
 import ./governor { Bounds }
+import ./ledger { Visit }
 import ./limits { Limits, Task }
-import ./states { Ladder }
+import ./states { Ladder, awake }
 import ./units { Micros }
 
 // One core's part of the workload.
@@ -13,12 +14,39 @@ pub data Load {
   interrupts: Schedule = Schedule {},
 }
 
+// The rules that a core's load sets for a visit to a state, by the core or by its cluster. They
+// name only the workload, the state's costs and the visit's times, and nothing the governor knew.
+pub spec fn Load.permits(self, ladder: Ladder, visit: Visit) -> Bool {
+  state = ladder.states.get(visit.depth) else return false
+  visit.asleep_at == visit.start + state.costs.entry
+    and visit.ready_at == visit.leave_at + state.costs.exit
+    and every task in @tasks {
+      if task.start < visit.ready_at and visit.start < task.until {
+        state.costs.entry + state.costs.exit <= task.limit and @waits_at_most(task.limit, visit)
+      }
+    }
+    and every time: Int {
+      if time > visit.start and @timers.has_event_at(time) {
+        visit.ready_at <= time
+          and state.costs.pays_off(time - visit.start, ladder.states[awake].costs.power)
+      }
+    }
+}
+
+// Whether no interrupt waits longer than this for the visit to end.
+pub spec fn Load.waits_at_most(self, limit: Int, visit: Visit) -> Bool {
+  every time: Int {
+    if time > visit.start and @interrupts.has_event_at(time) { visit.ready_at - time <= limit }
+  }
+}
+
 // Between calls a core is idle, or else has reached the end of the run and has no plan.
 pub type Core { pub readonly domain: Domain, pub readonly plan: Plan?, pub readonly agenda: Agenda }
   claim if @plan is none { @domain.ledger.clock == @agenda.end() }
   claim if @plan is some(plan) {
     plan.start == @domain.ledger.clock and plan.keeps_rules(@domain.ladder) and @agenda.allows(plan)
   }
+  claim every visit in @domain.ledger.visits { @agenda.load.permits(@domain.ladder, visit) }
 
 // What's still to come.
 pub type Agenda {
@@ -26,8 +54,11 @@ pub type Agenda {
   pub readonly interrupts: Feed,
   pub readonly limits: Limits,
   pub readonly unfinished: i128 = 0,  // microseconds of work that didn't fit in the run
+  pub readonly load: ProofOnly<Load>,
 }
   claim @timers.end == @interrupts.end
+  claim @timers.schedule == @load.timers and @interrupts.schedule == @load.interrupts
+  claim is_permutation(@limits.tasks, @load.tasks)
 
 pub fn Agenda.end(self) -> Micros { @timers.end }
 
@@ -35,11 +66,26 @@ pub fn Agenda.end(self) -> Micros { @timers.end }
 pub spec fn Agenda.allows(self, plan: Plan) -> Bool {
   plan.start < plan.timer() <= @timers.next_at
     and plan.start < @interrupts.next_at
+    and @timers.taken_until == plan.start
+    and @interrupts.taken_until == plan.start
     and limits.respects(@limits.tasks, plan.bounds.limit, plan.start, plan.timer())
 }
 
 // Works until nothing is due, and plans the stretch that follows. Returns none at the run's end.
 fn Agenda.work_until_idle(edit self, edit domain: Domain) -> Plan? {
+  proved require @timers.taken_until <= domain.ledger.clock,
+    @interrupts.taken_until <= domain.ledger.clock
+  claim if result is some(plan) {
+    plan.start == domain.ledger.clock and plan.keeps_rules(domain.ladder) and @allows(plan)
+  } else {
+    domain.ledger.clock == @end()
+  }
+
+  claim domain.ledger.clock >= old domain.ledger.clock
+    and domain.ledger.visits == old domain.ledger.visits
+  claim domain.ladder == old domain.ladder and domain.policy == old domain.policy
+  claim @load == old @load and @end() == old @end() and @limits.tasks == old @limits.tasks
+
   loop {
     now = domain.ledger.clock
     work = @timers.take_due(now) + @interrupts.take_due(now)
@@ -58,13 +104,15 @@ fn Agenda.work_until_idle(edit self, edit domain: Domain) -> Plan? {
 }
 
 pub fn Core.new(ladder: Ladder, policy: Policy, load: Load, end: Micros) -> Core {
-  claim result.agenda.end() == end and is_permutation(result.agenda.limits.tasks, load.tasks)
+  claim result.agenda.end() == end and result.agenda.load == load
+  claim result.domain.ladder == ladder and result.domain.policy == policy
 
   var domain = Domain(ladder, policy)
   var agenda = Agenda {
     timers: Feed(load.timers, end),
     interrupts: Feed(load.interrupts, end),
     limits: Limits(load.tasks),
+    load: proof_only(load),
   }
 
   plan = agenda.work_until_idle(edit domain)
@@ -91,10 +139,13 @@ pub fn Core.wake(edit self, cluster: Domain) -> Stretch {
   claim result.visit.leave_at >= cluster.ledger.clock
 
   claim @can_wait_for(cluster.ledger.clock)
-  claim @agenda.end() == old @agenda.end() and @agenda.limits.tasks == old @agenda.limits.tasks
+  claim @agenda.end() == old @agenda.end() and @agenda.load == old @agenda.load
+  claim @domain.ladder == old @domain.ladder and @domain.policy == old @domain.policy
+  claim @domain.ledger.visits == old @domain.ledger.visits + [result.visit]
 
   plan = @plan else panic("a core that has finished isn't woken")
   stretch = @domain.rest(plan, @agenda.interrupts.next_at, powered_at: cluster.ledger.clock)
+  prove @agenda.load.permits(@domain.ladder, stretch.visit)
   @plan = @agenda.work_until_idle(edit @domain)
   stretch
 }

@@ -95,7 +95,9 @@ pub fn Domain.rest(edit self, plan: Plan, interrupt: Micros, powered_at: Micros 
   claim result.visit.ready_at - interrupt <= plan.bounds.limit
   claim result.visit.leave_at >= powered_at and result.visit.asleep_at == plan.asleep_at
   claim result.visit.start == plan.start and result.visit.depth == plan.depth
+  claim result.visit.ready_at == result.visit.leave_at + plan.exit()
   claim @ledger.clock == result.visit.ready_at
+  claim @ledger.visits == old @ledger.visits + [result.visit]
 
   leave_at = max(min(plan.alarm, interrupt), max(plan.asleep_at, powered_at))
   visit = Visit {

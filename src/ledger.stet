@@ -25,8 +25,21 @@ pub type Ledger {
   pub readonly clock: Micros = 0,
   pub readonly busy: Micros = 0,
   pub readonly by_depth: List<Usage>,
+  pub readonly visits: ProofOnly<List<Visit>> = proof_only([]),  // so that claims can cover a run
 }
   claim @busy + idle_time(@by_depth) == @clock
+  claim every visit in @visits { visit.depth < @by_depth.size and visit.ready_at <= @clock }
+  claim every depth, usage in @by_depth { usage.sums_up(@visits, depth) }
+
+// Whether these are the totals of the visits to one state.
+spec fn Usage.sums_up(self, visits: [Visit], depth: Int) -> Bool {
+  @visits == visits.count(visit => visit.depth == depth)
+    and @resting == visits.sum(visit => if visit.depth == depth {
+      visit.leave_at - visit.asleep_at
+    } else {
+      0
+    })
+}
 
 spec fn idle_time(by_depth: [Usage]) -> Int {
   by_depth.sum(usage => usage.resting + usage.in_transition)
@@ -55,4 +68,5 @@ pub fn Ledger.add_visit(edit self, visit: Visit, hindsight: Hindsight) {
   usage.too_light += Int(hindsight.verdict == :too_light)
   usage.wasted += hindsight.wasted
   @clock = visit.ready_at
+  @visits = proof_only(@visits + [visit])
 }

@@ -36,15 +36,29 @@ pub fn run<E>(
       and every account in result.cores { account.adds_up_to(workload.length) }
   }
 
+  // Every visit, by a core or by the cluster, keeps the rules about wakeup limits and timers.
+  claim if succeeds {
+    every index, load in workload.loads {
+      every visit in result.cores[index].visits { load.permits(chip.core_states, visit) }
+        and every visit in result.cluster.visits { load.permits(chip.cluster_states, visit) }
+    }
+  }
+
   var cores = workload.loads.map(load => Core(chip.core_states, policy, load, workload.length))
   var cluster = Domain(chip.cluster_states, policy)
   while next_to_wake(cores) is some(index) {
-    invariant every member in cores {
-      member.agenda.end() == workload.length and member.can_wait_for(cluster.ledger.clock)
+    invariant cores.size == workload.loads.size and cluster.ladder == chip.cluster_states
+    invariant every at, member in cores {
+      member.agenda.load == workload.loads[at]
+        and member.agenda.end() == workload.length
+        and member.domain.ladder == chip.core_states
     }
+
+    invariant every member in cores { goes_with(member, cluster) }
 
     // The cluster may wake to choose again, so it can have several stretches in a row.
     while rest_cluster(edit cluster, cores) is some(stretch) { observe(:cluster, stretch) }
+
     observe(:core(index), cores[index].wake(cluster))
   }
 
@@ -54,6 +68,12 @@ pub fn run<E>(
     cluster: cluster.ledger,
     unfinished: cores.sum(member => member.agenda.unfinished),
   }
+}
+
+// Whether all that the cluster has done so far suits this core.
+spec fn goes_with(member: Core, cluster: Domain) -> Bool {
+  member.can_wait_for(cluster.ledger.clock)
+    and every visit in cluster.ledger.visits { member.agenda.load.permits(cluster.ladder, visit) }
 }
 
 fn next_to_wake(cores: [Core]) -> Size? {
@@ -110,7 +130,7 @@ fn find_overlap(cores: [Core], not_before: Micros) -> Overlap? {
 
 // Takes the cluster through an idle stretch, if it has one before the next core wakes.
 fn rest_cluster(edit cluster: Domain, cores: [Core]) -> Stretch? {
-  proved require every member in cores { member.can_wait_for(cluster.ledger.clock) }
+  proved require every member in cores { goes_with(member, cluster) }
 
   // Every core is asleep before the cluster's entry begins, and as deeply as its state needs.
   claim if result is some(stretch) {
@@ -124,7 +144,8 @@ fn rest_cluster(edit cluster: Domain, cores: [Core]) -> Stretch? {
 
   // Every core can stay asleep until the cluster is back.
   claim if result is some(stretch) { stretch.visit.ready_at == cluster.ledger.clock }
-  claim every member in cores { member.can_wait_for(cluster.ledger.clock) }
+  claim every member in cores { goes_with(member, cluster) }
+  claim cluster.ladder == old cluster.ladder and cluster.policy == old cluster.policy
 
   overlap = try find_overlap(cores, not_before: cluster.ledger.clock)
   cluster.stay_busy(overlap.start - cluster.ledger.clock)

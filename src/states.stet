@@ -68,6 +68,15 @@ pub type BadState = name_taken | saves_no_power
 
 // Adds a state that's deeper than all the others.
 pub fn Ladder.add(edit self, name: Str, costs: Costs, needs: Size = 0) {
+  // The rules are claimed of the costs in the ladder, so those have to be the ones that were given.
+  claim if succeeds {
+    @states.size == old @states.size + 1
+      and (old @states).is_prefix_of(@states)
+      and @states.last() is some(added)
+      and added.costs == costs
+      and added.needs == needs
+  }
+
   if @find(name) is not none { fail BadState.name_taken }
   if @states.any(lighter => lighter.costs.power <= costs.power) { fail BadState.saves_no_power }
 
