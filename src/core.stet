@@ -135,7 +135,10 @@ pub fn Core.wake(edit self, cluster: Domain) -> Stretch {
     }
   }
 
-  // The core stays asleep until the cluster is back.
+  // The core sleeps as it planned, and stays asleep until the cluster is back.
+  claim old @plan is some(plan)
+    and result.visit.depth == plan.depth
+    and result.visit.asleep_at == plan.asleep_at
   claim result.visit.leave_at >= cluster.ledger.clock
 
   claim @can_wait_for(cluster.ledger.clock)

@@ -6,7 +6,7 @@
 import ./core { Core, Load }
 import ./domain { Domain, Policy, Stretch }
 import ./governor { Bounds }
-import ./ledger { Ledger }
+import ./ledger { Ledger, Visit }
 import ./states { Ladder, awake }
 import ./units { Micros, Microwatts, max_time }
 
@@ -44,6 +44,13 @@ pub fn run<E>(
     }
   }
 
+  // The cluster sleeps only while every core does.
+  claim if succeeds {
+    every visit in result.cluster.visits {
+      every account in result.cores { sleeps_through(account.visits, visit, chip.cluster_states) }
+    }
+  }
+
   var cores = workload.loads.map(load => Core(chip.core_states, policy, load, workload.length))
   var cluster = Domain(chip.cluster_states, policy)
   while next_to_wake(cores) is some(index) {
@@ -70,10 +77,29 @@ pub fn run<E>(
   }
 }
 
+// Whether a core is asleep before the cluster's entry begins, and as deeply as its state needs.
+spec fn is_asleep_for(depth: Int, asleep_at: Int, visit: Visit, cluster_states: Ladder) -> Bool {
+  state = cluster_states.states.get(visit.depth) else return false
+  depth != awake and depth >= state.needs and asleep_at <= visit.start
+}
+
+// Whether one of a core's visits has it asleep for the whole of this visit of the cluster's.
+spec fn sleeps_through(core_visits: [Visit], visit: Visit, cluster_states: Ladder) -> Bool {
+  core_visits.any(own => {
+    is_asleep_for(own.depth, own.asleep_at, visit, cluster_states)
+      and visit.ready_at <= own.leave_at
+  })
+}
+
 // Whether all that the cluster has done so far suits this core.
 spec fn goes_with(member: Core, cluster: Domain) -> Bool {
   member.can_wait_for(cluster.ledger.clock)
     and every visit in cluster.ledger.visits { member.agenda.load.permits(cluster.ladder, visit) }
+    and every visit in cluster.ledger.visits {
+      sleeps_through(member.domain.ledger.visits, visit, cluster.ladder)
+        or (member.plan is some(plan)
+          and is_asleep_for(plan.depth, plan.asleep_at, visit, cluster.ladder))
+    }
 }
 
 fn next_to_wake(cores: [Core]) -> Size? {
