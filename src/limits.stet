@@ -14,6 +14,38 @@ pub spec fn respects(tasks: [Task], limit: Int, start: Int, until: Int) -> Bool 
   }
 }
 
+spec fn Task.is_current(self, now: Int) -> Bool { @start <= now < @until }
+
+// Whether this is the least limit among the current tasks, or `max_time` if there are none.
+pub spec fn is_limit_at(tasks: [Task], now: Int, limit: Int) -> Bool {
+  every task in tasks {
+    if task.is_current(now) { limit <= task.limit }
+  } and (limit == max_time or tasks.any(task => task.is_current(now) and task.limit == limit))
+}
+
+// Whether a task starts at this time, or the last of the current tasks that have this limit ends.
+spec fn changes_at(tasks: [Task], now: Int, limit: Int, time: Int) -> Bool {
+  time == max_time
+    or tasks.any(task => task.start == time)
+    or (tasks.any(task => task.is_current(now) and task.limit == limit and task.until == time)
+      and every task in tasks {
+        if task.is_current(now) and task.limit == limit { task.until <= time }
+      })
+}
+
+// Whether this is the one window that the tasks give at this time.
+pub spec fn Window.is_for(self, tasks: [Task], now: Int) -> Bool {
+  is_limit_at(tasks, now, @limit)
+    and @until > now
+    and changes_at(tasks, now, @limit, @until)
+    and every time in now + 1..@until { not changes_at(tasks, now, @limit, time) }
+}
+
+pub proof fn window_is_unique(tasks: [Task], now: Int, a: Window, b: Window) {
+  require a.is_for(tasks, now), b.is_for(tasks, now)
+  claim a == b
+}
+
 // Of two equal limits, the one that lasts longer comes first, which saves a wakeup.
 fn is_tighter(a: Task, b: Task) -> Bool {
   a.limit < b.limit or (a.limit == b.limit and a.until > b.until)
@@ -30,6 +62,8 @@ pub type Limits {
   }
   claim is_heap(@current.items(), is_tighter)
   claim every task in @tasks[..@started] { task.until <= @now or @current.items().has(task) }
+  claim every task in @current.items() { @tasks.has(task) and task.start <= @now }
+  claim every task in @tasks[..@started] { task.start <= @now }
 
 pub fn Limits.new(tasks: [Task]) -> Limits {
   claim is_permutation(result.tasks, tasks) and result.now == 0
@@ -41,6 +75,7 @@ pub fn Limits.new(tasks: [Task]) -> Limits {
 pub fn Limits.advance(edit self, now: Micros) -> Window {
   require @now <= now < max_time
   claim respects(@tasks, result.limit, now, result.until)
+  claim result.is_for(@tasks, now)
   claim result.until > now and @now == now and @tasks == old @tasks
 
   @now = now
