@@ -1,9 +1,9 @@
 // One core, which works off what its timers and interrupts bring, and idles in between.
-import ./domain { Domain, Plan, Policy, Stretch }
+import ./domain { Domain, Plan, Policy, Stretch, plan_is_blind }
 import ./events { Feed, Schedule }
 import ./governor { Bounds }
 import ./ledger { Visit }
-import ./limits { Limits, Task }
+import ./limits { Limits, Task, Window }
 import ./states { Ladder, awake }
 import ./units { Micros }
 
@@ -17,6 +17,7 @@ pub data Load {
 // The rules that a core's load sets for a visit to a state, by the core or by its cluster. They
 // name only the workload, the state's costs and the visit's times, and nothing the governor knew.
 pub spec fn Load.permits(self, ladder: Ladder, visit: Visit) -> Bool {
+  opaque
   state = ladder.states.get(visit.depth) else return false
   visit.asleep_at == visit.start + state.costs.entry
     and visit.ready_at == visit.leave_at + state.costs.exit
@@ -46,6 +47,9 @@ pub type Core { pub readonly domain: Domain, pub readonly plan: Plan?, pub reado
   claim if @plan is some(plan) {
     plan.start == @domain.ledger.clock and plan.keeps_rules(@domain.ladder) and @agenda.allows(plan)
   }
+  claim if @plan is some(plan) {
+    @domain.chose_blind(plan) and @agenda.gives(plan.given, plan.start)
+  }
   claim every visit in @domain.ledger.visits { @agenda.load.permits(@domain.ladder, visit) }
 
 // What's still to come.
@@ -71,6 +75,15 @@ pub spec fn Agenda.allows(self, plan: Plan) -> Bool {
     and limits.respects(@limits.tasks, plan.bounds.limit, plan.start, plan.timer())
 }
 
+// Whether these are the bounds that the timers and tasks give. Interrupts have no part in them.
+pub spec fn Agenda.gives(self, bounds: Bounds, start: Int) -> Bool {
+  bounds.lightest_core == 0 and any window: Window {
+    window.is_for(@limits.tasks, start)
+      and bounds.limit == window.limit
+      and bounds.until_timer == min(@timers.next_at, window.until) - start
+  }
+}
+
 // Works until nothing is due, and plans the stretch that follows. Returns none at the run's end.
 fn Agenda.work_until_idle(edit self, edit domain: Domain) -> Plan? {
   proved require @timers.taken_until <= domain.ledger.clock,
@@ -81,6 +94,7 @@ fn Agenda.work_until_idle(edit self, edit domain: Domain) -> Plan? {
     domain.ledger.clock == @end()
   }
 
+  claim if result is some(plan) { domain.chose_blind(plan) and @gives(plan.given, plan.start) }
   claim domain.ledger.clock >= old domain.ledger.clock
     and domain.ledger.visits == old domain.ledger.visits
   claim domain.ladder == old domain.ladder and domain.policy == old domain.policy
@@ -100,6 +114,7 @@ fn Agenda.work_until_idle(edit self, edit domain: Domain) -> Plan? {
   start = domain.ledger.clock
   window = @limits.advance(start)
   bounds = Bounds { until_timer: min(@timers.next_at, window.until) - start, limit: window.limit }
+  proof plan_is_blind(domain, bounds, @interrupts.next_at)
   domain.plan(bounds, @interrupts.next_at)
 }
 

@@ -18,7 +18,8 @@ pub data Plan {
   predicted: Micros,
   depth: Size,
   asleep_at: Micros,
-  alarm: Micros,  // when the exit has to begin, to be over in time for the timer
+  alarm: Micros,             // when the exit has to begin, to be over in time for the timer
+  given: ProofOnly<Bounds>,  // the bounds before the governor set any timer of its own
 }
 
 pub fn Plan.timer(self) -> Int { @start + @bounds.until_timer }
@@ -53,6 +54,7 @@ pub fn Domain.stay_busy(edit self, length: Micros) { @ledger.add_busy(length) }
 // Plans a stretch that begins now. Only foresight looks at the time of the next interrupt.
 pub fn Domain.plan(self, bounds: Bounds, interrupt: Micros) -> Plan {
   claim result.keeps_rules(@ladder)
+  claim result.given == bounds
   claim result.start == @ledger.clock and result.bounds.limit == bounds.limit
   claim result.bounds.lightest_core == bounds.lightest_core
   claim min(bounds.until_timer, 1) <= result.bounds.until_timer <= bounds.until_timer
@@ -76,6 +78,7 @@ pub fn Domain.plan(self, bounds: Bounds, interrupt: Micros) -> Plan {
     depth: choice.depth,
     asleep_at: start + costs.entry,
     alarm: start + choice.bounds.until_timer - costs.exit,
+    given: proof_only(bounds),
   }
 }
 
@@ -84,12 +87,25 @@ pub proof fn only_foresight_looks_ahead(domain: Domain, bounds: Bounds, a: Micro
   claim domain.plan(bounds, a) == domain.plan(bounds, b)
 }
 
+// Whether this is the plan that the governor would have made if no interrupt were ever to come.
+pub spec fn Domain.chose_blind(self, plan: Plan) -> Bool {
+  opaque
+  @policy == :foresight or plan == @plan(plan.given, units.max_time)
+}
+
+pub proof fn plan_is_blind(domain: Domain, bounds: Bounds, interrupt: Micros) {
+  require domain.ledger.clock + bounds.until_timer <= units.max_time,
+    domain.ledger.clock <= interrupt
+  claim domain.chose_blind(domain.plan(bounds, interrupt))
+}
+
 // Carries out a plan. The exit begins at the alarm or the interrupt, but has to wait for the entry
 // to finish, and for a core's cluster to be back at `powered_at`.
 pub fn Domain.rest(edit self, plan: Plan, interrupt: Micros, powered_at: Micros = 0) -> Stretch {
   // Every stretch of every domain comes through here, so these hold for the whole run.
   proved require plan.keeps_rules(@ladder), plan.start == @ledger.clock
   proved require plan.can_wait_for(powered_at, interrupt)
+  proved require @chose_blind(plan)
 
   claim result.visit.ready_at <= plan.timer()
   claim result.visit.ready_at - interrupt <= plan.bounds.limit
@@ -116,6 +132,23 @@ pub fn Domain.rest(edit self, plan: Plan, interrupt: Micros, powered_at: Micros 
   }
 
   Stretch { visit, predicted: plan.predicted, length, verdict: hindsight.verdict }
+}
+
+// An interrupt that comes after a stretch leaves no trace in it, or in what's learned from it.
+pub fn rest_ignores_later_interrupts(
+  domain: Domain,
+  plan: Plan,
+  a: Micros,
+  b: Micros,
+  powered_at: Micros,
+) -> ProofOnly<Bool> {
+  proved require plan.keeps_rules(domain.ladder), plan.start == domain.ledger.clock
+  proved require plan.can_wait_for(powered_at, min(a, b)), domain.chose_blind(plan)
+  claim result
+
+  var first = copy domain, second = copy domain
+  (stretch, other) = (first.rest(plan, a, powered_at), second.rest(plan, b, powered_at))
+  proof_only(min(a, b) <= stretch.visit.ready_at or (stretch == other and identical(first, second)))
 }
 
 // Whether an exit that's held back until `powered_at` still meets the timer and the limit.

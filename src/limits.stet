@@ -35,6 +35,7 @@ spec fn changes_at(tasks: [Task], now: Int, limit: Int, time: Int) -> Bool {
 
 // Whether this is the one window that the tasks give at this time.
 pub spec fn Window.is_for(self, tasks: [Task], now: Int) -> Bool {
+  opaque
   is_limit_at(tasks, now, @limit)
     and @until > now
     and changes_at(tasks, now, @limit, @until)

@@ -4,7 +4,7 @@
 // of them works. So a core that wakes runs straight on to its next idle stretch, and between steps
 // every core has a plan. If those plans overlap, the overlap is an idle stretch of the cluster.
 import ./core { Core, Load }
-import ./domain { Domain, Policy, Stretch }
+import ./domain { Domain, Policy, Stretch, plan_is_blind }
 import ./governor { Bounds }
 import ./ledger { Ledger, Visit }
 import ./states { Ladder, awake }
@@ -51,10 +51,14 @@ pub fn run<E>(
     }
   }
 
+  // Only the governor that was asked for makes any choice.
+  claim before Domain.rest(chooser, _, _, _) { chooser.policy == policy }
+
   var cores = workload.loads.map(load => Core(chip.core_states, policy, load, workload.length))
   var cluster = Domain(chip.cluster_states, policy)
   while next_to_wake(cores) is some(index) {
     invariant cores.size == workload.loads.size and cluster.ladder == chip.cluster_states
+    invariant cluster.policy == policy and every member in cores { member.domain.policy == policy }
     invariant every at, member in cores {
       member.agenda.load == workload.loads[at]
         and member.agenda.end() == workload.length
@@ -66,7 +70,7 @@ pub fn run<E>(
     // The cluster may wake to choose again, so it can have several stretches in a row.
     while rest_cluster(edit cluster, cores) is some(stretch) { observe(:cluster, stretch) }
 
-    observe(:core(index), cores[index].wake(cluster))
+    observe(:core(index), wake_core(edit cores[index], cluster))
   }
 
   cluster.stay_busy(workload.length - cluster.ledger.clock)
@@ -93,6 +97,7 @@ spec fn sleeps_through(core_visits: [Visit], visit: Visit, cluster_states: Ladde
 
 // Whether all that the cluster has done so far suits this core.
 spec fn goes_with(member: Core, cluster: Domain) -> Bool {
+  opaque
   member.can_wait_for(cluster.ledger.clock)
     and every visit in cluster.ledger.visits { member.agenda.load.permits(cluster.ladder, visit) }
     and every visit in cluster.ledger.visits {
@@ -100,6 +105,18 @@ spec fn goes_with(member: Core, cluster: Domain) -> Bool {
         or (member.plan is some(plan)
           and is_asleep_for(plan.depth, plan.asleep_at, visit, cluster.ladder))
     }
+}
+
+fn wake_core(edit member: Core, cluster: Domain) -> Stretch {
+  proved require goes_with(member, cluster)
+  claim goes_with(member, cluster)
+  claim member.agenda.load == old member.agenda.load
+    and member.agenda.end() == old member.agenda.end()
+  claim member.domain.ladder == old member.domain.ladder
+    and member.domain.policy == old member.domain.policy
+  claim before Domain.rest(chooser, _, _, _) { chooser.policy == old member.domain.policy }
+
+  member.wake(cluster)
 }
 
 fn next_to_wake(cores: [Core]) -> Size? {
@@ -134,13 +151,40 @@ spec fn Overlap.suits(self, member: Core) -> Bool {
     and @limit + plan.exit() <= plan.bounds.limit
 }
 
+// Whether each of the overlap's bounds is set by some core's plan, and so by no interrupt.
+spec fn Overlap.is_tight(self, cores: [Core], not_before: Int) -> Bool {
+  (@start == not_before or cores.any(member => member.plan?.asleep_at == @start))
+    and (@alarm == max_time or cores.any(member => member.plan?.alarm == @alarm))
+    and (@limit == max_time
+      or cores.any(
+        member => member.plan is some(plan) and @limit + plan.exit() == plan.bounds.limit
+      ))
+    and (@lightest_core == 1 << 56 or cores.any(member => member.plan?.depth == @lightest_core))
+}
+
+// Whether the core is asleep at this time, and no interrupt has come for it yet.
+spec fn sleeps_at(member: Core, time: Int) -> Bool {
+  plan = member.plan else return false
+  plan.depth != awake and plan.asleep_at <= time < min(plan.alarm, member.agenda.interrupts.next_at)
+}
+
 fn find_overlap(cores: [Core], not_before: Micros) -> Overlap? {
   claim if result is some(overlap) {
-    every member in cores { overlap.suits(member) }
+    overlap.start >= not_before
+      and overlap.is_tight(cores, not_before)
+      and every member in cores { overlap.suits(member) and sleeps_at(member, overlap.start) }
+  } else {
+    every time in not_before..max_time { cores.any(member => not sleeps_at(member, time)) }
   }
 
   var overlap = Overlap { start: not_before }
-  for member in cores {
+  for at, member in cores {
+    invariant overlap.start >= not_before and overlap.is_tight(cores, not_before)
+    invariant every seen in cores[..at] { overlap.suits(seen) }
+    invariant at == 0 or overlap.start < min(overlap.alarm, overlap.interrupt)
+    invariant overlap.interrupt == max_time
+      or cores.any(other => other.agenda.interrupts.next_at == overlap.interrupt)
+
     plan = try member.plan
     if plan.depth == awake { return none }
     overlap.start = max(overlap.start, plan.asleep_at)
@@ -173,6 +217,26 @@ fn rest_cluster(edit cluster: Domain, cores: [Core]) -> Stretch? {
   claim every member in cores { goes_with(member, cluster) }
   claim cluster.ladder == old cluster.ladder and cluster.policy == old cluster.policy
 
+  // Interrupts that are still to come don't decide whether the cluster rests, when, or in what
+  // bounds.
+  claim if result is none {
+    every time in old cluster.ledger.clock..max_time {
+      cores.any(member => not sleeps_at(member, time))
+    }
+  }
+
+  claim before Domain.rest(chooser, _, _, _) { chooser.policy == old cluster.policy }
+  claim before Domain.rest(_, plan, _, _) {
+    any overlap: Overlap {
+      overlap.is_tight(cores, old cluster.ledger.clock)
+        and every member in cores { overlap.suits(member) }
+        and plan.start == overlap.start
+        and plan.given.until_timer == overlap.alarm - overlap.start
+        and plan.given.limit == overlap.limit
+        and plan.given.lightest_core == overlap.lightest_core
+    }
+  }
+
   overlap = try find_overlap(cores, not_before: cluster.ledger.clock)
   cluster.stay_busy(overlap.start - cluster.ledger.clock)
   bounds = Bounds {
@@ -181,5 +245,6 @@ fn rest_cluster(edit cluster: Domain, cores: [Core]) -> Stretch? {
     lightest_core: overlap.lightest_core,
   }
 
+  proof plan_is_blind(cluster, bounds, overlap.interrupt)
   cluster.rest(cluster.plan(bounds, overlap.interrupt), overlap.interrupt)
 }

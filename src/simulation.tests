@@ -1,6 +1,7 @@
 import ./events { Event, Schedule, Series }
 import ./ledger { Visit }
 import ./limits { Task }
+import ./model { Trial }
 import ./samples { cluster_ladder, core_ladder, down, nap, off, retain }
 
 fn visits(place: Place, loads: List<Load>, length: Micros = 2000) -> List<Visit> {
@@ -50,4 +51,33 @@ test "after a burst, a long silence with no timers is spent in deep sleep" {
 
   last = try visits(:cluster, loads, length: 1_000_000).last()
   expect last.depth == down and last.start == settled.asleep_at
+}
+
+// Returns each choice that was made before `cutoff`, as its place, time, depth and prediction.
+fn choices_before(cutoff: Int, trial: Trial, policy: Policy) -> Set<(Place, Int, Int, Int)> {
+  var choices = Set<(Place, Int, Int, Int)>()
+  _ = run(
+    trial.chip(),
+    Workload { length: trial.end, loads: trial.loads },
+    policy,
+    (place, stretch) => {
+      visit = stretch.visit
+      if visit.start < cutoff {
+        choices.add((place, visit.start, visit.depth, stretch.predicted))
+      }
+    },
+  )
+
+  choices
+}
+
+test "an added interrupt changes no choice that was made before it came" (seed: u64, percent: u8) {
+  set_time_limit(120s)
+  trial = Trial.draw(seed, each(1, 1000))
+  at = trial.end * (Int(percent) % 100) / 100
+  var disturbed = copy trial
+  disturbed.loads[Int(percent) % trial.loads.size].interrupts.singles.push(Event { at, work: 1 })
+  for policy in Policy.all.filter(policy => policy != :foresight) {
+    expect choices_before(at, disturbed, policy) == choices_before(at, trial, policy)
+  }
 }
