@@ -53,6 +53,9 @@ pub fn Domain.stay_busy(edit self, length: Micros) { @ledger.add_busy(length) }
 
 // Plans a stretch that begins now. Only foresight looks at the time of the next interrupt.
 pub fn Domain.plan(self, bounds: Bounds, interrupt: Micros) -> Plan {
+  require @ledger.clock + bounds.until_timer <= units.max_time, @ledger.clock <= interrupt
+  claim never panics
+  claim terminates
   claim result.keeps_rules(@ladder)
   claim result.given == bounds
   claim result.start == @ledger.clock and result.bounds.limit == bounds.limit
@@ -84,13 +87,15 @@ pub fn Domain.plan(self, bounds: Bounds, interrupt: Micros) -> Plan {
 
 pub proof fn only_foresight_looks_ahead(domain: Domain, bounds: Bounds, a: Micros, b: Micros) {
   require domain.policy != :foresight, domain.ledger.clock + bounds.until_timer <= units.max_time
+  require domain.ledger.clock <= min(a, b)
   claim domain.plan(bounds, a) == domain.plan(bounds, b)
 }
 
 // Whether this is the plan that the governor would have made if no interrupt were ever to come.
 pub spec fn Domain.chose_blind(self, plan: Plan) -> Bool {
   opaque
-  @policy == :foresight or plan == @plan(plan.given, units.max_time)
+  @ledger.clock + plan.given.until_timer <= units.max_time
+    and (@policy == :foresight or plan == @plan(plan.given, units.max_time))
 }
 
 pub proof fn plan_is_blind(domain: Domain, bounds: Bounds, interrupt: Micros) {
