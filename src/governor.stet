@@ -61,6 +61,7 @@ const horizon_factor = 4
 // without the horizon, the faintest chance of such a silence would call for deep sleep mid-burst.
 pub fn choose_by_history(ladder: Ladder, bounds: Bounds, history: Predictor) -> Choice {
   claim never panics
+  claim Predictor.predict.calls.size <= 2
 
   if_quiet = cheapest(ladder, bounds, bounds.until_timer)
   horizon = horizon_factor * ladder.states[if_quiet].beats_lighter

@@ -18,9 +18,26 @@ data Bin {
   length: Micros = 0,  // a decaying mean of the stretches that were interrupted in this bin
 }
 
+// Returns how much of the chance that a stretch gets this far is lost to an interrupt here.
+fn Bin.share_of(self, still_idle: Risk) -> Int { still_idle * @risk / certain }
+
+// Steps are rounded up, so that a risk can get all the way to 0 or 1.
+fn Bin.update(edit self, length: Micros, was_interrupted_here: Bool) {
+  if was_interrupted_here {
+    @length = if @risk == 0 { length } else { @length + (length - @length) / decay }
+    @risk += (certain - @risk).ceil_div(decay)
+  } else if @length < length {
+    @risk -= @risk.ceil_div(decay)
+  }
+}
+
 type Histogram { bins: [Bin; bin_count] = [Bin {}; bin_count] }
 
 fn bin_of(length: Micros) -> Size {
+  claim result < 16
+  claim result == 0 or length >= 8 << result
+  claim result == 15 or length < 16 << result
+
   min(u64(length >> first_bin_bits).bit_width(), bin_count - 1)
 }
 
@@ -31,7 +48,7 @@ fn Histogram.expected_length(self, until_timer: Micros) -> Micros {
   for bin in @bins {
     invariant 0 <= lost <= (certain - still_idle) * until_timer
 
-    interrupted = still_idle * bin.risk / certain
+    interrupted = bin.share_of(still_idle)
     lost += interrupted * max(until_timer - bin.length, 0)
     still_idle -= interrupted
   }
@@ -39,17 +56,10 @@ fn Histogram.expected_length(self, until_timer: Micros) -> Micros {
   until_timer - lost / certain
 }
 
-// Steps are rounded up, so that a risk can get all the way to 0 or 1.
 fn Histogram.record(edit self, length: Micros, ending: Ending) {
   last = bin_of(length)
   for index in 0..bin_count {
-    edit bin = @bins[index]
-    if ending == :interrupt and index == last {
-      bin.length = if bin.risk == 0 { length } else { bin.length + (length - bin.length) / decay }
-      bin.risk += (certain - bin.risk).ceil_div(decay)
-    } else if bin.length < length {
-      bin.risk -= bin.risk.ceil_div(decay)
-    }
+    @bins[index].update(length, ending == :interrupt and index == last)
   }
 }
 
@@ -65,6 +75,9 @@ pub fn Predictor.new() -> Predictor { Predictor {} }
 // enough to choose by.
 pub fn Predictor.predict(self, until_timer: Micros) -> Micros {
   claim result <= until_timer
+
+  // It looks at 16 bins, whatever the history. test/steps.stet looks for other work that grows.
+  claim Bin.share_of.calls.size == 16
   claim terminates
   claim never allocates
   claim never panics
@@ -73,6 +86,7 @@ pub fn Predictor.predict(self, until_timer: Micros) -> Micros {
 }
 
 pub fn Predictor.learn(edit self, length: Micros, ending: Ending) {
+  claim Bin.update.calls.size == 16
   claim terminates
   claim never allocates
   claim never panics

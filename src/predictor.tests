@@ -48,3 +48,8 @@ test "it expects an answer after a timer, and quiet after the answer" {
   predictor.learn(100, :interrupt)
   expect predictor.predict(9900) == 9900
 }
+
+// A plain value owns no memory, so it has nowhere to keep a history that grows.
+fn has_fixed_size<T: Plain>(_value: T) -> Bool { true }
+
+expect has_fixed_size(Predictor())
