@@ -61,6 +61,20 @@ test "an overloaded core reports the work that it left" with scenarios {
   })
 }
 
+// The cluster and the core take 90 us to wake from their deepest states, and 6 us from their
+// lightest. At 30 us the cluster is still going down, which takes 30 us more.
+test "work is reported as left undone even if only one of the two runs left any" with scenarios {
+  with_tool(() => {
+    late = "run 2ms\ninterrupt core=0 at=1ms work=990us"
+    expect run_command("chip - -g lightest", input: late).stdout
+      .contains("Work left undone  0 us, and 80 us with foresight\n")
+
+    early = "run 2ms\ninterrupt core=0 at=30us work=1960us"
+    expect run_command("chip - -g deepest", input: early).stdout
+      .contains("Work left undone  110 us, and 0 us with foresight\n")
+  })
+}
+
 test "a failure says where it is, and has its own exit code" with scenarios {
   with_tool(() => {
     expect run_command("chip -", input: "run 1s\n\ntask core=0")

@@ -15,3 +15,12 @@ test "$(gap foresight)" -eq 0
 test "$(gap predictive)" -lt 50
 test "$(gap lightest)" -gt 500
 test "$(gap deepest)" -gt 500
+
+# Output that's lost has its own exit code, in the report and in the timeline.
+if [ -w /dev/full ]; then
+  for option in --governor=predictive --timeline; do
+    code=0
+    "$PROGRAM" "$examples/wearable.chip" "$examples/music.load" $option > /dev/full || code=$?
+    test $code -eq 3
+  done
+fi
