@@ -26,6 +26,12 @@ pub fn cheapest(ladder: Ladder, bounds: Bounds, length: Micros) -> Size {
     }
   }
 
+  claim every state in ladder.states[..result] {
+    if bounds.allows(state) {
+      ladder.states[result].costs.energy(length) < state.costs.energy(length)
+    }
+  }
+
   var best: Size = awake, least = ladder.states[awake].costs.energy(length)
   for depth in 1..ladder.states.size {
     invariant best < ladder.states.size and least == ladder.states[best].costs.energy(length)
@@ -33,6 +39,10 @@ pub fn cheapest(ladder: Ladder, bounds: Bounds, length: Micros) -> Size {
     // No allowed state so far is cheaper than the best.
     invariant every seen in ladder.states[..depth] {
       if bounds.allows(seen) { least <= seen.costs.energy(length) }
+    }
+
+    invariant every seen in ladder.states[..best] {
+      if bounds.allows(seen) { least < seen.costs.energy(length) }
     }
 
     state = ladder.states[depth]

@@ -121,10 +121,19 @@ fn wake_core(edit member: Core, cluster: Domain) -> Stretch {
 
 fn next_to_wake(cores: [Core]) -> Size? {
   claim (result is none) == every member in cores { member.plan is none }
+  claim if result is some(index) {
+    index < cores.size and cores[index].wake_at() is some(soonest) and every member in cores {
+      if member.wake_at() is some(at) { soonest <= at }
+    }
+  }
 
   var first: Size? = none, earliest = Int.max_value()
   for index, member in cores {
     invariant if first is none { earliest == Int.max_value() }
+    invariant if first is some(found) { found < cores.size and cores[found].wake_at() == earliest }
+    invariant every seen in cores[..index] {
+      if seen.wake_at() is some(at) { earliest <= at }
+    }
 
     if member.wake_at() is some(at) and at < earliest { (first, earliest) = (index, at) }
   }
