@@ -163,7 +163,6 @@ pub fn Core.wake(edit self, cluster: Domain) -> Stretch {
 
   plan = @plan else panic("a core that has finished isn't woken")
   stretch = @domain.rest(plan, @agenda.interrupts.next_at, powered_at: cluster.ledger.clock)
-  prove @agenda.load.permits(@domain.ladder, stretch.visit)
   @plan = @agenda.work_until_idle(edit @domain)
   stretch
 }

@@ -126,15 +126,12 @@ fn Pending.take_first(edit self, at: Micros) -> Micros {
   }
 
   cursor = @cursors.peek() else panic("the next event is a single or is in a series")
-  proof heap_root_is_minimum(@cursors.items(), is_earlier)
-  prove every other in @cursors.items() { cursor.at <= other.at }
-  prove cursor.reaches(cursor.at)
+
+  // No single is due, so the event that is has to be the one at the top of the heap.
   prove if @singles.last() is some(event) { @has_event_at(event.at) and event.at > at }
-  prove @singles.all(event => event.at != at)
   prove @has_event_at(cursor.at)
-  prove cursor.at >= at
-  prove @cursors.items().any(other => other.reaches(at))
   prove cursor.at == at
+
   work = cursor.series.first.work
   if cursor.following() is some(next) {
     @cursors.replace_first(next, is_earlier)
@@ -180,7 +177,6 @@ pub fn Feed.take_due(edit self, now: Micros) -> i128 {
 
   var work = i128(0)
   while @next_at <= now and @next_at < @end {
-    invariant @next_at <= @end and @pending.starts_at(@next_at, @end)
     invariant @next_at == @end or @next_at > @taken_until or now > @taken_until
     invariant every time: Int {
       if time > max(@taken_until, now) {

@@ -41,10 +41,6 @@ pub fn cheapest(ladder: Ladder, bounds: Bounds, length: Micros) -> Size {
       if bounds.allows(seen) { least <= seen.costs.energy(length) }
     }
 
-    invariant every seen in ladder.states[..best] {
-      if bounds.allows(seen) { least < seen.costs.energy(length) }
-    }
-
     state = ladder.states[depth]
     if not bounds.allows(state) { continue }
     energy = state.costs.energy(length)

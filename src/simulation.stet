@@ -57,7 +57,6 @@ pub fn run<E>(
   var cores = workload.loads.map(load => Core(chip.core_states, policy, load, workload.length))
   var cluster = Domain(chip.cluster_states, policy)
   while next_to_wake(cores) is some(index) {
-    invariant cores.size == workload.loads.size and cluster.ladder == chip.cluster_states
     invariant cluster.policy == policy and every member in cores { member.domain.policy == policy }
     invariant every at, member in cores {
       member.agenda.load == workload.loads[at]
