@@ -12,7 +12,7 @@
 3. The cluster sleeps only while every core does.
 4. For each core and for the cluster, time in all states and transitions adds up exactly to the run's length.
 5. A prediction takes a fixed number of steps, however long the history is.
-6. The governor never sees an interrupt before it comes.
+6. No governor but foresight sees an interrupt before it comes.
 
 ## Other rules
 - An entry can't be abandoned. An interrupt's work begins once its core has left its state, and work that arrives meanwhile queues behind it.

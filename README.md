@@ -50,16 +50,30 @@ A workload has one `run` line, and any number of the others, in any order:
 Cores count from 0. `limit` is the longest wakeup delay that a task allows from `at` to `until`, which default to the whole run. `work` is how long an event keeps its core busy, and `jitter` varies each gap by up to that much either way. An `interrupt` line is written like a `timer` line, but the governor can't see it coming.
 
 ## What's proved
-For every chip and workload, and all four governors:
-- No state is chosen whose wakeup delay exceeds a current task's limit. An interrupt never waits longer than that limit for its core to wake, counting the wait for the cluster.
-- No state is chosen that takes more energy than staying awake until the next timer, or that can't be entered and left by then. The core is always awake when that timer is due.
-- The cluster begins to sleep only once every core is asleep, and no core begins to wake until the cluster is back.
+The proofs begin with the chip and the workload as they were read, and end with the times that the simulator records. They cover every run that finishes, under all four governors.
+
+Of each whole run:
+- No state is chosen whose wakeup delay exceeds the limit of a task that's current during the stretch. An interrupt never waits longer than that limit for its core to wake, counting the wait for the cluster.
+- No state is chosen that takes more energy than staying awake until the workload's next timer, or that can't be entered and left by then. The core is always awake when that timer is due.
+- The cluster keeps both of those rules for the tasks and timers of every core.
+- Whenever the cluster sleeps, every core is asleep from before its entry until after its exit, and as deeply as its state needs.
 - For each core and the cluster, the time spent busy, in states and in transitions adds up exactly to the run's length.
-- Only foresight's choice depends on when the next interrupt will come.
-- A prediction always ends, can't crash, and never lies beyond the next timer.
+
+A timer or an interrupt there means any that the workload lists, or that its series give. A series without jitter has an event exactly once each period, from `at` to `until`. With jitter, each gap is proved to be within the jitter, but which gap is drawn is only tested.
+
+Of each choice:
+- Only foresight sees an interrupt before it comes. A core's limit and next timer are exactly those that its tasks and timers give, and the cluster's are those that the cores' plans give. Within them, any other governor makes the choice that it would if no interrupt were ever to come. An interrupt that comes after a stretch changes neither that stretch nor what's learned from it. That these steps add up, so that an interrupt changes no earlier choice in a whole run, is only tested.
+- Making a choice always ends and can't crash. It takes at most two predictions, and none lies beyond the next timer.
+- Predicting and learning each visit exactly 16 bins, and allocate nothing. That they do no other work that grows with the history is only tested, by timing the built code in test/steps.stet.
 
 ## What's only tested
-Reading the files, finding each core's next timer and interrupt, the predictions' values, the totals of energy and mistakes, and printing. So is that a whole run ends without tripping a run-time check. The simulator is compared with a plain model that ticks each microsecond, on random chips and workloads. That a prediction takes a fixed number of steps isn't proved: it's one loop over 16 bins.
+- Reading the files and the options, and printing the report and the timeline.
+- How long a core stays busy, and so when it next chooses, and the work that's left undone.
+- The predictions' values, and which of the allowed states each governor takes. One that never slept would keep every rule above.
+- The energies, the gap and the totals of mistakes.
+- That a whole run ends. Overflows, indexes and the ranges of times that aren't proved safe are checked as it runs, and that none of those checks fails is tested.
+
+All of that is compared with a plain model, on random chips and workloads of up to three cores, for each governor. The model ticks each microsecond in runs of up to 500 us, and skips the quiet ticks in runs of up to months. Every stretch, and every number that the report and the timeline print, has to match. It shares the library's random numbers with the program, for jitter. Refused files and the largest amounts have tests of their own, and test/large.sh audits the built program on a large trace.
 
 ## Speed
 With four cores, it makes about 6 million choices a second, alongside the foresight run. Repeating events take no extra memory in a longer run, and a trace of 5 million lines takes about 3 seconds and 300 MB. Each wakeup looks at every core, so 1,024 cores are about 25 times slower.
