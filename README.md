@@ -63,7 +63,7 @@ A timer or an interrupt there means any that the workload lists, or that its ser
 
 Of each choice:
 - Only foresight sees an interrupt before it comes. A core's limit and next timer are exactly those that its tasks and timers give, and the cluster's are those that the cores' plans give. Within them, any other governor makes the choice that it would if no interrupt were ever to come. An interrupt that comes after a stretch changes neither that stretch nor what's learned from it. That these steps add up, so that an interrupt changes no earlier choice in a whole run, is only tested.
-- Making a choice always ends and can't crash. It takes at most two predictions, and none lies beyond the next timer.
+- Making a choice always ends and can't crash. It takes at most two predictions, and the length that it expects never lies beyond the next timer.
 - Predicting and learning each visit exactly 16 bins, and allocate nothing. That they do no other work that grows with the history is only tested, by timing the built code in test/steps.stet.
 
 ## What's only tested

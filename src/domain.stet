@@ -56,6 +56,8 @@ pub fn Domain.plan(self, bounds: Bounds, interrupt: Micros) -> Plan {
   require @ledger.clock + bounds.until_timer <= units.max_time, @ledger.clock <= interrupt
   claim never panics
   claim terminates
+  claim Predictor.predict.calls.size <= 2
+  claim result.predicted <= result.bounds.until_timer
   claim result.keeps_rules(@ladder)
   claim result.given == bounds
   claim result.start == @ledger.clock and result.bounds.limit == bounds.limit

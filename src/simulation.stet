@@ -178,7 +178,7 @@ spec fn sleeps_at(member: Core, time: Int) -> Bool {
 
 fn find_overlap(cores: [Core], not_before: Micros) -> Overlap? {
   claim if result is some(overlap) {
-    overlap.start >= not_before
+    not_before <= overlap.start <= min(overlap.alarm, overlap.interrupt)
       and overlap.is_tight(cores, not_before)
       and every member in cores { overlap.suits(member) and sleeps_at(member, overlap.start) }
   } else {
