@@ -188,6 +188,8 @@ fn find_overlap(cores: [Core], not_before: Micros) -> Overlap? {
   var overlap = Overlap { start: not_before }
   for at, member in cores {
     invariant overlap.start >= not_before and overlap.is_tight(cores, not_before)
+
+    // The overlap only narrows, so it goes on suiting the cores that came before.
     invariant every seen in cores[..at] { overlap.suits(seen) }
     invariant at == 0 or overlap.start < min(overlap.alarm, overlap.interrupt)
     invariant overlap.interrupt == max_time
