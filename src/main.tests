@@ -156,6 +156,21 @@ test "a lucky late wakeup makes the gap negative" with scenarios {
   })
 }
 
+// nap is worth it for the first stretches, of 9 us, but not for the later ones of 1 or 2 us.
+test "the governor follows stretches that get a little shorter" with scenarios {
+  with_tool(() => {
+    load = """
+      run 20ms
+      task core=0 limit=10us
+      interrupt core=0 every=20us until=1ms work=10us
+      interrupt core=0 every=20us at=1ms work=18us
+      """
+    rows = run_command("chip - --timeline", input: load).stdout.lines().map(row => "{row}")
+    last_rows = rows.filter(row => row.starts_with("core 0")).last_items(800).map(row => "{row}")
+    expect last_rows.count(row => row.ends_with("\tright")) == 800
+  })
+}
+
 test "the largest and the smallest amounts give exact totals" with scenarios {
   with_tool(() => {
     most = "{Int.max_value()}uW"
