@@ -23,6 +23,14 @@ fn Bin.share_of(self, still_idle: Risk) -> Int { still_idle * @risk / certain }
 
 // Steps are rounded up, so that a risk can get all the way to 0 or 1.
 fn Bin.update(edit self, length: Micros, was_interrupted_here: Bool) {
+  // Old history fades out altogether, since no error is too small to shrink.
+  claim if was_interrupted_here {
+    has_decayed(old @length - length, @length - length)
+      and has_decayed(certain - old @risk, certain - @risk)
+  } else if old @length < length {
+    has_decayed(old @risk, @risk)
+  }
+
   if was_interrupted_here {
     @length = if @risk == 0 { length } else { @length + (length - @length) / decay }
     @risk += (certain - @risk).ceil_div(decay)
@@ -30,6 +38,9 @@ fn Bin.update(edit self, length: Micros, was_interrupted_here: Bool) {
     @risk -= @risk.ceil_div(decay)
   }
 }
+
+// Whether an error has lost at least an eighth of its size.
+spec fn has_decayed(earlier: Int, later: Int) -> Bool { 8 * later.abs() <= 7 * earlier.abs() }
 
 type Histogram { bins: [Bin; bin_count] = [Bin {}; bin_count] }
 

@@ -22,6 +22,19 @@ test "it learns a steady interrupt exactly, at any scale" {
   expect predictor.predict(units.max_time) == length
 }
 
+// It takes about 230 lessons to shrink an error of a year to nothing.
+test "it learns a steady interrupt exactly, whatever came before" (
+  history: List<(Micros, Ending)>,
+  length: Micros,
+  drift: i8,
+) {
+  var predictor = Predictor()
+  for (earlier, ending) in history { predictor.learn(earlier, ending) }
+  predictor.repeat(2, (length + drift).clamp(0, units.max_time), :interrupt)
+  predictor.repeat(240, length, :interrupt)
+  expect predictor.predict(units.max_time) == length
+}
+
 test "it forgets interrupts that have stopped" {
   var histogram = Histogram {}
   for _ in 0..1000 { histogram.record(300, :interrupt) }
