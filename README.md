@@ -6,11 +6,11 @@ An idle-loop governor, and a simulator to try it in. It predicts each idle stret
     $ tmp/doze examples/wearable.chip examples/music.load
     Governor        predictive
     Run             10.000 s
-    Energy          180.892 mJ, a mean of 18.089 mW
+    Energy          180.890 mJ, a mean of 18.089 mW
     With foresight  174.873 mJ
-    Gap             6.020 mJ (3.4%)
+    Gap             6.018 mJ (3.4%)
     Choices         9,049
-    Too deep        621 (6.9%)
+    Too deep        620 (6.9%)
     Too light       1,189 (13.1%)
 
     Core 0    break-even  visits      in state  in transit      energy  mistakes      wasted

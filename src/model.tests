@@ -103,7 +103,7 @@ fn Unit.learn(edit self, length: Int, was_interrupted: Bool) {
   for bin in @offset..@offset + 16 {
     if was_interrupted and bin == @offset + hit {
       if @risks[bin] == 0 { @lengths[bin] = length }
-      @lengths[bin] += (length - @lengths[bin]) / 8
+      @lengths[bin] = length + (@lengths[bin] - length) * 7 / 8
       @risks[bin] = 65536 - (65536 - @risks[bin]) * 7 / 8
     } else if @lengths[bin] < length {
       @risks[bin] = @risks[bin] * 7 / 8

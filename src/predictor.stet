@@ -21,7 +21,15 @@ data Bin {
 // Returns how much of the chance that a stretch gets this far is lost to an interrupt here.
 fn Bin.share_of(self, still_idle: Risk) -> Int { still_idle * @risk / certain }
 
-// Steps are rounded up, so that a risk can get all the way to 0 or 1.
+// The step is rounded up, so that a value gets all the way to a target that stays put.
+fn step_toward(value: Int, target: Int) -> Int {
+  if value <= target {
+    value + (target - value).ceil_div(decay)
+  } else {
+    value - (value - target).ceil_div(decay)
+  }
+}
+
 fn Bin.update(edit self, length: Micros, was_interrupted_here: Bool) {
   // Old history fades out altogether, since no error is too small to shrink.
   claim if was_interrupted_here {
@@ -32,10 +40,10 @@ fn Bin.update(edit self, length: Micros, was_interrupted_here: Bool) {
   }
 
   if was_interrupted_here {
-    @length = if @risk == 0 { length } else { @length + (length - @length) / decay }
-    @risk += (certain - @risk).ceil_div(decay)
+    @length = if @risk == 0 { length } else { step_toward(@length, length) }
+    @risk = step_toward(@risk, certain)
   } else if @length < length {
-    @risk -= @risk.ceil_div(decay)
+    @risk = step_toward(@risk, 0)
   }
 }
 
