@@ -29,6 +29,11 @@ test "a workload is read" {
   }
 }
 
+test "a task or a series may begin at the latest time there is" {
+  line = each("task core=0 limit=0", "timer core=0 work=0 every=1s")
+  expect refusal("run 1s\n{line} at=31536000s") == "accepted"
+}
+
 test "a mistake is refused with its reason" {
   expect refusal("") == "there's no 'run' line"
   expect refusal("run") == "expected the run's length"
