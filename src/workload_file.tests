@@ -34,6 +34,19 @@ test "a task or a series may begin at the latest time there is" {
   expect refusal("run 1s\n{line} at=31536000s") == "accepted"
 }
 
+test "times that are in range are refused only for an until= that's given and isn't later" {
+  start =
+    each("task core=0 limit=0", "timer core=0 work=0 every=1s", "interrupt core=1 work=0 every=1s")
+  times: List<Int?> = [none, 0, 1, 1_000_000, max_time - 1, max_time]
+  (at, until) = (times[each(0..times.size)], times[each(0..times.size)])
+  var line = "{start}"
+  if at is some(given) { line = "{line} at={given}us" }
+  if until is some(given) { line = "{line} until={given}us" }
+  is_empty = until is some(end) and end <= (at else 0)
+  expect refusal("run 1s\n{line}")
+    == if is_empty { "until= has to be later than at=" } else { "accepted" }
+}
+
 test "a mistake is refused with its reason" {
   expect refusal("") == "there's no 'run' line"
   expect refusal("run") == "expected the run's length"
