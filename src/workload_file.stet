@@ -46,14 +46,17 @@ fn Reader.read_core(self, edit line: Line) -> Size {
 }
 
 fn read_task(edit line: Line) -> Task {
-  task = Task {
-    limit: line.required("limit", time),
-    start: line.optional("at", time) else 0,
-    until: line.optional("until", time) else max_time,
-  }
+  limit = line.required("limit", time)
+  (start, until) = read_span(edit line)
+  Task { limit, start, until }
+}
 
-  if task.until <= task.start { fail invalid("until= has to be later than at=") }
-  task
+// Returns `at` and `until`, which default to the whole run.
+fn read_span(edit line: Line) -> (Micros, Micros) {
+  at = line.optional("at", time) else 0
+  until = line.optional("until", time) else return (at, max_time)
+  if until <= at { fail invalid("until= has to be later than at=") }
+  (at, until)
 }
 
 fn read_events(edit line: Line, edit schedule: Schedule, edit series_count: Int) {
@@ -63,23 +66,16 @@ fn read_events(edit line: Line, edit schedule: Schedule, edit series_count: Int)
     return
   }
 
-  at = line.optional("at", time) else 0
-  until = line.optional("until", time) else max_time
+  (at, until) = read_span(edit line)
   jitter = line.optional("jitter", time) else 0
   if period == 0 { fail invalid("every= has to be at least 1us") }
   if jitter >= period { fail invalid("jitter= has to be less than every=") }
-  if until <= at { fail invalid("until= has to be later than at=") }
 
   // Each series has its own seed, so that two alike don't jitter in step.
-  schedule.series.push(Series {
-    first: Event { at, work },
-    period,
-    until,
-    jitter,
-    seed: series_count,
-  })
-
+  seed = series_count
   series_count += 1
+  if at == max_time { return }  // Every run has ended by then.
+  schedule.series.push(Series { first: Event { at, work }, period, until, jitter, seed })
 }
 
 pub fn Reader.finish(take self) -> Workload {
