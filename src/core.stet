@@ -156,6 +156,11 @@ pub fn Core.wake(edit self, cluster: Domain) -> Stretch {
     and result.visit.asleep_at == plan.asleep_at
   claim result.visit.leave_at >= cluster.ledger.clock
 
+  // It's woken by its plan's alarm or a real interrupt, and never ahead of one.
+  claim before Domain.rest(_, followed, interrupt, _) {
+    old @plan == followed and interrupt == old @agenda.interrupts.next_at
+  }
+
   claim @can_wait_for(cluster.ledger.clock)
   claim @agenda.end() == old @agenda.end() and @agenda.load == old @agenda.load
   claim @domain.ladder == old @domain.ladder and @domain.policy == old @domain.policy

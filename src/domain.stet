@@ -114,6 +114,9 @@ pub fn Domain.rest(edit self, plan: Plan, interrupt: Micros, powered_at: Micros 
   proved require plan.can_wait_for(powered_at, interrupt)
   proved require @chose_blind(plan)
 
+  // No exit begins early to meet an interrupt that hasn't come yet.
+  claim result.visit.leave_at >= min(plan.alarm, interrupt)
+
   claim result.visit.ready_at <= plan.timer()
   claim result.visit.ready_at - interrupt <= plan.bounds.limit
   claim result.visit.leave_at >= powered_at and result.visit.asleep_at == plan.asleep_at

@@ -176,10 +176,17 @@ spec fn sleeps_at(member: Core, time: Int) -> Bool {
   plan.depth != awake and plan.asleep_at <= time < min(plan.alarm, member.agenda.interrupts.next_at)
 }
 
+// Whether this is the soonest of the cores' next interrupts.
+spec fn is_next_interrupt(cores: [Core], time: Int) -> Bool {
+  (time == max_time or cores.any(member => member.agenda.interrupts.next_at == time))
+    and every member in cores { time <= member.agenda.interrupts.next_at }
+}
+
 fn find_overlap(cores: [Core], not_before: Micros) -> Overlap? {
   claim if result is some(overlap) {
     not_before <= overlap.start <= min(overlap.alarm, overlap.interrupt)
       and overlap.is_tight(cores, not_before)
+      and is_next_interrupt(cores, overlap.interrupt)
       and every member in cores { overlap.suits(member) and sleeps_at(member, overlap.start) }
   } else {
     every time in not_before..max_time { cores.any(member => not sleeps_at(member, time)) }
@@ -246,6 +253,9 @@ fn rest_cluster(edit cluster: Domain, cores: [Core]) -> Stretch? {
         and plan.given.lightest_core == overlap.lightest_core
     }
   }
+
+  // The cluster is woken by a real interrupt, and never ahead of one.
+  claim before Domain.rest(_, _, interrupt, _) { is_next_interrupt(cores, interrupt) }
 
   overlap = try find_overlap(cores, not_before: cluster.ledger.clock)
   cluster.stay_busy(overlap.start - cluster.ledger.clock)
