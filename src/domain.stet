@@ -53,7 +53,7 @@ pub fn Domain.stay_busy(edit self, length: Micros) { @ledger.add_busy(length) }
 
 // Plans a stretch that begins now. Only foresight looks at the time of the next interrupt.
 pub fn Domain.plan(self, bounds: Bounds, interrupt: Micros) -> Plan {
-  require @ledger.clock + bounds.until_timer <= units.max_time, @ledger.clock <= interrupt
+  proved require @ledger.clock + bounds.until_timer <= units.max_time, @ledger.clock <= interrupt
   claim never panics
   claim terminates
   claim Predictor.predict.calls.size <= 2
