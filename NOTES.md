@@ -1,21 +1,22 @@
 # Notes
 
 ## Open questions about the spec
+- **Should a core's choice, or at least foresight's, count what the cluster would save?** Taken as no. Foresight knows the exact length of each idle stretch as it begins, keeps the same rules, and doesn't plan across stretches or cores. So it isn't a lower bound, and can be far from one. Give examples/wearable.chip `cluster awake=200mW` and only the state `cluster-state off power=300uW entry=40us exit=60us transition=25uJ needs=off`, and give core 0 100 us of work every 10 ms. The predictive governor then draws 205 mW with no gap and no mistakes, while `deepest` draws 19 mW. The alternative is for the last core to rest to choose its own state and the cluster's together, which changes what a mistake is too.
 - **What is a state's wakeup delay?** Taken as its entry time plus its exit time, since an interrupt can come just after an entry has begun. Under a sleeping cluster, it's the cluster's entry and exit plus the core's exit.
 - **What does a state break even against?** Taken as staying awake and idle. The time is worked out from the state's costs, and is never less than its entry plus its exit.
-- **What does perfect foresight know?** Taken as the exact length of each idle stretch as it begins. It keeps the same rules, and doesn't plan across stretches or cores. So it isn't a strict lower bound, and a lucky governor can have a negative gap.
+- **What is a mistake measured over?** Taken as the one stretch, priced as if the exit had ended just as the interrupt came. A late exit also shortens the next stretch, which isn't counted. So `wasted` isn't what the run would have saved, most of all for stretches that are shorter than a state's wakeup delay. The energies and the gap do count it.
 - **How large can a chip or a run be?** The spec doesn't say. There's one cluster of up to 1,024 cores that are all alike, and times go up to 365 days, which keeps every total exact.
 
 ## Rules that must always hold
 1. No state is chosen whose wakeup delay exceeds a current task's limit, so sleep never keeps a task waiting longer than it allows.
-2. No state is chosen whose break-even time lies beyond the next timer, and sleep never makes a timer late.
+2. No state is chosen whose break-even time lies beyond the next timer, and a core is never asleep or in transition when its timer is due.
 3. The cluster sleeps only while every core does.
 4. For each core and for the cluster, time in all states and transitions adds up exactly to the run's length.
 5. A prediction takes a fixed number of steps, however long the history is.
 6. No governor but foresight sees an interrupt before it comes.
 
 ## Other rules
-- An entry can't be abandoned. An interrupt's work begins once its core has left its state, and work that arrives meanwhile queues behind it.
+- An entry can't be abandoned. An interrupt's work begins once its core has left its state, and work that arrives meanwhile queues behind it, even a timer's.
 - An exit begins early enough to end just as the next timer is due. The cluster's next timer is the first such exit among its cores.
 - A task's start, the end of the task with the tightest limit, and the end of the run all count as timers. So every run ends with everything awake.
 - `until` and the run's end are exclusive, and events from the run's end on don't happen. Work that doesn't fit in the run is reported as left undone.

@@ -21,12 +21,14 @@ An idle-loop governor, and a simulator to try it in. It predicts each idle stret
       off       1,002 us     210  9,788,952 us   84,000 us   10.429 mJ        10  413.340 uJ
     ...
 
-- `--governor lightest` or `deepest` shows what a kernel loses by always sleeping that way (245% and 73% more than foresight here), and `--governor foresight` shows the ideal's own tables.
+- `--governor lightest` or `deepest` shows what a kernel loses by always sleeping that way (245% and 73% more than foresight here), and `--governor foresight` shows foresight's own tables.
 - `--timeline` lists every idle stretch in place of the report, as tab-separated microseconds, with its predicted and actual length.
 - A workload of `-` is read from standard input.
 - The exit code is 1 for a mistake in a file, 2 for a wrong option or a file that can't be read, and 3 if output was lost.
 
-A choice is *too deep* or *too light* if another allowed state would have taken less energy over that stretch, and *wasted* is the difference. The *gap* comes from a second whole run, so it also counts knock-on effects, such as a lightly sleeping core that keeps the cluster up.
+A choice is *too deep* or *too light* if another allowed state would have taken less energy over that stretch, and *wasted* is the difference. The *gap* comes from a second whole run, so it also counts knock-on effects, such as a mistaken light sleep that keeps the cluster up.
+
+Foresight knows how long each stretch will last, but it isn't the least energy possible. Like the predictive governor, it takes the state that's cheapest for the core alone, even if a deeper one would let the cluster sleep. So a gap of zero doesn't mean that nothing can be saved, and a gap can be far below zero. If a cluster's state has `needs`, compare with `--governor deepest` too.
 
 ## The files
 `#` begins a comment, and fields come in any order. Times are in `us`, `ms` or `s`, powers in `uW`, `mW` or `W`, and energies in `pJ`, `nJ`, `uJ`, `mJ` or `J`. A decimal such as `1.5ms` has to be a whole number of the smallest unit. A chip has up to 1,024 cores, and no time is over 365 days.

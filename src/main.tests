@@ -158,6 +158,26 @@ test "a lucky late wakeup makes the gap negative" with scenarios {
   })
 }
 
+// NOTES.md asks the owner about this. The core takes 50 nJ in nap and 60 nJ in off, so it naps, and
+// that keeps the cluster up for 1,000 nJ.
+test "even foresight won't pay more for a core so that the cluster can sleep" with scenarios {
+  with_tool(() => {
+    write_file(
+      "chip",
+      """
+        cores 1 busy=0 awake=100uW
+        core-state nap power=50uW entry=0 exit=0 transition=0
+        core-state off power=0 entry=0 exit=0 transition=60nJ
+        cluster awake=1mW
+        cluster-state down power=0 entry=0 exit=0 transition=0 needs=off
+        """,
+    )
+    expect run_command("chip -", input: "run 1ms").stdout.contains(" 0 pJ (0.0%)\n")
+    expect run_command("chip - -g deepest", input: "run 1ms").stdout
+      .contains(" -990.000 nJ (-94.3%)\n")
+  })
+}
+
 // nap is worth it for the first stretches, of 9 us, but not for the later ones of 1 or 2 us.
 test "the governor follows stretches that get a little shorter" with scenarios {
   with_tool(() => {
