@@ -24,7 +24,7 @@ An idle-loop governor, and a simulator to try it in. It predicts each idle stret
 - `--governor lightest` or `deepest` shows what a kernel loses by always sleeping that way (245% and 73% more than foresight here), and `--governor foresight` shows foresight's own tables.
 - `--timeline` lists every idle stretch in place of the report, as tab-separated microseconds, with its predicted and actual length.
 - A workload of `-` is read from standard input.
-- The exit code is 1 for a mistake in a file, 2 for a wrong option or a file that can't be read, and 3 if output was lost.
+- The exit code is 1 for a mistake in a file, 2 for a wrong option or a file that can't be read, and 3 if output was lost. A closed pipe, as with `| head`, ends it quietly with 141.
 
 A choice is *too deep* or *too light* if another allowed state would have taken less energy over that stretch, and *wasted* is the difference. The *gap* comes from a second whole run, so it also counts knock-on effects, such as a mistaken light sleep that keeps the cluster up.
 

@@ -24,3 +24,12 @@ if [ -w /dev/full ]; then
     test $code -eq 3
   done
 fi
+
+# A reader that stops early ends the tool quietly. The timeline is far longer than a pipe holds.
+{
+  code=0
+  "$PROGRAM" "$examples/wearable.chip" "$examples/music.load" --timeline 2> errors || code=$?
+  echo $code > code
+} | head -n 1
+test "$(cat code)" -eq 141
+test ! -s errors
