@@ -66,7 +66,7 @@ A timer or an interrupt there means any that the workload lists, or that its ser
 Of each choice:
 - Only foresight sees an interrupt before it comes. A core's limit and next timer are exactly those that its tasks and timers give, and the cluster's are those that the cores' plans give. Within them, any other governor makes the choice that it would if no interrupt were ever to come. No exit, by a core or the cluster, begins until its planned time or until an interrupt has really come. An interrupt that comes after a stretch changes neither that stretch nor what's learned from it. That these steps add up, so that an interrupt changes no earlier choice in a whole run, is only tested.
 - Making a choice always ends and can't crash. It takes at most two predictions, and the length that it expects never lies beyond the next timer.
-- Each lesson takes at least an eighth off the error of a bin that it's given to. Which bins get it, and so that a steady interrupt is learned exactly, is only tested.
+- A bin's old history fades. An interrupt in it brings its length and its risk at least an eighth closer to what was seen, and a stretch that outlasts it takes at least an eighth off its risk. That each stretch goes to the right bin, and that a steady interrupt is learned exactly, is only tested.
 - Predicting and learning each visit exactly 16 bins, and allocate nothing. That they do no other work that grows with the history is only tested, by timing the built code in test/steps.stet.
 
 ## What's only tested
