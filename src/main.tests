@@ -16,6 +16,21 @@ fn with_tool(scene: fn()) {
   scenarios.run(main, autostart: false, files: [("chip", chip_text), ("load", load_text)], scene)
 }
 
+const small_chip = """
+  cores 1 busy=120mW awake=45mW
+  core-state gate power=12mW entry=1us exit=1us transition=90nJ
+  core-state retain power=3mW entry=20us exit=40us transition=5uJ
+  cluster awake=20mW
+  cluster-state retain power=5mW entry=30us exit=50us transition=3uJ
+  """
+
+// Returns the rows under the timeline's heading, with spaces for tabs.
+fn timeline_rows(command: Str, input: Str) -> List<Text> {
+  ending = run_command(command, input: input)
+  expect ending.exit_code == 0 and ending.stderr == ""
+  ending.stdout.lines()[1..].map(row => row.replace("\t", " "))
+}
+
 // Worked by hand, in picojoules. Core 0 takes 20,000 + 9,500 + 18,500 under either governor.
 // The interrupt catches core 1 off and the cluster down. The cluster is back at 260 us and the core
 // at 290 us, so they take 11,900 + 2,000 + 26,000, and 2 * 12,000 + 210 * 60.
@@ -86,6 +101,20 @@ test "a failure says where it is, and has its own exit code" with scenarios {
     expect run_command("x load")
       == CommandResult { exit_code: 2, stderr: "doze: \"x\": no such file or folder\n" }
     expect run_command("chip load --governor psychic").exit_code == 2
+  })
+}
+
+test "a line may have 4,096 bytes before its newline, and no more" with scenarios {
+  with_tool(() => {
+    write_file("load", "run 1ms\n{"#".repeat(4097)}\n")
+    expect run_command("chip load")
+      == CommandResult { exit_code: 1, stderr: "doze: load:2: the line is over 4,096 bytes\n" }
+
+    write_file("chip", small_chip)
+    expect timeline_rows("chip - --timeline", input: "run 1ms\n{"#".repeat(4096)}\n") == [
+      "cluster retain 20 50 910 960 940 940 right",
+      "core 0 retain 0 20 960 1000 1000 1000 right",
+    ]
   })
 }
 
