@@ -1,6 +1,6 @@
 // These tests run the real main on a simulated machine.
 import random
-import server/scenarios { CommandResult, run_command, write_file }
+import server/scenarios { CommandResult, run_command, start_command, write_file }
 import ./model { Trial }
 import ./samples { chip_text }
 import ./transcript
@@ -115,6 +115,37 @@ test "a line may have 4,096 bytes before its newline, and no more" with scenario
       "cluster retain 20 50 910 960 940 940 right",
       "core 0 retain 0 20 960 1000 1000 1000 right",
     ]
+  })
+}
+
+// One line is padded to about the limit, with blanks or a comment.
+test "any line of any input is refused just if it's too long" (seed: u64) with scenarios {
+  set_time_limit(120s)
+  var rng = random.new(seed)
+  name = each("chip", "load", "-")
+  var lines = (if name == "chip" { chip_text } else { load_text }).lines().map(line => "{line}")
+  if rng.chance(0.5) { lines[0] = "\u{feff}{lines[0]}" }
+  index = rng.below(lines.size)
+  size = if rng.chance(0.8) { rng.between(4093, 4100) } else { rng.between(100, 70_000) }
+  ending = if rng.chance(0.5) { "\r" } else { "" }
+  padding = (if rng.chance(0.5) { " " } else { "#" }).repeat(size - lines[index].size - ending.size)
+  lines[index].add("{padding}{ending}")
+  text = lines.join("\n") + if rng.chance(0.5) { "\n" } else { "" }
+  with_tool(() => {
+    unpadded = run_command("chip load")
+    if name != "-" { write_file(name, text) }
+    complaint = "doze: {name}:{index + 1}: the line is over 4,096 bytes\n"
+    expect run_command(if name == "-" { "chip -" } else { "chip load" }, input: text)
+      == if size > 4096 { CommandResult { exit_code: 1, stderr: complaint } } else { unpadded }
+  })
+}
+
+test "a line that never ends is refused without waiting for more" with scenarios {
+  with_tool(() => {
+    tool = start_command("chip -")
+    tool.type_text("run 1ms\n{each("\u{0}", " ", "#").repeat(4098)}")
+    expect tool.wait_for_exit(1s) == 1
+    expect tool.stderr() == "doze: -:2: the line is over 4,096 bytes\n"
   })
 }
 
