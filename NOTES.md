@@ -25,3 +25,4 @@
 - Of two states that would take equal energy, the lighter is chosen, and neither is a mistake.
 - Jitter is the same in every run and for every governor. It depends on the order of the `every=` lines.
 - A percentage is left out when it would be a share of zero.
+- A line's 4,096 bytes count all that comes before its line feed, even a carriage return or a byte-order mark. A last line with no newline has the same limit.

@@ -31,7 +31,7 @@ A choice is *too deep* or *too light* if another allowed state would have taken 
 Foresight knows how long each stretch will last, but it isn't the least energy possible. Like the predictive governor, it takes the state that's cheapest for the core alone, even if a deeper one would let the cluster sleep. So a gap of zero doesn't mean that nothing can be saved, and a gap can be far below zero. If a cluster's state has `needs`, compare with `--governor deepest` too.
 
 ## The files
-`#` begins a comment, and fields come in any order. Times are in `us`, `ms` or `s`, powers in `uW`, `mW` or `W`, and energies in `pJ`, `nJ`, `uJ`, `mJ` or `J`. A decimal such as `1.5ms` has to be a whole number of the smallest unit. A chip has up to 1,024 cores, and no time is over 365 days.
+`#` begins a comment, and fields come in any order. Times are in `us`, `ms` or `s`, powers in `uW`, `mW` or `W`, and energies in `pJ`, `nJ`, `uJ`, `mJ` or `J`. A decimal such as `1.5ms` has to be a whole number of the smallest unit. A chip has up to 1,024 cores, no time is over 365 days, and a line has up to 4,096 bytes before its newline, comments included.
 
 A chip lists its states from lightest to deepest, each drawing less power than the last:
 

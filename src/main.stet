@@ -23,13 +23,28 @@ Options is cli.Cli {
   chip as "CHIP", workload as "WORKLOAD", governor as "-g --governor"
 }
 
+const max_line_bytes = 4096  // before the newline
+const byte_order_mark = "\u{feff}"
+
 // Passes on each line, and adds the file's name and the line's number to any complaint.
 fn read_lines(name: Str, path: Path?, add_line: fn([u8]) fails Invalid) {
-  var number = 0
-  io.reader_or_stdin(path).each_line(line => {
+  var input = io.reader_or_stdin(path), number = 1
+  _ = input.fill(byte_order_mark.size)
+  has_mark = input.buffered().starts_with(byte_order_mark)
+  too_long = "the line is over {max_line_bytes.with_commas()} bytes"
+  input.each_line(max_line_bytes + 1, line => {
+    // The reader leaves room for a newline, which the last line may lack, and drops any mark.
+    dropped = if has_mark and number == 1 { byte_order_mark.size } else { 0 }
+    if dropped + line.size > max_line_bytes { fail invalid(too_long) }
+    add_line(line)
     number += 1
-    add_line(line) catch e { fail invalid("{name}:{number}: {e.message}") }
-  })
+  }) catch e {
+    match e {
+      Invalid(problem) => fail invalid("{name}:{number}: {problem.message}")
+      io.Error { reason: :too_large, .. } => fail invalid("{name}:{number}: {too_long}")
+      io.Error(other) => fail other
+    }
+  }
 }
 
 fn read_chip(file: cli.File) -> (Chip, Size) {

@@ -140,6 +140,13 @@ test "any line of any input is refused just if it's too long" (seed: u64) with s
   })
 }
 
+test "a byte-order mark counts in a file that has no newline" with scenarios {
+  with_tool(() => {
+    (size, exit_code) = each((4093, 0), (4094, 1))
+    expect run_command("chip -", input: "\u{feff}{"run 1ms".pad_end(size)}").exit_code == exit_code
+  })
+}
+
 test "a line that never ends is refused without waiting for more" with scenarios {
   with_tool(() => {
     tool = start_command("chip -")
