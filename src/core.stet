@@ -41,9 +41,9 @@ pub spec fn Load.waits_at_most(self, limit: Int, visit: Visit) -> Bool {
   }
 }
 
-// Between calls a core is idle, or else has reached the end of the run and has no plan.
+// Between calls a core is idle. It has no plan until it has chosen, or at the end of the run.
 pub type Core { pub readonly domain: Domain, pub readonly plan: Plan?, pub readonly agenda: Agenda }
-  claim if @plan is none { @domain.ledger.clock == @agenda.end() }
+  claim if @plan is none { @agenda.is_clear_at(@domain.ledger.clock) }
   claim if @plan is some(plan) {
     plan.start == @domain.ledger.clock and plan.keeps_rules(@domain.ladder) and @agenda.allows(plan)
   }
@@ -66,6 +66,15 @@ pub type Agenda {
 
 pub fn Agenda.end(self) -> Micros { @timers.end }
 
+// Whether the run ends at this time, or all the work that has come by then is done.
+pub spec fn Agenda.is_clear_at(self, now: Int) -> Bool {
+  now == @end()
+    or (@timers.taken_until == now
+      and now < @timers.next_at
+      and @interrupts.taken_until == now
+      and now < @interrupts.next_at)
+}
+
 // Whether a plan was made for the real next timer, and for every task that's current until then.
 pub spec fn Agenda.allows(self, plan: Plan) -> Bool {
   plan.start < plan.timer() <= @timers.next_at
@@ -84,17 +93,11 @@ pub spec fn Agenda.gives(self, bounds: Bounds, start: Int) -> Bool {
   }
 }
 
-// Works until nothing is due, and plans the stretch that follows. Returns none at the run's end.
-fn Agenda.work_until_idle(edit self, edit domain: Domain) -> Plan? {
+// Works until nothing is due, or the run ends.
+fn Agenda.work_until_idle(edit self, edit domain: Domain) {
   proved require @timers.taken_until <= domain.ledger.clock,
     @interrupts.taken_until <= domain.ledger.clock
-  claim if result is some(plan) {
-    plan.start == domain.ledger.clock and plan.keeps_rules(domain.ladder) and @allows(plan)
-  } else {
-    domain.ledger.clock == @end()
-  }
-
-  claim if result is some(plan) { domain.chose_blind(plan) and @gives(plan.given, plan.start) }
+  claim @is_clear_at(domain.ledger.clock)
   claim domain.ledger.clock >= old domain.ledger.clock
     and domain.ledger.visits == old domain.ledger.visits
   claim domain.ladder == old domain.ladder and domain.policy == old domain.policy
@@ -105,17 +108,9 @@ fn Agenda.work_until_idle(edit self, edit domain: Domain) -> Plan? {
     work = @timers.take_due(now) + @interrupts.take_due(now)
     done = Int(min(work, i128(@end() - now)))
     @unfinished += work - done
-    if now == @end() { return none }
-    if done == 0 { break }
+    if done == 0 { return }
     domain.stay_busy(done)
   }
-
-  // A change of limit counts as a timer, so that a task never starts on a core that's asleep.
-  start = domain.ledger.clock
-  window = @limits.advance(start)
-  bounds = Bounds { until_timer: min(@timers.next_at, window.until) - start, limit: window.limit }
-  proof plan_is_blind(domain, bounds, @interrupts.next_at)
-  domain.plan(bounds, @interrupts.next_at)
 }
 
 pub fn Core.new(ladder: Ladder, policy: Policy, load: Load, end: Micros) -> Core {
@@ -130,14 +125,33 @@ pub fn Core.new(ladder: Ladder, policy: Policy, load: Load, end: Micros) -> Core
     load: proof_only(load),
   }
 
-  plan = agenda.work_until_idle(edit domain)
-  Core { domain, plan, agenda }
+  agenda.work_until_idle(edit domain)
+  Core { domain, plan: none, agenda }
 }
 
-// When the core will next be asked to wake, by its alarm or an interrupt.
-pub fn Core.wake_at(self) -> Micros? { min((try @plan).alarm, @agenda.interrupts.next_at) }
+// When the core will next choose, or be asked to wake by its alarm or an interrupt. It's none once
+// the core has finished.
+pub fn Core.turn_at(self) -> Micros? {
+  if @plan is some(plan) { return min(plan.alarm, @agenda.interrupts.next_at) }
+  if @domain.ledger.clock == @agenda.end() { none } else { @domain.ledger.clock }
+}
 
-// Ends the idle stretch, and runs until the next one. The cluster's clock says when it came back
+// Plans the idle stretch that begins now.
+pub fn Core.choose(edit self) {
+  proved require @plan is none, @turn_at() is not none
+  claim @plan is not none and @domain == old @domain
+  claim @agenda.end() == old @agenda.end() and @agenda.load == old @agenda.load
+
+  // A change of limit counts as a timer, so that a task never starts on a core that's asleep.
+  start = @domain.ledger.clock
+  window = @agenda.limits.advance(start)
+  until_timer = min(@agenda.timers.next_at, window.until) - start
+  bounds = Bounds { until_timer, limit: window.limit }
+  proof plan_is_blind(@domain, bounds, @agenda.interrupts.next_at)
+  @plan = @domain.plan(bounds, @agenda.interrupts.next_at)
+}
+
+// Ends the idle stretch, and works until the next one. The cluster's clock says when it came back
 // from its latest rest.
 pub fn Core.wake(edit self, cluster: Domain) -> Stretch {
   proved require @can_wait_for(cluster.ledger.clock)
@@ -166,13 +180,14 @@ pub fn Core.wake(edit self, cluster: Domain) -> Stretch {
   claim @domain.ladder == old @domain.ladder and @domain.policy == old @domain.policy
   claim @domain.ledger.visits == old @domain.ledger.visits + [result.visit]
 
-  plan = @plan else panic("a core that has finished isn't woken")
+  plan = @plan else panic("a core that has no plan isn't woken")
   stretch = @domain.rest(plan, @agenda.interrupts.next_at, powered_at: cluster.ledger.clock)
-  @plan = @agenda.work_until_idle(edit @domain)
+  @plan = none
+  @agenda.work_until_idle(edit @domain)
   stretch
 }
 
 pub spec fn Core.can_wait_for(self, powered_at: Int) -> Bool {
-  plan = @plan else return true
+  plan = @plan else return powered_at <= @domain.ledger.clock
   plan.can_wait_for(powered_at, @agenda.interrupts.next_at)
 }

@@ -1,8 +1,9 @@
-// Runs a workload on a cluster of cores, jumping from one wakeup to the next.
+// Runs a workload on a cluster of cores, jumping from one choice or wakeup to the next.
 //
-// Cores affect each other only through the cluster's sleep, and the cluster can't sleep while one
-// of them works. So a core that wakes runs straight on to its next idle stretch, and between steps
-// every core has a plan. If those plans overlap, the overlap is an idle stretch of the cluster.
+// The cluster can't sleep while a core works, so a core that wakes runs straight on to its next
+// idle stretch. There it waits for its turn to choose, since the other cores may wake or choose
+// first. If every core has a plan and those plans overlap, the overlap is an idle stretch of the
+// cluster.
 import ./core { Core, Load }
 import ./domain { Domain, Policy, Stretch, plan_is_blind }
 import ./governor { Bounds }
@@ -56,7 +57,7 @@ pub fn run<E>(
 
   var cores = workload.loads.map(load => Core(chip.core_states, policy, load, workload.length))
   var cluster = Domain(chip.cluster_states, policy)
-  while next_to_wake(cores) is some(index) {
+  while next_turn(cores) is some(index) {
     invariant cluster.policy == policy and every member in cores { member.domain.policy == policy }
     invariant every at, member in cores {
       member.agenda.load == workload.loads[at]
@@ -65,6 +66,11 @@ pub fn run<E>(
     }
 
     invariant every member in cores { goes_with(member, cluster) }
+
+    if cores[index].plan is none {
+      cores[index].choose()
+      continue
+    }
 
     // The cluster may wake to choose again, so it can have several stretches in a row.
     while rest_cluster(edit cluster, cores) is some(stretch) { observe(:cluster, stretch) }
@@ -118,23 +124,24 @@ fn wake_core(edit member: Core, cluster: Domain) -> Stretch {
   member.wake(cluster)
 }
 
-fn next_to_wake(cores: [Core]) -> Size? {
-  claim (result is none) == every member in cores { member.plan is none }
+// Cores whose turns come in the same microsecond take them in order of number.
+fn next_turn(cores: [Core]) -> Size? {
+  claim (result is none) == every member in cores { member.turn_at() is none }
   claim if result is some(index) {
-    index < cores.size and cores[index].wake_at() is some(soonest) and every member in cores {
-      if member.wake_at() is some(at) { soonest <= at }
+    index < cores.size and cores[index].turn_at() is some(soonest) and every member in cores {
+      if member.turn_at() is some(at) { soonest <= at }
     }
   }
 
   var first: Size? = none, earliest = Int.max_value()
   for index, member in cores {
     invariant if first is none { earliest == Int.max_value() }
-    invariant if first is some(found) { found < cores.size and cores[found].wake_at() == earliest }
+    invariant if first is some(found) { found < cores.size and cores[found].turn_at() == earliest }
     invariant every seen in cores[..index] {
-      if seen.wake_at() is some(at) { earliest <= at }
+      if seen.turn_at() is some(at) { earliest <= at }
     }
 
-    if member.wake_at() is some(at) and at < earliest { (first, earliest) = (index, at) }
+    if member.turn_at() is some(at) and at < earliest { (first, earliest) = (index, at) }
   }
 
   first
