@@ -17,6 +17,9 @@ pub data Rung { costs: Costs, needs: Int = 0 }
 pub data Arrival { at: Int, work: Int, is_timer: Bool }
 pub type Phase = busy | entering | resting | leaving
 
+// What a core has planned, or might. `spare` is what its exit leaves of its limit.
+pub data Sleep { depth: Int, asleep_at: Int, leave_at: Int, spare: Int }
+
 // A core, or the cluster.
 pub data Unit {
   rungs: List<Rung>,
@@ -34,6 +37,11 @@ pub data Unit {
   allowed: List<Int> = [],
   depth: Int = 0,
   predicted: Int = 0,
+
+  // What a core knew of the rest of the chip when it chose.
+  cluster_rungs: List<Rung> = [],
+  core_count: Int = 1,
+  sleepers: List<Sleep> = [],
 
   // Both histograms, one after the other, and where the current one begins.
   risks: List<Int> = List.filled(32, 0),
@@ -84,7 +92,41 @@ fn Unit.beats_lighter(self, depth: Int) -> Int {
   length
 }
 
-fn Unit.best(self, length: Int) -> Int { @allowed.sorted_by(depth => @energy(depth, length))[0] }
+fn Unit.sleep_in(self, depth: Int) -> Sleep {
+  costs = @rungs[depth].costs
+  Sleep {
+    depth,
+    asleep_at: @start + costs.entry,
+    leave_at: @timer - costs.exit,
+    spare: @limit - costs.exit,
+  }
+}
+
+// The most that the cluster would save by `until`, if these were the only cores.
+fn Unit.saving(self, sleeps: [Sleep], until: Int) -> Int {
+  begins = sleeps.map(sleep => sleep.asleep_at).max() else panic("the core itself is one")
+  first_exit = least(sleeps.map(sleep => sleep.leave_at))
+  span = min(first_exit, until) - begins
+  if span <= 0 { return 0 }
+  var cluster = Unit(@cluster_rungs)
+  cluster.limit = least(sleeps.map(sleep => sleep.spare))
+  cluster.find_allowed(first_exit - begins, least(sleeps.map(sleep => sleep.depth)))
+  cluster.energy(0, span) - cluster.energy(cluster.cheapest(span), span)
+}
+
+fn Unit.price(self, depth: Int, length: Int) -> Int {
+  if depth == 0 or @cluster_rungs.is_empty() { return @energy(depth, length) }
+  own = @sleep_in(depth)
+  together = @saving(@sleepers + [own], @start + length) / (@core_count - @sleepers.size)
+  alone = @saving([own], @start + length) / @core_count
+  @energy(depth, length) - max(together, alone)
+}
+
+fn Unit.cheapest(self, length: Int) -> Int {
+  @allowed.sorted_by(depth => @energy(depth, length))[0]
+}
+
+fn Unit.best(self, length: Int) -> Int { @allowed.sorted_by(depth => @price(depth, length))[0] }
 
 fn Unit.predict(self, room: Int) -> Int {
   var left = 65536, total = 0
@@ -126,14 +168,14 @@ fn Unit.find_allowed(edit self, room: Int, lightest_core: Int) {
 fn Unit.go_idle(edit self, now: Int, policy: Policy, lightest_core: Int) {
   room = @timer - now
   @find_allowed(room, lightest_core)
-  if_quiet = @best(room)
+  if_quiet = @cheapest(room)
   horizon = min(room, 4 * @beats_lighter(if_quiet))
   @depth = match policy {
     :predictive => {
       near = @allowed.filter(depth => @break_even(depth) <= horizon)
       near.sorted_by(depth => @energy(depth, @predict(horizon)))[0]
     }
-    :foresight => @best(min(@timer, @interrupt) - now)
+    :foresight => @cheapest(min(@timer, @interrupt) - now)
     :lightest => @allowed.get(1) else 0
     :deepest => @allowed[@allowed.size - 1]
   }
@@ -149,7 +191,10 @@ fn Unit.go_idle(edit self, now: Int, policy: Policy, lightest_core: Int) {
     :lightest | :deepest => room
   }
 
-  (@start, @phase, @phase_ends) = (now, :entering, now + @costs().entry)
+  @start = now
+  is_core = not @cluster_rungs.is_empty()
+  if is_core and policy is :predictive | :foresight { @depth = @best(@predicted) }
+  (@phase, @phase_ends) = (:entering, now + @costs().entry)
 }
 
 // Makes the changes of phase that are due now.
@@ -163,7 +208,7 @@ fn Unit.advance(edit self, now: Int, has_power: Bool) {
   @phase = :busy
   length = min(@timer, @interrupt) - @start
   best = @best(length)
-  wasted = @energy(@depth, length) - @energy(best, length)
+  wasted = @price(@depth, length) - @price(best, length)
   @idle_energy[@depth] += @costs().transition
   @usages[@depth].visits += 1
   @usages[@depth].wasted += wasted
@@ -234,15 +279,31 @@ fn Unit.look_ahead(edit self, now: Int, end: Int) {
 
 fn Unit.is_asleep(self) -> Bool { @phase == :resting and @depth > 0 }
 
+fn Unit.is_sleeper(self, now: Int) -> Bool {
+  @phase is :entering | :resting
+    and @depth > 0
+    and now < @interrupt
+    and now + @costs().exit < @timer
+}
+
 // Makes every change that's due now.
 fn step(edit cores: [Unit], edit cluster: Unit, now: Int, end: Int, policy: Policy) {
   cluster.advance(now, true)
   for edit unit in cores { unit.advance(now, cluster.phase == :busy) }
   if now == end { return }
 
-  for edit unit in cores {
+  for index in 0..cores.size {
+    sleepers = cores.filter_map(other => if other.is_sleeper(now) {
+      other.sleep_in(other.depth)
+    } else {
+      none
+    })
+
+    core_count = cores.size
+    edit unit = cores[index]
     unit.backlog += unit.arrivals.filter(next => next.at == now).sum(next => next.work)
     if unit.phase == :busy and unit.backlog == 0 {
+      (unit.cluster_rungs, unit.core_count, unit.sleepers) = (cluster.rungs, core_count, sleepers)
       unit.look_ahead(now, end)
       unit.go_idle(now, policy, 0)
       unit.advance(now, true)

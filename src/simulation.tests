@@ -81,3 +81,33 @@ test "an added interrupt changes no choice that was made before it came" (seed: 
     expect choices_before(at, disturbed, policy) == choices_before(at, trial, policy)
   }
 }
+
+fn idle_energy(account: Ledger, ladder: Ladder) -> i128 {
+  var total = i128(0)
+  for depth, usage in account.by_depth { total += usage.energy(ladder.states[depth].costs) }
+  total
+}
+
+// The time that a core is busy is left out. With no interrupts, it's the same for every governor.
+fn chip_energy(chip: Chip, workload: Workload, policy: Policy) -> i128 {
+  outcome = run(chip, workload, policy, (_, _) => {})
+  outcome.cores.sum(account => idle_energy(account, chip.core_states))
+    + idle_energy(outcome.cluster, chip.cluster_states)
+    + i128(outcome.cluster.busy) * chip.cluster_states.states[awake].costs.power
+}
+
+// There's nothing to guess here, so a gap of zero has to mean that no energy is being wasted.
+test "with one core and no interrupts, no governor takes less than the predictive one" (seed: u64) {
+  set_time_limit(120s)
+  trial = Trial.draw(seed, each(1, 1000))
+  workload = Workload {
+    length: trial.end,
+    loads: [Load { ..trial.loads[0], interrupts: Schedule {} }],
+  }
+
+  predictive = chip_energy(trial.chip(), workload, :predictive)
+  expect predictive == chip_energy(trial.chip(), workload, :foresight)
+  for policy in Policy.all {
+    expect predictive <= chip_energy(trial.chip(), workload, policy)
+  }
+}
