@@ -4,6 +4,7 @@ import ./events { Feed, Schedule }
 import ./governor { Bounds }
 import ./ledger { Visit }
 import ./limits { Limits, Task, Window }
+import ./sharing { Neighbors }
 import ./states { Ladder, awake }
 import ./units { Micros }
 
@@ -113,11 +114,17 @@ fn Agenda.work_until_idle(edit self, edit domain: Domain) {
   }
 }
 
-pub fn Core.new(ladder: Ladder, policy: Policy, load: Load, end: Micros) -> Core {
+pub fn Core.new(
+  ladder: Ladder,
+  cluster_states: Ladder,
+  policy: Policy,
+  load: Load,
+  end: Micros,
+) -> Core {
   claim result.agenda.end() == end and result.agenda.load == load
   claim result.domain.ladder == ladder and result.domain.policy == policy
 
-  var domain = Domain(ladder, policy)
+  var domain = Domain(ladder, policy, cluster_states)
   var agenda = Agenda {
     timers: Feed(load.timers, end),
     interrupts: Feed(load.interrupts, end),
@@ -137,7 +144,7 @@ pub fn Core.turn_at(self) -> Micros? {
 }
 
 // Plans the idle stretch that begins now.
-pub fn Core.choose(edit self) {
+pub fn Core.choose(edit self, neighbors: Neighbors) {
   proved require @plan is none, @turn_at() is not none
   claim @plan is not none and @domain == old @domain
   claim @agenda.end() == old @agenda.end() and @agenda.load == old @agenda.load
@@ -147,8 +154,8 @@ pub fn Core.choose(edit self) {
   window = @agenda.limits.advance(start)
   until_timer = min(@agenda.timers.next_at, window.until) - start
   bounds = Bounds { until_timer, limit: window.limit }
-  proof plan_is_blind(@domain, bounds, @agenda.interrupts.next_at)
-  @plan = @domain.plan(bounds, @agenda.interrupts.next_at)
+  proof plan_is_blind(@domain, bounds, @agenda.interrupts.next_at, neighbors)
+  @plan = @domain.plan(bounds, @agenda.interrupts.next_at, neighbors)
 }
 
 // Ends the idle stretch, and works until the next one. The cluster's clock says when it came back

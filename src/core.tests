@@ -5,7 +5,7 @@ import ./samples { core_ladder, nap, off }
 fn Core.finish(edit self) -> List<(Int, Int, Int)> {
   var visits = List<(Int, Int, Int)>()
   while @turn_at() is not none {
-    @choose()
+    @choose(Neighbors {})
     visit = @wake(Domain(Ladder(0), :predictive)).visit
     visits.push((visit.depth, visit.start, visit.ready_at))
   }
@@ -13,7 +13,7 @@ fn Core.finish(edit self) -> List<(Int, Int, Int)> {
   visits
 }
 
-fn core_with(load: Load) -> Core { Core(core_ladder(), :predictive, load, 1000) }
+fn core_with(load: Load) -> Core { Core(core_ladder(), Ladder(0), :predictive, load, 1000) }
 fn once(at: Micros, work: Micros) -> Schedule { Schedule { singles: [Event { at, work }] } }
 
 test "a timer's work starts on time, and an interrupt's waits for the exit" {

@@ -2,6 +2,7 @@
 import ./governor { Bounds, Choice, Verdict }
 import ./ledger { Ledger, Visit }
 import ./predictor { Predictor }
+import ./sharing { Neighbors, Outlook }
 import ./states { Ladder, awake }
 import ./units { Micros }
 
@@ -15,6 +16,7 @@ pub type Policy =
 pub data Plan {
   start: Micros,
   bounds: Bounds,
+  neighbors: Neighbors,  // as they were at the choice
   predicted: Micros,
   depth: Size,
   asleep_at: Micros,
@@ -43,33 +45,52 @@ pub type Domain {
   pub readonly ledger: Ledger,
   pub readonly policy: Policy,
   predictor: Predictor,
+  cluster_states: Ladder?,  // A core has these, and the cluster doesn't.
 }
 
-pub fn Domain.new(ladder: Ladder, policy: Policy) -> Domain {
-  Domain { ladder, ledger: Ledger(ladder.states.size), policy, predictor: Predictor() }
+pub fn Domain.new(ladder: Ladder, policy: Policy, take cluster_states: Ladder? = none) -> Domain {
+  Domain {
+    ladder,
+    ledger: Ledger(ladder.states.size),
+    policy,
+    predictor: Predictor(),
+    cluster_states,
+  }
+}
+
+fn Domain.outlook(self, neighbors: Neighbors) -> Outlook? {
+  if @cluster_states is some(cluster_states) { Outlook { cluster_states, neighbors } } else { none }
 }
 
 pub fn Domain.stay_busy(edit self, length: Micros) { @ledger.add_busy(length) }
 
 // Plans a stretch that begins now. Only foresight looks at the time of the next interrupt.
-pub fn Domain.plan(self, bounds: Bounds, interrupt: Micros) -> Plan {
+pub fn Domain.plan(
+  self,
+  bounds: Bounds,
+  interrupt: Micros,
+  neighbors: Neighbors = Neighbors {},
+) -> Plan {
   proved require @ledger.clock + bounds.until_timer <= units.max_time, @ledger.clock <= interrupt
   claim never panics
   claim terminates
   claim Predictor.predict.calls.size <= 2
   claim result.predicted <= result.bounds.until_timer
   claim result.keeps_rules(@ladder)
-  claim result.given == bounds
+  claim result.given == bounds and result.neighbors == neighbors
   claim result.start == @ledger.clock and result.bounds.limit == bounds.limit
   claim result.bounds.lightest_core == bounds.lightest_core
   claim min(bounds.until_timer, 1) <= result.bounds.until_timer <= bounds.until_timer
 
   start = @ledger.clock
+  outlook = @outlook(neighbors)
   choice = match @policy {
-    :predictive => governor.choose_by_history(@ladder, bounds, @predictor)
+    :predictive =>
+      governor.choose_by_history(@ladder, bounds, @predictor).counting(@ladder, outlook)
     :foresight => {
       length: Micros = min(bounds.until_timer, interrupt - start)
-      Choice { depth: governor.cheapest(@ladder, bounds, length), predicted: length, bounds }
+      depth = governor.cheapest(@ladder, bounds, length, outlook)
+      Choice { depth, predicted: length, bounds }
     }
     :lightest => Choice.by_timer(governor.lightest(@ladder, bounds), bounds)
     :deepest => Choice.by_timer(governor.deepest(@ladder, bounds), bounds)
@@ -79,6 +100,7 @@ pub fn Domain.plan(self, bounds: Bounds, interrupt: Micros) -> Plan {
   Plan {
     start,
     bounds: choice.bounds,
+    neighbors,
     predicted: choice.predicted,
     depth: choice.depth,
     asleep_at: start + costs.entry,
@@ -87,23 +109,34 @@ pub fn Domain.plan(self, bounds: Bounds, interrupt: Micros) -> Plan {
   }
 }
 
-pub proof fn only_foresight_looks_ahead(domain: Domain, bounds: Bounds, a: Micros, b: Micros) {
+pub proof fn only_foresight_looks_ahead(
+  domain: Domain,
+  bounds: Bounds,
+  neighbors: Neighbors,
+  a: Micros,
+  b: Micros,
+) {
   require domain.policy != :foresight, domain.ledger.clock + bounds.until_timer <= units.max_time
   require domain.ledger.clock <= min(a, b)
-  claim domain.plan(bounds, a) == domain.plan(bounds, b)
+  claim domain.plan(bounds, a, neighbors) == domain.plan(bounds, b, neighbors)
 }
 
 // Whether this is the plan that the governor would have made if no interrupt were ever to come.
 pub spec fn Domain.chose_blind(self, plan: Plan) -> Bool {
   opaque
   @ledger.clock + plan.given.until_timer <= units.max_time
-    and (@policy == :foresight or plan == @plan(plan.given, units.max_time))
+    and (@policy == :foresight or plan == @plan(plan.given, units.max_time, plan.neighbors))
 }
 
-pub proof fn plan_is_blind(domain: Domain, bounds: Bounds, interrupt: Micros) {
+pub proof fn plan_is_blind(
+  domain: Domain,
+  bounds: Bounds,
+  interrupt: Micros,
+  neighbors: Neighbors,
+) {
   require domain.ledger.clock + bounds.until_timer <= units.max_time,
     domain.ledger.clock <= interrupt
-  claim domain.chose_blind(domain.plan(bounds, interrupt))
+  claim domain.chose_blind(domain.plan(bounds, interrupt, neighbors))
 }
 
 // Carries out a plan. The exit begins at the alarm or the interrupt, but has to wait for the entry
@@ -135,7 +168,7 @@ pub fn Domain.rest(edit self, plan: Plan, interrupt: Micros, powered_at: Micros 
   }
 
   length: Micros = min(plan.timer(), interrupt) - plan.start
-  hindsight = governor.judge(@ladder, plan.bounds, plan.depth, length)
+  hindsight = governor.judge(@ladder, plan.bounds, plan.depth, length, @outlook(plan.neighbors))
   @ledger.add_visit(visit, hindsight)
   if @policy == :predictive {
     @predictor.learn(length, if interrupt < plan.timer() { :interrupt } else { :timer })

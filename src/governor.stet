@@ -1,5 +1,7 @@
-// Chooses how deeply to sleep. The same rules serve a core and the cluster.
+// Chooses how deeply to sleep. The same rules serve a core and the cluster, but only a core has an
+// outlook on what its choice would let the cluster save.
 import ./predictor { Predictor }
+import ./sharing { Outlook }
 import ./states { Ladder, State, awake }
 import ./units { Micros }
 
@@ -16,35 +18,44 @@ pub fn Bounds.allows(self, state: State) -> Bool {
     and state.needs <= @lightest_core
 }
 
-// Returns the depth of the allowed state that takes the least energy over a stretch of this length.
-// In a tie, the lighter state wins.
-pub fn cheapest(ladder: Ladder, bounds: Bounds, length: Micros) -> Size {
+// The energy that an allowed state takes over a stretch, less any share of the cluster's saving.
+fn price(ladder: Ladder, bounds: Bounds, depth: Size, length: Micros, outlook: Outlook?) -> i128 {
+  costs = ladder.states[depth].costs
+  costs.energy(length) - (outlook?.share(bounds, depth, costs, length) else 0)
+}
+
+// Returns the depth of the allowed state with the lowest price over a stretch of this length. In a
+// tie, the lighter state wins.
+pub fn cheapest(ladder: Ladder, bounds: Bounds, length: Micros, outlook: Outlook? = none) -> Size {
   claim result < ladder.states.size and bounds.allows(ladder.states[result])
-  claim every state in ladder.states {
+  claim every depth, state in ladder.states {
     if bounds.allows(state) {
-      ladder.states[result].costs.energy(length) <= state.costs.energy(length)
+      price(ladder, bounds, result, length, outlook)
+        <= price(ladder, bounds, depth, length, outlook)
     }
   }
 
-  claim every state in ladder.states[..result] {
+  claim every depth, state in ladder.states[..result] {
     if bounds.allows(state) {
-      ladder.states[result].costs.energy(length) < state.costs.energy(length)
+      price(ladder, bounds, result, length, outlook) < price(ladder, bounds, depth, length, outlook)
     }
   }
 
-  var best: Size = awake, least = ladder.states[awake].costs.energy(length)
+  var best: Size = awake, least = price(ladder, bounds, awake, length, outlook)
   for depth in 1..ladder.states.size {
-    invariant best < ladder.states.size and least == ladder.states[best].costs.energy(length)
+    invariant best < depth and bounds.allows(ladder.states[best])
+    invariant least == price(ladder, bounds, best, length, outlook)
 
     // No allowed state so far is cheaper than the best.
-    invariant every seen in ladder.states[..depth] {
-      if bounds.allows(seen) { least <= seen.costs.energy(length) }
+    invariant every seen in 0..depth {
+      if bounds.allows(ladder.states[seen]) {
+        least <= price(ladder, bounds, seen, length, outlook)
+      }
     }
 
-    state = ladder.states[depth]
-    if not bounds.allows(state) { continue }
-    energy = state.costs.energy(length)
-    if energy < least { (best, least) = (depth, energy) }
+    if not bounds.allows(ladder.states[depth]) { continue }
+    asked = price(ladder, bounds, depth, length, outlook)
+    if asked < least { (best, least) = (depth, asked) }
   }
 
   best
@@ -55,6 +66,13 @@ pub data Choice { depth: Size, predicted: Micros, bounds: Bounds }
 
 pub fn Choice.by_timer(depth: Size, bounds: Bounds) -> Choice {
   Choice { depth, predicted: bounds.until_timer, bounds }
+}
+
+// Has a core choose again by price, within the same bounds and for the same length. The cluster's
+// own choice stands.
+pub fn Choice.counting(self, ladder: Ladder, outlook: Outlook?) -> Choice {
+  if outlook is none { return self }
+  Choice { ..self, depth: cheapest(ladder, @bounds, @predicted, outlook) }
 }
 
 // With 4, a deep sleep is worth trying if about one stretch in four goes uninterrupted.
@@ -101,17 +119,25 @@ pub table Verdict | text: Str {
 pub data Hindsight { verdict: Verdict, wasted: i128 }
 
 // Judges a choice once the stretch's length is known. It was a mistake only if a state that was
-// allowed would have taken less energy.
-pub fn judge(ladder: Ladder, bounds: Bounds, depth: Size, length: Micros) -> Hindsight {
-  require depth < ladder.states.size
-  claim (result.verdict == :right) == every state in ladder.states {
+// allowed had a lower price.
+pub fn judge(
+  ladder: Ladder,
+  bounds: Bounds,
+  depth: Size,
+  length: Micros,
+  outlook: Outlook? = none,
+) -> Hindsight {
+  require depth < ladder.states.size and bounds.allows(ladder.states[depth])
+  claim (result.verdict == :right) == every other, state in ladder.states {
     if bounds.allows(state) {
-      ladder.states[depth].costs.energy(length) <= state.costs.energy(length)
+      price(ladder, bounds, depth, length, outlook) <= price(ladder, bounds, other, length, outlook)
     }
   }
 
-  best = cheapest(ladder, bounds, length)
-  wasted = ladder.states[depth].costs.energy(length) - ladder.states[best].costs.energy(length)
+  best = cheapest(ladder, bounds, length, outlook)
+  if best == depth { return Hindsight { verdict: :right, wasted: 0 } }
+  wasted =
+    price(ladder, bounds, depth, length, outlook) - price(ladder, bounds, best, length, outlook)
   if wasted <= 0 { return Hindsight { verdict: :right, wasted: 0 } }
   Hindsight { verdict: if depth > best { :too_deep } else { :too_light }, wasted }
 }

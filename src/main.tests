@@ -36,6 +36,8 @@ fn timeline_rows(command: Str, input: Str) -> List<Text> {
 // at 290 us, so they take 11,900 + 2,000 + 26,000, and 2 * 12,000 + 210 * 60.
 // With foresight, core 1 naps and the cluster retains until 205 us, so they take
 // 10,400 + 2,000 + 26,840, and 2,850 + 12,000 + 181 * 60.
+// Core 1 chose while core 0 was busy, so it earns half of what retain would save. Over 200 us, the
+// price of off is 11,000 - 5,100 / 2, and that of nap is 10,100 - 5,670 / 2.
 test "the report gives the energy, the mistakes, the gap and where the time went" with scenarios {
   with_tool(() => {
     expected = """
@@ -58,7 +60,7 @@ test "the report gives the energy, the mistakes, the gap and where the time went
         busy                           10 us               2.000 nJ
         awake         0 us       0      0 us        0 us       0 pJ         0      0 pJ
         nap           2 us       0      0 us        0 us       0 pJ         0      0 pJ
-        off         100 us       2  1,890 us      100 us  37.900 nJ         1    900 pJ
+        off         100 us       2  1,890 us      100 us  37.900 nJ         1  1.185 nJ
 
       Cluster   break-even  visits  in state  in transit     energy  mistakes    wasted
         busy                          210 us              12.600 nJ

@@ -8,6 +8,7 @@ import ./core { Core, Load }
 import ./domain { Domain, Policy, Stretch, plan_is_blind }
 import ./governor { Bounds }
 import ./ledger { Ledger, Visit }
+import ./sharing { Neighbors, Room }
 import ./states { Ladder, awake }
 import ./units { Micros, Microwatts, max_time }
 
@@ -55,7 +56,10 @@ pub fn run<E>(
   // Only the governor that was asked for makes any choice.
   claim before Domain.rest(chooser, _, _, _) { chooser.policy == policy }
 
-  var cores = workload.loads.map(load => Core(chip.core_states, policy, load, workload.length))
+  var cores = workload.loads.map(load => {
+    Core(chip.core_states, chip.cluster_states, policy, load, workload.length)
+  })
+
   var cluster = Domain(chip.cluster_states, policy)
   while next_turn(cores) is some(index) {
     invariant cluster.policy == policy and every member in cores { member.domain.policy == policy }
@@ -68,7 +72,7 @@ pub fn run<E>(
     invariant every member in cores { goes_with(member, cluster) }
 
     if cores[index].plan is none {
-      cores[index].choose()
+      cores[index].choose(find_neighbors(cores, cores[index].domain.ledger.clock))
       continue
     }
 
@@ -145,6 +149,25 @@ fn next_turn(cores: [Core]) -> Size? {
   }
 
   first
+}
+
+// Returns what the core that's choosing now knows of the others. It has no plan, so it's no
+// sleeper.
+fn find_neighbors(cores: [Core], now: Micros) -> Neighbors {
+  var sleepers = 0, room = Room {}
+  for member in cores {
+    plan = member.plan else continue
+    if plan.depth == awake or min(plan.alarm, member.agenda.interrupts.next_at) <= now { continue }
+    sleepers += 1
+    room = room.within(Room {
+      start: max(plan.asleep_at - now, 0),
+      alarm: plan.alarm - now,
+      limit: plan.bounds.limit - plan.exit(),
+      lightest_core: plan.depth,
+    })
+  }
+
+  Neighbors { sleepers, others: cores.size - sleepers - 1, room }
 }
 
 // A time for which every core is asleep, as the last of them to rest sees it.
@@ -272,6 +295,6 @@ fn rest_cluster(edit cluster: Domain, cores: [Core]) -> Stretch? {
     lightest_core: overlap.lightest_core,
   }
 
-  proof plan_is_blind(cluster, bounds, overlap.interrupt)
+  proof plan_is_blind(cluster, bounds, overlap.interrupt, Neighbors {})
   cluster.rest(cluster.plan(bounds, overlap.interrupt), overlap.interrupt)
 }
