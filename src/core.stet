@@ -136,16 +136,18 @@ pub fn Core.new(
   Core { domain, plan: none, agenda }
 }
 
-// When the core will next choose, or be asked to wake by its alarm or an interrupt. It's none once
-// the core has finished.
-pub fn Core.turn_at(self) -> Micros? {
+// A core that has finished comes after all others.
+pub const no_turn = units.max_time + 1
+
+// When the core will next choose, or be asked to wake by its alarm or an interrupt.
+pub fn Core.turn_at(self) -> Int {
   if @plan is some(plan) { return min(plan.alarm, @agenda.interrupts.next_at) }
-  if @domain.ledger.clock == @agenda.end() { none } else { @domain.ledger.clock }
+  if @domain.ledger.clock == @agenda.end() { no_turn } else { @domain.ledger.clock }
 }
 
 // Plans the idle stretch that begins now.
 pub fn Core.choose(edit self, neighbors: Neighbors) {
-  proved require @plan is none, @turn_at() is not none
+  proved require @plan is none, @turn_at() != no_turn
   claim @plan is not none and @domain == old @domain
   claim @agenda.end() == old @agenda.end() and @agenda.load == old @agenda.load
 

@@ -4,7 +4,7 @@ import ./samples { core_ladder, nap, off }
 // Returns the depth, start and end of each idle stretch.
 fn Core.finish(edit self) -> List<(Int, Int, Int)> {
   var visits = List<(Int, Int, Int)>()
-  while @turn_at() is not none {
+  while @turn_at() != no_turn {
     @choose(Neighbors {})
     visit = @wake(Domain(Ladder(0), :predictive)).visit
     visits.push((visit.depth, visit.start, visit.ready_at))

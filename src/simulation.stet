@@ -4,7 +4,7 @@
 // idle stretch. There it waits for its turn to choose, since the other cores may wake or choose
 // first. If every core has a plan and those plans overlap, the overlap is an idle stretch of the
 // cluster.
-import ./core { Core, Load }
+import ./core { Core, Load, no_turn }
 import ./domain { Domain, Policy, Stretch, plan_is_blind }
 import ./governor { Bounds }
 import ./ledger { Ledger, Visit }
@@ -61,7 +61,10 @@ pub fn run<E>(
   })
 
   var cluster = Domain(chip.cluster_states, policy)
-  while next_turn(cores) is some(index) {
+  var turns = cores.map(member => member.turn_at())  // These are quicker to search than the cores.
+  while next_turn(turns) is some(index) {
+    invariant turns.size == cores.size
+      and every at, member in cores { turns[at] == member.turn_at() }
     invariant cluster.policy == policy and every member in cores { member.domain.policy == policy }
     invariant every at, member in cores {
       member.agenda.load == workload.loads[at]
@@ -73,13 +76,14 @@ pub fn run<E>(
 
     if cores[index].plan is none {
       cores[index].choose(find_neighbors(cores, cores[index].domain.ledger.clock))
-      continue
+    } else {
+      // The cluster may wake to choose again, so it can have several stretches in a row.
+      while rest_cluster(edit cluster, cores) is some(stretch) { observe(:cluster, stretch) }
+
+      observe(:core(index), wake_core(edit cores[index], cluster))
     }
 
-    // The cluster may wake to choose again, so it can have several stretches in a row.
-    while rest_cluster(edit cluster, cores) is some(stretch) { observe(:cluster, stretch) }
-
-    observe(:core(index), wake_core(edit cores[index], cluster))
+    turns[index] = cores[index].turn_at()
   }
 
   cluster.stay_busy(workload.length - cluster.ledger.clock)
@@ -129,23 +133,19 @@ fn wake_core(edit member: Core, cluster: Domain) -> Stretch {
 }
 
 // Cores whose turns come in the same microsecond take them in order of number.
-fn next_turn(cores: [Core]) -> Size? {
-  claim (result is none) == every member in cores { member.turn_at() is none }
+fn next_turn(turns: [Int]) -> Size? {
+  claim (result is none) == every turn in turns { turn >= no_turn }
   claim if result is some(index) {
-    index < cores.size and cores[index].turn_at() is some(soonest) and every member in cores {
-      if member.turn_at() is some(at) { soonest <= at }
-    }
+    index < turns.size and turns[index] < no_turn and every turn in turns { turns[index] <= turn }
   }
 
-  var first: Size? = none, earliest = Int.max_value()
-  for index, member in cores {
-    invariant if first is none { earliest == Int.max_value() }
-    invariant if first is some(found) { found < cores.size and cores[found].turn_at() == earliest }
-    invariant every seen in cores[..index] {
-      if seen.turn_at() is some(at) { earliest <= at }
-    }
+  var first: Size? = none, earliest = no_turn
+  for index, turn in turns {
+    invariant if first is none { earliest == no_turn }
+    invariant if first is some(found) { found < turns.size and turns[found] == earliest < no_turn }
+    invariant every seen in turns[..index] { earliest <= seen }
 
-    if member.turn_at() is some(at) and at < earliest { (first, earliest) = (index, at) }
+    if turn < earliest { (first, earliest) = (index, turn) }
   }
 
   first
