@@ -20,6 +20,10 @@ pub fn Bounds.allows(self, state: State) -> Bool {
 
 // The energy that an allowed state takes over a stretch, less any share of the cluster's saving.
 fn price(ladder: Ladder, bounds: Bounds, depth: Size, length: Micros, outlook: Outlook?) -> i128 {
+  require depth < ladder.states.size and bounds.allows(ladder.states[depth])
+  claim never panics
+  claim terminates
+
   costs = ladder.states[depth].costs
   costs.energy(length) - (outlook?.share(bounds, depth, costs, length) else 0)
 }

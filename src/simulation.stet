@@ -56,10 +56,7 @@ pub fn run<E>(
   // Only the governor that was asked for makes any choice.
   claim before Domain.rest(chooser, _, _, _) { chooser.policy == policy }
 
-  var cores = workload.loads.map(load => {
-    Core(chip.core_states, chip.cluster_states, policy, load, workload.length)
-  })
-
+  var cores = start_cores(chip, workload, policy)
   var cluster = Domain(chip.cluster_states, policy)
   var turns = cores.map(member => member.turn_at())  // These are quicker to search than the cores.
   while next_turn(turns) is some(index) {
@@ -92,6 +89,19 @@ pub fn run<E>(
     cluster: cluster.ledger,
     unfinished: cores.sum(member => member.agenda.unfinished),
   }
+}
+
+fn start_cores(chip: Chip, workload: Workload, policy: Policy) -> List<Core> {
+  claim result.size == workload.loads.size and every at, member in result {
+    member.agenda.load == workload.loads[at]
+      and member.agenda.end() == workload.length
+      and member.domain.ladder == chip.core_states
+      and member.domain.policy == policy
+  }
+
+  workload.loads.map(load => {
+    Core(chip.core_states, chip.cluster_states, policy, load, workload.length)
+  })
 }
 
 // Whether a core is asleep before the cluster's entry begins, and as deeply as its state needs.
@@ -288,6 +298,7 @@ fn rest_cluster(edit cluster: Domain, cores: [Core]) -> Stretch? {
   claim before Domain.rest(_, _, interrupt, _) { is_next_interrupt(cores, interrupt) }
 
   overlap = try find_overlap(cores, not_before: cluster.ledger.clock)
+  prove every member in cores { member.plan is not none }
   cluster.stay_busy(overlap.start - cluster.ledger.clock)
   bounds = Bounds {
     until_timer: overlap.alarm - overlap.start,
@@ -296,5 +307,8 @@ fn rest_cluster(edit cluster: Domain, cores: [Core]) -> Stretch? {
   }
 
   proof plan_is_blind(cluster, bounds, overlap.interrupt, Neighbors {})
-  cluster.rest(cluster.plan(bounds, overlap.interrupt), overlap.interrupt)
+  stretch = cluster.rest(cluster.plan(bounds, overlap.interrupt), overlap.interrupt)
+  prove every member in cores { member.can_wait_for(cluster.ledger.clock) }
+  prove every member in cores { member.agenda.load.permits(cluster.ladder, stretch.visit) }
+  stretch
 }
