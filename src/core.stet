@@ -43,7 +43,13 @@ pub spec fn Load.waits_at_most(self, limit: Int, visit: Visit) -> Bool {
 }
 
 // Between calls a core is idle. It has no plan until it has chosen, or at the end of the run.
-pub type Core { pub readonly domain: Domain, pub readonly plan: Plan?, pub readonly agenda: Agenda }
+pub type Core {
+  pub readonly domain: Domain,
+  pub readonly plan: Plan?,
+  pub readonly agenda: Agenda,
+  pub readonly last_turn_at: ProofOnly<Int> = proof_only(0),  // when it last chose or was woken
+}
+  claim @last_turn_at <= @turn_at()
   claim if @plan is none { @agenda.is_clear_at(@domain.ledger.clock) }
   claim if @plan is some(plan) {
     plan.start == @domain.ledger.clock and plan.keeps_rules(@domain.ladder) and @agenda.allows(plan)
@@ -121,7 +127,7 @@ pub fn Core.new(
   load: Load,
   end: Micros,
 ) -> Core {
-  claim result.agenda.end() == end and result.agenda.load == load
+  claim result.agenda.end() == end and result.agenda.load == load and result.last_turn_at == 0
   claim result.domain.ladder == ladder and result.domain.policy == policy
 
   var domain = Domain(ladder, policy, cluster_states)
@@ -148,7 +154,8 @@ pub fn Core.turn_at(self) -> Int {
 // Plans the idle stretch that begins now.
 pub fn Core.choose(edit self, neighbors: Neighbors) {
   proved require @plan is none, @turn_at() != no_turn
-  claim @plan is not none and @domain == old @domain
+  claim @plan is some(plan) and plan.neighbors == neighbors
+  claim @last_turn_at == (old self).turn_at() and @domain == old @domain
   claim @agenda.end() == old @agenda.end() and @agenda.load == old @agenda.load
 
   // A change of limit counts as a timer, so that a task never starts on a core that's asleep.
@@ -158,6 +165,7 @@ pub fn Core.choose(edit self, neighbors: Neighbors) {
   bounds = Bounds { until_timer, limit: window.limit }
   proof plan_is_blind(@domain, bounds, @agenda.interrupts.next_at, neighbors)
   @plan = @domain.plan(bounds, @agenda.interrupts.next_at, neighbors)
+  @last_turn_at = proof_only(start)
 }
 
 // Ends the idle stretch, and works until the next one. The cluster's clock says when it came back
@@ -184,12 +192,13 @@ pub fn Core.wake(edit self, cluster: Domain) -> Stretch {
     old @plan == followed and interrupt == old @agenda.interrupts.next_at
   }
 
-  claim @can_wait_for(cluster.ledger.clock)
+  claim @can_wait_for(cluster.ledger.clock) and @last_turn_at == (old self).turn_at()
   claim @agenda.end() == old @agenda.end() and @agenda.load == old @agenda.load
   claim @domain.ladder == old @domain.ladder and @domain.policy == old @domain.policy
   claim @domain.ledger.visits == old @domain.ledger.visits + [result.visit]
 
   plan = @plan else panic("a core that has no plan isn't woken")
+  @last_turn_at = proof_only(@turn_at())
   stretch = @domain.rest(plan, @agenda.interrupts.next_at, powered_at: cluster.ledger.clock)
   @plan = none
   @agenda.work_until_idle(edit @domain)

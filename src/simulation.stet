@@ -56,10 +56,17 @@ pub fn run<E>(
   // Only the governor that was asked for makes any choice.
   claim before Domain.rest(chooser, _, _, _) { chooser.policy == policy }
 
+  // A core is told of the others only what `find_neighbors` finds as its stretch begins.
+  claim before Core.choose(chooser, neighbors) {
+    last find_neighbors(_, now) returned found and found == neighbors and now == chooser.turn_at()
+  }
+
   var cores = start_cores(chip, workload, policy)
   var cluster = Domain(chip.cluster_states, policy)
   var turns = cores.map(member => member.turn_at())  // These are quicker to search than the cores.
+  spec var latest = 0
   while next_turn(turns) is some(index) {
+    invariant every member in cores { member.last_turn_at <= latest <= member.turn_at() }
     invariant turns.size == cores.size
       and every at, member in cores { turns[at] == member.turn_at() }
     invariant cluster.policy == policy and every member in cores { member.domain.policy == policy }
@@ -71,8 +78,9 @@ pub fn run<E>(
 
     invariant every member in cores { goes_with(member, cluster) }
 
+    spec latest = turns[index]
     if cores[index].plan is none {
-      cores[index].choose(find_neighbors(cores, cores[index].domain.ledger.clock))
+      cores[index].choose(find_neighbors(cores, now: turns[index]))
     } else {
       // The cluster may wake to choose again, so it can have several stretches in a row.
       while rest_cluster(edit cluster, cores) is some(stretch) { observe(:cluster, stretch) }
@@ -97,6 +105,7 @@ fn start_cores(chip: Chip, workload: Workload, policy: Policy) -> List<Core> {
       and member.agenda.end() == workload.length
       and member.domain.ladder == chip.core_states
       and member.domain.policy == policy
+      and member.last_turn_at == 0
   }
 
   workload.loads.map(load => {
@@ -132,7 +141,7 @@ spec fn goes_with(member: Core, cluster: Domain) -> Bool {
 
 fn wake_core(edit member: Core, cluster: Domain) -> Stretch {
   proved require goes_with(member, cluster)
-  claim goes_with(member, cluster)
+  claim goes_with(member, cluster) and member.last_turn_at == (old member).turn_at()
   claim member.agenda.load == old member.agenda.load
     and member.agenda.end() == old member.agenda.end()
   claim member.domain.ladder == old member.domain.ladder
@@ -161,11 +170,54 @@ fn next_turn(turns: [Int]) -> Size? {
   first
 }
 
+// Whether a core has chosen to sleep, and neither its interrupt nor its time to leave has come.
+spec fn is_sleeper(member: Core, now: Int) -> Bool {
+  plan = member.plan else return false
+  plan.depth != awake and now < plan.alarm and now < member.agenda.interrupts.next_at
+}
+
+// Whether the room is within every sleeper's plan, and each of its bounds is set by one of them.
+spec fn is_left_by(room: Room, cores: [Core], now: Int) -> Bool {
+  every member in cores {
+    if is_sleeper(member, now) and member.plan is some(plan) {
+      plan.asleep_at <= now + room.start
+        and now + room.alarm <= plan.alarm
+        and room.limit + plan.exit() <= plan.bounds.limit
+        and room.lightest_core <= plan.depth
+    }
+  }
+    and (room.start == 0
+      or cores.any(
+        member => is_sleeper(member, now) and member.plan?.asleep_at == now + room.start
+      ))
+    and (room.alarm == max_time
+      or cores.any(member => is_sleeper(member, now) and member.plan?.alarm == now + room.alarm))
+    and (room.limit == max_time
+      or cores.any(
+        member => is_sleeper(member, now)
+          and member.plan is some(plan)
+          and room.limit + plan.exit() == plan.bounds.limit
+      ))
+    and (room.lightest_core == 1 << 56
+      or cores.any(member => is_sleeper(member, now) and member.plan?.depth == room.lightest_core))
+}
+
 // Returns what the core that's choosing now knows of the others. It has no plan, so it's no
 // sleeper.
 fn find_neighbors(cores: [Core], now: Micros) -> Neighbors {
+  // No core has run ahead to a later wakeup or choice, and none has yet to make an earlier one.
+  proved require every member in cores { member.last_turn_at <= now <= member.turn_at() }
+
+  // So all that counts of an interrupt is whether it has come.
+  claim result.sleepers == cores.count(member => is_sleeper(member, now))
+  claim result.sleepers + result.others + 1 == cores.size
+  claim is_left_by(result.room, cores, now)
+
   var sleepers = 0, room = Room {}
-  for member in cores {
+  for at, member in cores {
+    invariant sleepers == cores[..at].count(seen => is_sleeper(seen, now))
+    invariant is_left_by(room, cores[..at], now)
+
     plan = member.plan else continue
     if plan.depth == awake or min(plan.alarm, member.agenda.interrupts.next_at) <= now { continue }
     sleepers += 1
