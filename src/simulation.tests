@@ -111,3 +111,34 @@ test "with one core and no interrupts, no governor takes less than the predictiv
     expect predictive <= chip_energy(trial.chip(), workload, policy)
   }
 }
+
+test "foresight makes no mistakes, on any number of cores" (seed: u64) {
+  set_time_limit(120s)
+  trial = Trial.draw(seed, each(1, 1000))
+  workload = Workload {
+    length: trial.end,
+    loads: trial.loads + Trial.draw(seed / 2, trial.scale).loads,
+  }
+
+  _ = run(trial.chip(), workload, :foresight, (_, stretch) => { expect stretch.verdict == :right })
+}
+
+test "stretches come in order of wakeup, with the cluster's first in a tie, and then by core" (
+  seed: u64,
+  policy: Policy,
+) {
+  set_time_limit(120s)
+  trial = Trial.draw(seed, 1)
+  var wakeups = List<(Int, Int)>()
+  _ = run(
+    trial.chip(),
+    Workload { length: trial.end, loads: trial.loads },
+    policy,
+    (place, stretch) => {
+      asked_at = min(stretch.visit.leave_at, stretch.visit.start + stretch.length)
+      wakeups.push((asked_at, if place is :core(index) { index } else { -1 }))
+    },
+  )
+
+  expect wakeups.is_sorted()
+}
