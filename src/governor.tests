@@ -1,4 +1,5 @@
-import ./samples { core_ladder, nap, off }
+import ./samples { cluster_ladder, core_ladder, nap, off }
+import ./sharing { Neighbors }
 
 const roomy = Bounds { until_timer: 10_000, limit: 10_000 }
 
@@ -17,6 +18,13 @@ test "a limit counts both the entry and the exit" {
 test "even a wild prediction can't choose a state that breaks even after the timer" {
   expect cheapest(core_ladder(), Bounds { ..roomy, until_timer: 99 }, 5000) == nap
   expect cheapest(core_ladder(), Bounds { ..roomy, until_timer: 100 }, 5000) == off
+}
+
+test "a core chooses again by price, and the cluster's choice stands" {
+  choice = Choice { depth: nap, predicted: 1000, bounds: roomy }
+  outlook = Outlook { cluster_states: cluster_ladder(), neighbors: Neighbors {} }
+  expect choice.counting(core_ladder(), outlook) == Choice { ..choice, depth: off }
+  expect choice.counting(core_ladder(), none) == choice
 }
 
 test "hindsight says which way a choice was wrong, and by how much" {

@@ -53,6 +53,16 @@ test "after a burst, a long silence with no timers is spent in deep sleep" {
   expect last.depth == down and last.start == settled.asleep_at
 }
 
+test "a core is a sleeper from its choice until its interrupt or its exit comes" {
+  (load, wakes_at) = each((Load { interrupts: once(500, 5) }, 500), (Load {}, 1970))
+  now = each(0, wakes_at - 1, wakes_at)
+  var sleeper = Core(core_ladder(), cluster_ladder(), :deepest, load, 2000)
+  sleeper.choose(Neighbors { others: 1 })
+  chooser = Core(core_ladder(), cluster_ladder(), :deepest, Load { timers: once(0, now) }, 2000)
+  found = find_neighbors([chooser, sleeper], now)
+  expect (found.sleepers, found.others) == if now < wakes_at { (1, 0) } else { (0, 1) }
+}
+
 // Returns each choice that was made before `cutoff`, as its place, time, depth and prediction.
 fn choices_before(cutoff: Int, trial: Trial, policy: Policy) -> Set<(Place, Int, Int, Int)> {
   var choices = Set<(Place, Int, Int, Int)>()
