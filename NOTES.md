@@ -1,11 +1,7 @@
 # Notes
 
 ## Open questions about the spec
-- **Should a core's choice, or at least foresight's, count what the cluster would save?** Taken as no. Foresight knows the exact length of each idle stretch as it begins, keeps the same rules, and doesn't plan across stretches or cores. So it isn't a lower bound, and can be far from one. Give examples/wearable.chip `cluster awake=200mW` and only the state `cluster-state off power=300uW entry=40us exit=60us transition=25uJ needs=off`, and give core 0 100 us of work every 10 ms. The predictive governor then draws 205 mW with no gap and no mistakes, while `deepest` draws 19 mW. The alternative is for the last core to rest to choose its own state and the cluster's together, which changes what a mistake is too.
-- **What is a state's wakeup delay?** Taken as its entry time plus its exit time, since an interrupt can come just after an entry has begun. Under a sleeping cluster, it's the cluster's entry and exit plus the core's exit.
-- **What does a state break even against?** Taken as staying awake and idle. The time is worked out from the state's costs, and is never less than its entry plus its exit.
-- **What is a mistake measured over?** Taken as the one stretch, priced as if the exit had ended just as the interrupt came. A late exit also shortens the next stretch, which isn't counted. So `wasted` isn't what the run would have saved, most of all for stretches that are shorter than a state's wakeup delay. The energies and the gap do count it.
-- **How large can a chip or a run be?** The spec doesn't say. There's one cluster of up to 1,024 cores that are all alike, and times go up to 365 days, which keeps every total exact.
+- **Is the carriage return of a CR LF part of a line's 4,096 bytes?** Taken as yes. All that comes before the line feed counts, even a byte-order mark.
 
 ## Rules that must always hold
 1. No state is chosen whose wakeup delay exceeds a current task's limit, so sleep never keeps a task waiting longer than it allows.
@@ -13,16 +9,21 @@
 3. The cluster sleeps only while every core does.
 4. For each core and for the cluster, time in all states and transitions adds up exactly to the run's length.
 5. A prediction takes a fixed number of steps, however long the history is.
-6. No governor but foresight sees an interrupt before it comes.
+6. No governor but foresight sees an interrupt before it comes, on any core. Even under foresight, a core doesn't see another's.
+7. No share of the cluster's saving makes a core or the cluster break rule 1 or 2.
 
 ## Other rules
+- A state's wakeup delay is its entry time plus its exit time, since an interrupt can come just after an entry has begun. Under a sleeping cluster, it's the cluster's entry and exit plus the core's exit.
+- A state breaks even against staying awake and idle, with no share counted. The time is worked out from the state's costs, and is never less than its entry plus its exit.
+- A mistake is measured over the one stretch, priced as if the exit had ended just as the interrupt came. A late exit also shortens the next stretch, which isn't counted. So `wasted` isn't what the run would have saved, most of all for stretches that are shorter than a state's wakeup delay, or where a share was a wrong guess. The energies and the gap count what really happened.
+- There's one cluster of up to 1,024 cores that are all alike, and times go up to 365 days, which keeps every total exact.
 - An entry can't be abandoned. An interrupt's work begins once its core has left its state, and work that arrives meanwhile queues behind it, even a timer's.
 - An exit begins early enough to end just as the next timer is due. The cluster's next timer is the first such exit among its cores.
 - A task's start, the end of the task with the tightest limit, and the end of the run all count as timers. So every run ends with everything awake.
 - `until` and the run's end are exclusive, and events from the run's end on don't happen. Work that doesn't fit in the run is reported as left undone.
 - The cluster chooses when the last core has finished its entry, by histograms of its own stretches. While any core isn't asleep, even if it's idle, the cluster counts as busy, at its `awake` power.
-- If the predictive governor sleeps lightly because it expects an interrupt, it sets a timer of its own to choose again. That's at four times the stretch from which the deeper state would beat all lighter ones, and the new choice is counted separately.
-- Of two states that would take equal energy, the lighter is chosen, and neither is a mistake.
+- If the predictive governor sleeps lightly because it expects an interrupt, it sets a timer of its own to choose again. That's at four times the stretch from which the deeper state would beat all lighter ones, and the new choice is counted separately. Whether it sets that timer, and the length that it expects, go by a core's own energy, with no share.
+- Of two states with equal prices, the lighter is chosen, and neither is a mistake.
 - Jitter is the same in every run and for every governor. It depends on the order of the `every=` lines.
 - A percentage is left out when it would be a share of zero.
-- A line's 4,096 bytes count all that comes before its line feed, even a carriage return or a byte-order mark. A last line with no newline has the same limit.
+- A last line with no newline has the same limit of 4,096 bytes. A longer line is refused without reading on.
