@@ -108,9 +108,12 @@ fn start_cores(chip: Chip, workload: Workload, policy: Policy) -> List<Core> {
       and member.last_turn_at == 0
   }
 
-  workload.loads.map(load => {
-    Core(chip.core_states, chip.cluster_states, policy, load, workload.length)
-  })
+  var cores = List<Core>()
+  for load in workload.loads {
+    cores.push(Core(chip.core_states, chip.cluster_states, policy, load, workload.length))
+  }
+
+  cores
 }
 
 // Whether a core is asleep before the cluster's entry begins, and as deeply as its state needs.
