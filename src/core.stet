@@ -163,6 +163,8 @@ pub fn Core.choose(edit self, neighbors: Neighbors) {
   window = @agenda.limits.advance(start)
   until_timer = min(@agenda.timers.next_at, window.until) - start
   bounds = Bounds { until_timer, limit: window.limit }
+
+  // The plan is given the next interrupt, but only foresight looks at it.
   proof plan_is_blind(@domain, bounds, @agenda.interrupts.next_at, neighbors)
   @plan = @domain.plan(bounds, @agenda.interrupts.next_at, neighbors)
   @last_turn_at = proof_only(start)

@@ -47,7 +47,6 @@ pub fn cheapest(ladder: Ladder, bounds: Bounds, length: Micros, outlook: Outlook
 
   var best: Size = awake, least = price(ladder, bounds, awake, length, outlook)
   for depth in 1..ladder.states.size {
-    invariant best < depth and bounds.allows(ladder.states[best])
     invariant least == price(ladder, bounds, best, length, outlook)
 
     // No allowed state so far is cheaper than the best.

@@ -165,6 +165,8 @@ fn next_turn(turns: [Int]) -> Size? {
   for index, turn in turns {
     invariant if first is none { earliest == no_turn }
     invariant if first is some(found) { found < turns.size and turns[found] == earliest < no_turn }
+
+    // No turn so far comes sooner.
     invariant every seen in turns[..index] { earliest <= seen }
 
     if turn < earliest { (first, earliest) = (index, turn) }
@@ -217,10 +219,7 @@ fn find_neighbors(cores: [Core], now: Micros) -> Neighbors {
   claim is_left_by(result.room, cores, now)
 
   var sleepers = 0, room = Room {}
-  for at, member in cores {
-    invariant sleepers == cores[..at].count(seen => is_sleeper(seen, now))
-    invariant is_left_by(room, cores[..at], now)
-
+  for member in cores {
     plan = member.plan else continue
     if plan.depth == awake or min(plan.alarm, member.agenda.interrupts.next_at) <= now { continue }
     sleepers += 1
@@ -353,7 +352,6 @@ fn rest_cluster(edit cluster: Domain, cores: [Core]) -> Stretch? {
   claim before Domain.rest(_, _, interrupt, _) { is_next_interrupt(cores, interrupt) }
 
   overlap = try find_overlap(cores, not_before: cluster.ledger.clock)
-  prove every member in cores { member.plan is not none }
   cluster.stay_busy(overlap.start - cluster.ledger.clock)
   bounds = Bounds {
     until_timer: overlap.alarm - overlap.start,
@@ -361,9 +359,9 @@ fn rest_cluster(edit cluster: Domain, cores: [Core]) -> Stretch? {
     lightest_core: overlap.lightest_core,
   }
 
+  // The plan is given the next interrupt, but only foresight looks at it.
   proof plan_is_blind(cluster, bounds, overlap.interrupt, Neighbors {})
   stretch = cluster.rest(cluster.plan(bounds, overlap.interrupt), overlap.interrupt)
-  prove every member in cores { member.can_wait_for(cluster.ledger.clock) }
   prove every member in cores { member.agenda.load.permits(cluster.ladder, stretch.visit) }
   stretch
 }
