@@ -87,4 +87,4 @@ Of each choice:
 All of that is compared with a plain model, on random chips and workloads of up to three cores, for each governor. The model ticks each microsecond in runs of up to 500 us, and skips the quiet ticks in runs of up to months. Every stretch, and every number that the report and the timeline print, has to match. It shares the library's random numbers with the program, for jitter. Refused files, overlong lines and the largest amounts have tests of their own, and test/large.sh audits the built program on a large trace.
 
 ## Speed
-With four cores, it makes about 2 million choices a second, alongside the foresight run. Repeating events take no extra memory in a longer run, and a trace of 5 million lines takes about 7 seconds and 300 MB. Each choice and each wakeup looks at every core, so 1,024 cores are about 20 times slower.
+With four cores, it makes about 2 million choices a second, alongside the foresight run. Repeating events take no extra memory in a longer run, and a trace of 5 million lines takes about 7 seconds and 300 MB. Each choice and each wakeup looks at every core, so 1,024 cores are about 20 times slower. Pricing tries each state of the core with each of the cluster.
