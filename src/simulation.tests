@@ -133,22 +133,29 @@ test "foresight makes no mistakes, on any number of cores" (seed: u64) {
   _ = run(trial.chip(), workload, :foresight, (_, stretch) => { expect stretch.verdict == :right })
 }
 
-test "stretches come in order of wakeup, with the cluster's first in a tie, and then by core" (
-  seed: u64,
-  policy: Policy,
-) {
-  set_time_limit(120s)
+// In a tie, the cluster comes first and then the cores by number. But a stretch of the cluster's
+// that only began in that microsecond may follow the wakeup of a core that went straight back down.
+fn expect_order_of_wakeups(seed: u64, policy: Policy) {
   trial = Trial.draw(seed, 1)
-  var wakeups = List<(Int, Int)>()
-  _ = run(
-    trial.chip(),
-    Workload { length: trial.end, loads: trial.loads },
-    policy,
-    (place, stretch) => {
-      asked_at = min(stretch.visit.leave_at, stretch.visit.start + stretch.length)
-      wakeups.push((asked_at, if place is :core(index) { index } else { -1 }))
-    },
-  )
+  workload = Workload { length: trial.end, loads: trial.loads }
+  var times = List<Int>(), ranked = List<(Int, Int)>()
+  _ = run(trial.chip(), workload, policy, (place, stretch) => {
+    asked_at = min(stretch.visit.leave_at, stretch.visit.start + stretch.length)
+    times.push(asked_at)
+    match place {
+      :core(index) => ranked.push((asked_at, index))
+      :cluster => if stretch.visit.start < asked_at { ranked.push((asked_at, -1)) }
+    }
+  })
 
-  expect wakeups.is_sorted()
+  expect times.is_sorted() and ranked.is_sorted()
+}
+
+test "stretches come in order of wakeup" (seed: u64, policy: Policy) {
+  set_time_limit(120s)
+  expect_order_of_wakeups(seed, policy)
+}
+
+test "a core wakes and sleeps, and the cluster enters and leaves, all in one microsecond" {
+  expect_order_of_wakeups(68_719_476_745, :foresight)
 }
