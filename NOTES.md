@@ -1,7 +1,7 @@
 # Notes
 
 ## Open questions about the spec
-- **Is the carriage return of a CR LF part of a line's 4,096 bytes?** Taken as yes. All that comes before the line feed counts, even a byte-order mark.
+None.
 
 ## Rules that must always hold
 1. No state is chosen whose wakeup delay exceeds a current task's limit, so sleep never keeps a task waiting longer than it allows.
@@ -11,6 +11,9 @@
 5. A prediction takes a fixed number of steps, however long the history is.
 6. No governor but foresight sees an interrupt before it comes, on any core. Even under foresight, a core doesn't see another's.
 7. No share of the cluster's saving makes a core or the cluster break rule 1 or 2.
+8. Every wakeup is charged to exactly one cause, so the two columns of wakeups add up to the cores' and the cluster's visits to sleep states.
+9. Leaving a source out never moves another's events, jittered or not, and a row's saving is exactly what `--without` then takes off the energy.
+10. A name changes no choice, and every rule here holds with any source left out.
 
 ## Other rules
 - A state's wakeup delay is its entry time plus its exit time, since an interrupt can come just after an entry has begun. Under a sleeping cluster, it's the cluster's entry and exit plus the core's exit.
@@ -19,11 +22,14 @@
 - There's one cluster of up to 1,024 cores that are all alike, and times go up to 365 days, which keeps every total exact.
 - An entry can't be abandoned. An interrupt's work begins once its core has left its state, and work that arrives meanwhile queues behind it, even a timer's.
 - An exit begins early enough to end just as the next timer is due. The cluster's next timer is the first such exit among its cores.
-- A task's start, the end of the task with the tightest limit, and the end of the run all count as timers. So every run ends with everything awake.
+- A task's start, the end of the task with the tightest limit, and the end of the run all count as timers. So every run ends with everything awake. If several tasks have that limit, only the last to end counts, so no other's end is a cause.
 - `until` and the run's end are exclusive, and events from the run's end on don't happen. Work that doesn't fit in the run is reported as left undone.
 - The cluster chooses when the last core has finished its entry, by histograms of its own stretches. While any core isn't asleep, even if it's idle, the cluster counts as busy, at its `awake` power.
 - If the predictive governor sleeps lightly because it expects an interrupt, it sets a timer of its own to choose again. That's at four times the stretch from which the deeper state would beat all lighter ones, and the new choice is counted separately. Whether it sets that timer, and the length that it expects, go by a core's own energy, with no share.
 - Of two states with equal prices, the lighter is chosen, and neither is a mistake.
-- Jitter is the same in every run and for every governor. It depends on the order of the `every=` lines.
-- A percentage is left out when it would be a share of zero.
-- A last line with no newline has the same limit of 4,096 bytes. A longer line is refused without reading on.
+- Jitter is the same in every run and for every governor. It depends on the order of the `every=` lines, counting those that are left out.
+- A percentage is left out when it would be a share of zero. One that's just below zero shows as -0.0%.
+- All that comes before the line feed counts toward a line's 4,096 bytes, even a carriage return or a byte-order mark. A last line with no newline has the same limit. A longer line is refused without reading on.
+- A line that's left out is still checked for mistakes, and its source still counts toward the 1,000. So does a keyword that stands in for a name. A mistake in a file is reported ahead of an unknown name in `--without`.
+- `(end)` and `(governor)` aren't sources, so they can't be left out. Leaving a source out twice is the same as once.
+- An interrupt's wait counts even if it isn't the stretch's cause, as when it comes second or during the exit. An event counts even if its work is left undone.
