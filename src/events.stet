@@ -1,10 +1,11 @@
 // A core's timers, or its interrupts, in order of time. A series is expanded only as it's read, so
 // a longer run takes no more memory.
 import random
+import ./sources { Source, first_source }
 import ./units { Micros }
 
 // `work` is how long the event keeps its core busy.
-pub data Event { at: Micros, work: Micros }
+pub data Event { at: Micros, work: Micros, source: Source = first_source }
 
 // An event that repeats before `until`. Each gap is the period, give or take up to `jitter`.
 pub data Series {

@@ -1,8 +1,14 @@
 // Follows the tightest wakeup limit among a core's current tasks.
+import ./sources { Source, first_source }
 import ./units { Micros, max_time }
 
 // A task is current from `start` up to, but not including, `until`.
-pub data Task { limit: Micros, start: Micros = 0, until: Micros = max_time }
+pub data Task {
+  limit: Micros,
+  start: Micros = 0,
+  until: Micros = max_time,
+  source: Source = first_source,
+}
 
 // A limit, and the time at which it has to be looked up again.
 pub data Window { limit: Micros, until: Micros }

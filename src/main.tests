@@ -106,6 +106,22 @@ test "a failure says where it is, and has its own exit code" with scenarios {
   })
 }
 
+test "a bad name is a mistake at its line" with scenarios {
+  with_tool(() => {
+    write_file(
+      "load",
+      """
+        run 10ms
+        interrupt core=0 at=1ms work=40us name=irq_7-rx
+        timer core=0 at=2ms work=40us name=(end)
+        """,
+    )
+    reason = "name= should be a letter and then up to 31 letters, digits, - or _, not '(end)'"
+    expect run_command("chip load")
+      == CommandResult { exit_code: 1, stderr: "doze: load:3: {reason}\n" }
+  })
+}
+
 test "a line may have 4,096 bytes before its newline, and no more" with scenarios {
   with_tool(() => {
     write_file("load", "run 1ms\n{"#".repeat(4097)}\n")

@@ -9,13 +9,14 @@ import ./domain { Domain, Policy, Stretch, plan_is_blind }
 import ./governor { Bounds }
 import ./ledger { Ledger, Visit }
 import ./sharing { Neighbors, Room }
+import ./sources { Source }
 import ./states { Ladder, awake }
 import ./units { Micros, Microwatts, max_time }
 
 pub data Chip { busy_power: Microwatts, core_states: Ladder, cluster_states: Ladder }
 
 // There's a load for each of the chip's cores.
-pub data Workload { length: Micros, loads: List<Load> }
+pub data Workload { length: Micros, loads: List<Load>, names: Map<Source, Text> = Map() }
 
 pub type Place = core(Size) | cluster
 

@@ -19,14 +19,78 @@ test "a workload is read" {
     interrupt core=1 at=1us every=9us jitter=8us until=1ms work=2us
     """)
 
-  tick = Series { first: Event { at: 0, work: 30 }, period: 4000 }
-  burst = Series { first: Event { at: 1, work: 2 }, period: 9, jitter: 8, until: 1000, seed: 1 }
+  (interrupt, task, timer) = (first_source, first_source + 1, first_source + 2)
+  expect workload.names
+    == Map.of_pairs([(interrupt, "interrupt"), (task, "task"), (timer, "timer")])
+
+  tick = Series { first: Event { at: 0, work: 30, source: timer }, period: 4000 }
+  burst = Series {
+    first: Event { at: 1, work: 2, source: interrupt },
+    period: 9,
+    jitter: 8,
+    until: 1000,
+    seed: 1,
+  }
+
   expect workload.length == 1_000_000
   expect workload.loads[0] == Load { timers: Schedule { series: [tick] } }
   expect workload.loads[1] == Load {
-    tasks: [Task { limit: 50 }, Task { limit: 0, start: 1000, until: 2000 }],
-    interrupts: Schedule { singles: [Event { at: 7, work: 0 }], series: [burst] },
+    tasks: [
+      Task { limit: 50, source: task },
+      Task { limit: 0, start: 1000, until: 2000, source: task },
+    ],
+    interrupts: Schedule {
+      singles: [Event { at: 7, work: 0, source: interrupt }],
+      series: [burst],
+    },
   }
+}
+
+test "lines with one name are one source, and sources are numbered in byte order" {
+  workload = parse("""
+    run 1s
+    timer core=0 at=0 work=0 name=radio
+    task core=1 limit=0 name=radio
+    interrupt name=timer core=1 at=0 work=0
+    timer core=1 every=1s work=0
+    interrupt core=0 every=1s work=0 name=Radio
+    timer core=0 every=1s at=31536000s work=0 name=too-late
+    """)
+
+  expect workload.names.keys() == List.filled_by(4, index => Source(first_source + index))
+  expect workload.names.values() == ["Radio", "radio", "timer", "too-late"]
+
+  [first, second] = workload.loads else panic("there are two cores")
+  expect [
+    first.timers.singles[0].source,
+    second.tasks[0].source,
+    second.interrupts.singles[0].source,
+    second.timers.series[0].first.source,
+    first.interrupts.series[0].first.source,
+  ].map(source => workload.names[source]) == ["radio", "radio", "timer", "timer", "Radio"]
+}
+
+test "a name is up to 32 letters, digits, - or _, and begins with a letter" {
+  line = each("task core=0 limit=0", "timer core=0 work=0 at=0", "interrupt core=1 work=0 every=1s")
+  for name in ["a", "Z", "irq_7-rx", "x".repeat(32)] {
+    expect refusal("run 1s\n{line} name={name}") == "accepted"
+  }
+
+  for name in ["", "7", "-a", "_a", "(end)", "a.b", "a=b", "é", "café", "x".repeat(33)] {
+    expect refusal("run 1s\n{line} name={name}")
+      == "name= should be a letter and then up to 31 letters, digits, - or _, not '{name}'"
+  }
+
+  expect refusal("run 1s\n{line} name=a name=a") == "didn't expect 'name=a'"
+  expect refusal("run 1s name=a") == "didn't expect 'name=a'"
+}
+
+test "there may be 1,000 sources, counting a keyword that stands in for a name" {
+  full = "run 1s\n" + List.filled_by(1000, index => "task core=0 limit=0 name=n{index}\n").join("")
+  expect parse("{full}timer core=1 at=0 work=0 name=n999").names.size == 1000
+  (field, name) = each(("name=n1000", "n1000"), ("", "task"))
+  expect refusal("{full}task core=0 limit=0 {field}")
+    == "'{name}' is one too many, since there may be 1,000 sources"
 }
 
 test "a task or a series may begin at the latest time there is" {
