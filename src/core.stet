@@ -5,6 +5,7 @@ import ./governor { Bounds }
 import ./ledger { Visit }
 import ./limits { Limits, Task, Window }
 import ./sharing { Neighbors }
+import ./sources { Source }
 import ./states { Ladder, awake }
 import ./units { Micros }
 
@@ -13,6 +14,12 @@ pub data Load {
   tasks: List<Task> = [],
   timers: Schedule = Schedule {},
   interrupts: Schedule = Schedule {},
+}
+
+pub fn Load.leave_out(edit self, sources: Set<Source>) {
+  @tasks.retain(task => not sources.has(task.source))
+  @timers.leave_out(sources)
+  @interrupts.leave_out(sources)
 }
 
 // The rules that a core's load sets for a visit to a state, by the core or by its cluster. They

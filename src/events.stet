@@ -19,6 +19,12 @@ pub data Series {
 // Neither list has to be in order.
 pub data Schedule { singles: List<Event> = [], series: List<Series> = [] }
 
+// A series has its own seed, so those that stay keep their jitter.
+pub fn Schedule.leave_out(edit self, sources: Set<Source>) {
+  @singles.retain(event => not sources.has(event.source))
+  @series.retain(series => not sources.has(series.first.source))
+}
+
 // What the schedule means: whether one of its events happens at this time.
 pub spec fn Schedule.has_event_at(self, time: Int) -> Bool {
   @singles.any(event => event.at == time) or @series.any(series => Cursor(series).reaches(time))

@@ -7,6 +7,7 @@ import ./chip_file
 import ./domain { Policy }
 import ./report
 import ./simulation { Chip, Workload }
+import ./sources { Source }
 import ./syntax { Invalid, invalid }
 import ./workload_file
 
@@ -17,10 +18,11 @@ data Options {
   workload: cli.FileOrDash,        // the tasks, timers and interrupts, or - for standard input
   governor: Policy = :predictive,  // how states are chosen
   timeline: Bool,                  // list every idle stretch in place of the report
+  without: List<Text>,             // leave out the lines of this source
 }
 
 Options is cli.Cli {
-  chip as "CHIP", workload as "WORKLOAD", governor as "-g --governor"
+  chip as "CHIP", workload as "WORKLOAD", governor as "-g --governor", without as "--without NAME"
 }
 
 const max_line_bytes = 4096  // before the newline
@@ -59,9 +61,21 @@ fn read_workload(file: cli.FileOrDash, core_count: Size) -> Workload {
   reader.finish() catch e { fail invalid("{file.text()}: {e.message}") }
 }
 
+data UnknownSource { name: Text }
+
+fn find_source(workload: Workload, name: Str) -> Source {
+  for source, known in workload.names {
+    if known == name { return source }
+  }
+
+  fail UnknownSource { name }
+}
+
 fn read_inputs(options: Options) -> (Chip, Workload) {
   (chip, core_count) = read_chip(options.chip)
-  (chip, read_workload(options.workload, core_count))
+  workload = read_workload(options.workload, core_count)
+  left_out = Set.of(options.without.map(name => find_source(workload, name)))
+  (chip, workload.without(left_out))
 }
 
 fn print_report(chip: Chip, workload: Workload, policy: Policy) {
@@ -90,6 +104,7 @@ fn main() -> u8 {
     return match e {
       Invalid(problem) => io.report(1, "doze: {system.unquoted_line(problem.message)}")
       io.Error(reason) => io.report(2, "doze: {reason}")
+      UnknownSource(unknown) => io.report(2, "doze: --without: no line has the name {unknown.name}")
     }
   }
 

@@ -199,16 +199,23 @@ fn output_for(trial: Trial, options: Str) -> Text {
 // Short runs, runs like real ones, and runs of months.
 const scales = [1, 1000, 20_000_000_000]
 
+fn expect_timeline(trial: Trial, options: Str, expected: [List<Text>]) {
+  places = List.filled_by(trial.cores.size, index => "core {index}\t") + ["cluster\t"]
+  rows = output_for(trial, "--timeline {options}").lines().map(row => "{row}")
+  expect places.map(place => rows.filter(row => row.starts_with(place))) == expected
+  expect rows.size == 1 + expected.sum(listed => listed.size)
+}
+
+fn expect_report(trial: Trial, options: Str, expected: [Text]) {
+  expect output_for(trial, options).lines().map(line => line.words().list().join(" ")) == expected
+}
+
 test "each governor's timeline is the model's" (seed: u64) with scenarios {
   set_time_limit(120s)
   trial = Trial.draw(seed, scales[seed % 3])
-  places = List.filled_by(trial.cores.size, index => "core {index}\t") + ["cluster\t"]
   with_tool(
     () => for policy in Policy.all {
-      expected = transcript.timeline(trial.run(policy))
-      rows = output_for(trial, "--timeline --governor {policy.name}").lines().map(row => "{row}")
-      expect places.map(place => rows.filter(row => row.starts_with(place))) == expected
-      expect rows.size == 1 + expected.sum(listed => listed.size)
+      expect_timeline(trial, "--governor {policy.name}", transcript.timeline(trial.run(policy)))
     }
   )
 }
@@ -218,11 +225,28 @@ test "each governor's report is the model's, with its energy and gap" (seed: u64
   trial = Trial.draw(seed, scales[seed % 3])
   with_tool(
     () => for policy in Policy.all {
-      printed = output_for(trial, "--governor {policy.name}")
-      expect printed.lines().map(line => line.words().list().join(" "))
-        == transcript.report(trial, policy)
+      expect_report(trial, "--governor {policy.name}", transcript.report(trial, policy))
     }
   )
+}
+
+// Returns about a quarter of the trial's names, and the options that leave them out.
+fn draw_left_out(seed: u64, trial: Trial) -> (List<Text>, Text) {
+  var rng = random.new(seed)
+  names = trial.names().filter(_ => rng.chance(0.25))
+  (names, names.map(name => " --without {name}").join(""))
+}
+
+test "with sources left out, the rest run as in the model" (seed: u64, policy: Policy)
+    with scenarios {
+  set_time_limit(120s)
+  trial = Trial.draw(seed, scales[seed % 3])
+  (left_out, without) = draw_left_out(seed, trial)
+  (rest, options) = (trial.without(left_out), "-g {policy.name}{without}")
+  with_tool(() => {
+    expect_timeline(trial, options, transcript.timeline(rest.run(policy)))
+    expect_report(trial, options, transcript.report(rest, policy))
+  })
 }
 
 // Foresight goes down again between the two interrupts, and takes 50 + 50 + 10 pJ. The lightest
@@ -518,5 +542,65 @@ test "a damaged file is refused or run, and never crashes the tool" (
     expect ending.exit_code is 0 | 1
     expect ending.stdout.is_empty() == (ending.exit_code == 1)
     expect ending.stderr.is_empty() == (ending.exit_code == 0)
+  })
+}
+
+const wearable_chip = """
+  cores 1 busy=120mW awake=45mW
+  core-state gate power=12mW entry=1us exit=1us transition=90nJ
+  core-state retain power=3mW entry=20us exit=40us transition=5uJ
+  core-state off power=100uW entry=150us exit=250us transition=45uJ
+  cluster awake=20mW
+  cluster-state retain power=5mW entry=30us exit=50us transition=3uJ
+  cluster-state off power=300uW entry=400us exit=600us transition=60uJ needs=retain
+  """
+
+const limited_load = """
+  run 50ms
+  task core=0 limit=50us name=usb
+  task core=0 limit=50us name=codec
+  task core=0 limit=300us name=gps
+  timer core=0 every=10ms work=100us name=tick
+  """
+
+test "sources are left out, in foresight's run too" with scenarios {
+  with_tool(() => {
+    write_file("chip", wearable_chip)
+    write_file("load", limited_load)
+    expected = """
+      Governor        predictive
+      Run             50.000 ms
+      Energy          507.600 uJ, a mean of 10.152 mW
+      With foresight  507.600 uJ
+      Gap             0 pJ (0.0%)
+      Choices         10
+      Too deep        0 (0.0%)
+      Too light       0 (0.0%)
+
+      Core 0    break-even  visits   in state  in transit      energy  mistakes  wasted
+        busy                           500 us               60.000 uJ
+        awake         0 us       0       0 us        0 us        0 pJ         0    0 pJ
+        gate          2 us       0       0 us        0 us        0 pJ         0    0 pJ
+        retain      115 us       5  49,200 us      300 us  172.600 uJ         0    0 pJ
+        off       1,002 us       0       0 us        0 us        0 pJ         0    0 pJ
+
+      Cluster   break-even  visits   in state  in transit      energy  mistakes  wasted
+        busy                           800 us               16.000 uJ
+        awake         0 us       0       0 us        0 us        0 pJ         0    0 pJ
+        retain      174 us       5  48,800 us      400 us  259.000 uJ         0    0 pJ
+        off       3,031 us       0       0 us        0 us        0 pJ         0    0 pJ
+      """
+    expect run_command("chip load --without usb --without codec{each("", " --without usb")}")
+      == CommandResult { stdout: "{expected}\n" }
+  })
+}
+
+test "a name that no line has is a wrong option" with scenarios {
+  with_tool(() => {
+    write_file("chip", wearable_chip)
+    write_file("load", "run 10ms\ninterrupt core=0 at=1ms work=40us name=radio\n")
+    (name, shown) = each(("Radio", "Radio"), ("interrupt", "interrupt"), ("(end)", "\"(end)\""))
+    expect run_command("chip load --without radio --without {name}")
+      == CommandResult { exit_code: 2, stderr: "doze: --without: no line has the name {shown}\n" }
   })
 }

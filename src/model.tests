@@ -8,13 +8,14 @@ import ./governor { Verdict }
 import ./ledger { Usage, Visit }
 import ./limits { Task }
 import ./simulation { Chip, Workload }
+import ./sources { Source, first_source }
 import ./states { Costs, Ladder }
 import ./units
 
 const never_due = units.max_time
 
 pub data Rung { costs: Costs, needs: Int = 0 }
-pub data Arrival { at: Int, work: Int, is_timer: Bool }
+pub data Arrival { at: Int, work: Int, is_timer: Bool, name: Text }
 pub type Phase = busy | entering | resting | leaving
 
 // What a core has planned, or might. `spare` is what its exit leaves of its limit.
@@ -331,8 +332,15 @@ fn is_harmless(cores: [Unit], cluster: Unit, now: Int) -> Bool {
 }
 
 // Draws amounts as small multiples of `scale`, often zero, so that there are many ties. If it's
-// rough, they fall between the multiples too.
-data Dice { rng: random.Rng, scale: Int, is_rough: Bool, series_count: Int = 0 }
+// rough, they fall between the multiples too. Names are drawn apart from all else.
+data Dice { rng: random.Rng, namer: random.Rng, scale: Int, is_rough: Bool, series_count: Int = 0 }
+
+// These are in byte order, which is how the program numbers them.
+const names: List<Text> = ["Z", "a", "a-9", "a_1", "interrupt", "task", "timer"]
+
+pub fn name_of(source: Source) -> Text { names[source - first_source] }
+
+fn Dice.source(edit self) -> Source { first_source + @namer.below(names.size) }
 
 fn Dice.below(edit self, bound: Int) -> Int {
   @rng.below(bound) * @scale + if @is_rough { @rng.below(@scale) } else { 0 }
@@ -361,14 +369,14 @@ fn draw_load(edit dice: Dice, edit unit: Unit, end: Int) -> Load {
   for _ in 0..dice.rng.below(4) {
     start = dice.below(span)
     until = start + dice.scale + dice.below(span)
-    load.tasks.push(Task { limit: dice.below(25), start, until })
+    load.tasks.push(Task { limit: dice.below(25), start, until, source: dice.source() })
   }
 
   unit.tasks = load.tasks
   for _ in 0..dice.rng.below(6) {
     is_timer = dice.rng.chance(0.4)
     latest = (span + 2).ceil_div(dice.rng.between(1, 4))
-    first = Event { at: dice.below(latest), work: dice.below(8) }
+    first = Event { at: dice.below(latest), work: dice.below(8), source: dice.source() }
     edit schedule = if is_timer { load.timers } else { load.interrupts }
     var times: List<Int> = [first.at]
     if dice.rng.chance(0.5) {
@@ -380,7 +388,7 @@ fn draw_load(edit dice: Dice, edit unit: Unit, end: Int) -> Load {
     }
 
     for at in times.filter(time => time < end) {
-      unit.arrivals.push(Arrival { at, work: first.work, is_timer })
+      unit.arrivals.push(Arrival { at, work: first.work, is_timer, name: name_of(first.source) })
     }
   }
 
@@ -429,13 +437,42 @@ pub data Trial { scale: Int, end: Int, cores: List<Unit>, cluster: Unit, loads: 
 pub const busy_power = 20
 
 pub fn Trial.draw(seed: u64, scale: Int) -> Trial {
-  var dice = Dice { rng: random.new(seed), scale, is_rough: seed % 2 == 1 }
+  var dice = Dice {
+    rng: random.new(seed),
+    namer: random.new(~seed),
+    scale,
+    is_rough: seed % 2 == 1,
+  }
+
   end = scale + dice.below(500)
   core_rungs = draw_rungs(edit dice, 1)
   cluster = Unit(draw_rungs(edit dice, core_rungs.size))
   var cores = List.filled(dice.rng.between(1, 3), Unit(core_rungs)), loads = List<Load>()
   for edit unit in cores { loads.push(draw_load(edit dice, edit unit, end)) }
   Trial { scale, end, cores, cluster, loads }
+}
+
+// The names that the workload's lines have, in byte order.
+pub fn Trial.names(self) -> List<Text> {
+  names.filter(name => @loads.any(load => {
+    events = [load.timers, load.interrupts].flat_map(
+      schedule => schedule.singles + schedule.series.map(series => series.first)
+    )
+    load.tasks.any(task => name_of(task.source) == name)
+      or events.any(event => name_of(event.source) == name)
+  }))
+}
+
+// The model loses these sources' tasks and arrivals, and the rest stay just where they were drawn.
+// The loads are still whole.
+pub fn Trial.without(self, left_out: [Text]) -> Trial {
+  var trial = copy self
+  for edit unit in trial.cores {
+    unit.arrivals.retain(next => not left_out.has(next.name))
+    unit.tasks.retain(task => not left_out.has(name_of(task.source)))
+  }
+
+  trial
 }
 
 pub fn Trial.chip(self) -> Chip {

@@ -18,6 +18,13 @@ pub data Chip { busy_power: Microwatts, core_states: Ladder, cluster_states: Lad
 // There's a load for each of the chip's cores.
 pub data Workload { length: Micros, loads: List<Load>, names: Map<Source, Text> = Map() }
 
+// The sources that stay keep their numbers.
+pub fn Workload.without(take self, sources: Set<Source>) -> Workload {
+  for edit load in @loads { load.leave_out(sources) }
+  @names.retain((source, _) => not sources.has(source))
+  self
+}
+
 pub type Place = core(Size) | cluster
 
 pub data Outcome {

@@ -1,8 +1,9 @@
 // Writes a trial of the model as the tool's two files, and works out what the tool has to print for
 // it. None of the program's code for parsing, pricing or printing is used.
 import ./domain { Policy }
-import ./events { Schedule }
+import ./events { Event, Schedule }
 import ./model { Trial, Unit }
+import ./sources { Source }
 import ./states { Costs }
 import ./units { max_time }
 
@@ -31,11 +32,20 @@ pub fn chip_file(trial: Trial) -> Text {
   text
 }
 
+fn line_start(keyword: Str, core: Int, source: Source) -> Text {
+  name = model.name_of(source)
+  if name == keyword { "{keyword} core={core}" } else { "{keyword} core={core} name={name}" }
+}
+
+fn event_line(keyword: Str, core: Int, event: Event) -> Text {
+  "{line_start(keyword, core, event.source)} at={event.at}us work={event.work}us"
+}
+
 // Each line comes with a rank, since a series takes its seed from its place in the file.
-fn event_lines(start: Str, schedule: Schedule) -> List<(Int, Text)> {
-  singles = schedule.singles.map(event => (-1, "{start} at={event.at}us work={event.work}us"))
+fn event_lines(keyword: Str, core: Int, schedule: Schedule) -> List<(Int, Text)> {
+  singles = schedule.singles.map(event => (-1, event_line(keyword, core, event)))
   singles + schedule.series.map(series => {
-    var line = "{start} at={series.first.at}us work={series.first.work}us every={series.period}us"
+    var line = "{event_line(keyword, core, series.first)} every={series.period}us"
     if series.until != max_time { line.add(" until={series.until}us") }
     if series.jitter != 0 { line.add(" jitter={series.jitter}us") }
     (series.seed, line)
@@ -45,11 +55,11 @@ fn event_lines(start: Str, schedule: Schedule) -> List<(Int, Text)> {
 pub fn workload_file(trial: Trial) -> Text {
   var lines: List<(Int, Text)> = [(0, "run {trial.end}us")]
   for index, load in trial.loads {
-    lines.append(event_lines("timer core={index}", load.timers))
-    lines.append(event_lines("interrupt core={index}", load.interrupts))
+    lines.append(event_lines("timer", index, load.timers))
+    lines.append(event_lines("interrupt", index, load.interrupts))
     for task in load.tasks {
       fields = "limit={task.limit}us at={task.start}us until={task.until}us"
-      lines.push((1, "task core={index} {fields}"))
+      lines.push((1, "{line_start("task", index, task.source)} {fields}"))
     }
   }
 
