@@ -5,7 +5,7 @@ import ./governor { Bounds }
 import ./ledger { Visit }
 import ./limits { Limits, Task, Window }
 import ./sharing { Neighbors }
-import ./sources { Source }
+import ./sources { Cause, Source, own_timer, run_end }
 import ./states { Ladder, awake }
 import ./units { Micros }
 
@@ -54,6 +54,7 @@ pub type Core {
   pub readonly domain: Domain,
   pub readonly plan: Plan?,
   pub readonly agenda: Agenda,
+  pub readonly timer_cause: Cause = run_end,                  // what set the plan's timer
   pub readonly last_turn_at: ProofOnly<Int> = proof_only(0),  // when it last chose or was woken
 }
   claim @last_turn_at <= @turn_at()
@@ -173,8 +174,18 @@ pub fn Core.choose(edit self, neighbors: Neighbors) {
 
   // The plan is given the next interrupt, but only foresight looks at it.
   proof plan_is_blind(@domain, bounds, @agenda.interrupts.next_at, neighbors)
-  @plan = @domain.plan(bounds, @agenda.interrupts.next_at, neighbors)
+  plan = @domain.plan(bounds, @agenda.interrupts.next_at, neighbors)
+  timer = @agenda.timers.next_due().or_sooner(@agenda.limits.next_change())
+  @timer_cause = if plan.timer() < timer.at { own_timer } else { timer.cause }
+  @plan = plan
   @last_turn_at = proof_only(start)
+}
+
+// What the stretch that's planned will be charged to.
+pub fn Core.cause(self) -> Cause {
+  plan = @plan else panic("a core that has no plan isn't woken")
+  interrupts = @agenda.interrupts
+  if plan.is_cut_short_by(interrupts.next_at) { interrupts.next_due().cause } else { @timer_cause }
 }
 
 // Ends the idle stretch, and works until the next one. The cluster's clock says when it came back

@@ -27,6 +27,9 @@ pub data Plan {
 pub fn Plan.timer(self) -> Int { @start + @bounds.until_timer }
 pub fn Plan.exit(self) -> Int { @timer() - @alarm }
 
+// An interrupt is a stretch's cause only if it comes before the planned exit would begin.
+pub fn Plan.is_cut_short_by(self, interrupt: Micros) -> Bool { interrupt < @alarm }
+
 // The rules for a choice, in terms of the state's own costs.
 pub spec fn Plan.keeps_rules(self, ladder: Ladder) -> Bool {
   state = ladder.states.get(@depth) else return false

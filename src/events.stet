@@ -1,11 +1,13 @@
 // A core's timers, or its interrupts, in order of time. A series is expanded only as it's read, so
 // a longer run takes no more memory.
 import random
-import ./sources { Source, first_source }
+import ./sources { Due, Source, cause_count, first_source, run_end }
 import ./units { Micros }
 
 // `work` is how long the event keeps its core busy.
 pub data Event { at: Micros, work: Micros, source: Source = first_source }
+
+fn Event.due(self) -> Due { Due { at: @at, cause: @source } }
 
 // An event that repeats before `until`. Each gap is the period, give or take up to `jitter`.
 pub data Series {
@@ -82,11 +84,13 @@ proof fn steady_cursor_repeats(cursor: Cursor, time: Int) {
   if time > cursor.at and cursor.following() is some(next) { steady_cursor_repeats(next, time) }
 }
 
-fn is_earlier(a: Cursor, b: Cursor) -> Bool { a.at < b.at }
+fn Cursor.due(self) -> Due { Due { at: @at, cause: @series.first.source } }
+
+fn is_earlier(a: Cursor, b: Cursor) -> Bool { a.due().is_before(b.due()) }
 
 // The events that haven't been taken yet.
 type Pending {
-  singles: List<Event>,  // latest first
+  singles: List<Event>,  // latest first, by `Due.is_before`
   cursors: Heap<Cursor>,
 }
   claim every i in 0..@singles.size {
@@ -103,7 +107,7 @@ fn Pending.new(schedule: Schedule) -> Pending {
   claim every time: Int { result.has_event_at(time) == schedule.has_event_at(time) }
 
   var singles = schedule.singles
-  singles.sort_by_int(event => -event.at)
+  singles.sort_by_int(event => -(event.at * cause_count + event.source))
   Pending { singles, cursors: Heap.of(schedule.series.map(series => Cursor(series)), is_earlier) }
 }
 
@@ -173,6 +177,14 @@ pub fn Feed.new(schedule: Schedule, end: Micros) -> Feed {
 
   pending = Pending(schedule)
   Feed { next_at: pending.first_before(end), end, schedule: proof_only(schedule), pending }
+}
+
+// Returns the first event that hasn't been taken, or else the run's end.
+pub fn Feed.next_due(self) -> Due {
+  var first = Due { at: @end, cause: run_end }
+  if @pending.singles.last() is some(event) { first = first.or_sooner(event.due()) }
+  if @pending.cursors.peek() is some(cursor) { first = first.or_sooner(cursor.due()) }
+  first
 }
 
 // Removes the events that are due by now, and returns their total work. It's an i128 because a

@@ -31,3 +31,20 @@ test "jitter covers its whole range, and a seed repeats it" {
   expect drain(Schedule { series: [series] }, 1000) == arrivals
   expect drain(Schedule { series: [Series { ..series, seed: 1 }] }, 1000) != arrivals
 }
+
+test "of events that tie, the first in byte order is due, and the run's end is before any" {
+  shift = each(0..4)
+  events = List.filled_by(4, index => Event {
+    at: 10,
+    work: 1,
+    source: first_source + (index + shift) % 4,
+  })
+
+  schedule = Schedule {
+    singles: events[..2],
+    series: events[2..].map(first => Series { first, period: 5 }),
+  }
+
+  expect Feed(schedule, 11).next_due() == Due { at: 10, cause: first_source }
+  expect Feed(schedule, 10).next_due() == Due { at: 10, cause: run_end }
+}

@@ -1,5 +1,5 @@
 // Follows the tightest wakeup limit among a core's current tasks.
-import ./sources { Source, first_source }
+import ./sources { Due, Source, first_source, run_end }
 import ./units { Micros, max_time }
 
 // A task is current from `start` up to, but not including, `until`.
@@ -55,7 +55,9 @@ pub proof fn window_is_unique(tasks: [Task], now: Int, a: Window, b: Window) {
 
 // Of two equal limits, the one that lasts longer comes first, which saves a wakeup.
 fn is_tighter(a: Task, b: Task) -> Bool {
-  a.limit < b.limit or (a.limit == b.limit and a.until > b.until)
+  if a.limit != b.limit { return a.limit < b.limit }
+  if a.until != b.until { return a.until > b.until }
+  a.source < b.source
 }
 
 pub type Limits {
@@ -75,7 +77,7 @@ pub type Limits {
 pub fn Limits.new(tasks: [Task]) -> Limits {
   claim is_permutation(result.tasks, tasks) and result.now == 0
 
-  Limits { tasks: tasks.sorted_by(task => task.start) }
+  Limits { tasks: tasks.sorted_by(task => (task.start, task.source)) }
 }
 
 // Returns the limit that's in force now. It holds until a task starts, or the tightest one ends.
@@ -93,7 +95,19 @@ pub fn Limits.advance(edit self, now: Micros) -> Window {
 
   while @current.peek() is some(task) and task.until <= now { @current.pop(is_tighter) }
 
-  next_start = @tasks.get(@started)?.start else max_time
-  tightest = @current.peek() else return Window { limit: max_time, until: next_start }
-  Window { limit: tightest.limit, until: min(tightest.until, next_start) }
+  Window { limit: @current.peek()?.limit else max_time, until: @next_change().at }
+}
+
+// Returns what ends the window that `advance` last gave. No run goes on beyond `max_time`.
+pub fn Limits.next_change(self) -> Due {
+  var first = Due { at: max_time, cause: run_end }
+  if @tasks.get(@started) is some(next) {
+    first = first.or_sooner(Due { at: next.start, cause: next.source })
+  }
+
+  if @current.peek() is some(tightest) {
+    first = first.or_sooner(Due { at: tightest.until, cause: tightest.source })
+  }
+
+  first
 }

@@ -23,3 +23,18 @@ test "there's no wakeup for the end of a task whose limit another keeps" {
   var limits = Limits([Task { limit: 5, until: first }, Task { limit: 5, until: second }])
   expect limits.advance(0) == Window { limit: 5, until: 20 }
 }
+
+test "a window is ended by the first in byte order of the tasks whose start or end counts" {
+  (a, b, c) = (first_source, first_source + 1, first_source + 2)
+  (tasks, cause) = each(
+    ([Task { limit: 5, until: 20, source: c }, Task { limit: 5, until: 20, source: b }], b),
+    ([Task { limit: 5, until: 20, source: b }, Task { limit: 6, until: 20, source: a }], b),
+    ([Task { limit: 5, until: 20, source: b }, Task { limit: 5, until: 10, source: a }], b),
+    ([Task { limit: 5, until: 20, source: b }, Task { limit: 9, start: 20, source: a }], a),
+    ([Task { limit: 5, until: 20, source: b }, Task { limit: 1, start: 20, source: c }], b),
+    ([Task { limit: 5, start: 20, source: c }, Task { limit: 9, start: 20, source: b }], b),
+  )
+
+  var limits = Limits(each(tasks, [tasks[1], tasks[0]]))
+  expect limits.advance(0).until == 20 and limits.next_change() == Due { at: 20, cause }
+}

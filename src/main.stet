@@ -14,11 +14,12 @@ import ./workload_file
 // Runs an idle governor on a workload, and reports its energy, its mistaken choices and its gap
 // from perfect foresight.
 data Options {
-  chip: cli.File,                  // the cores, the cluster and their sleep states
-  workload: cli.FileOrDash,        // the tasks, timers and interrupts, or - for standard input
+  chip: cli.File,  // the cores, the cluster and their sleep states
+  workload: cli.FileOrDash,  // the tasks, timers and interrupts, or - for standard input
   governor: Policy = :predictive,  // how states are chosen
-  timeline: Bool,                  // list every idle stretch in place of the report
-  without: List<Text>,             // leave out the lines of this source
+  timeline: Bool,  // list every idle stretch in place of the report
+  sources: Bool,  // show what each source costs, or in the timeline each stretch's cause
+  without: List<Text>,  // leave out the lines of this source
 }
 
 Options is cli.Cli {
@@ -80,7 +81,7 @@ fn read_inputs(options: Options) -> (Chip, Workload) {
 
 fn print_report(chip: Chip, workload: Workload, policy: Policy) {
   outcomes = parallel.map([policy, :foresight], chosen => {
-    simulation.run(chip, workload, chosen, (_, _) => {})
+    simulation.run(chip, workload, chosen, (_, _, _) => {})
   })
 
   io.with_stdout(add => {
@@ -89,11 +90,15 @@ fn print_report(chip: Chip, workload: Workload, policy: Policy) {
   })
 }
 
-fn print_timeline(chip: Chip, workload: Workload, policy: Policy) {
+fn print_timeline(chip: Chip, workload: Workload, policy: Policy, shows_causes: Bool) {
   io.with_stdout(add => {
     add(report.timeline_heading)
-    _ = simulation.run(chip, workload, policy, (place, stretch) => {
-      add(report.timeline_row(chip, place, stretch))
+    add(if shows_causes { "\tcause\n" } else { "\n" })
+    _ = simulation.run(chip, workload, policy, (place, stretch, cause) => {
+      var row = report.timeline_row(chip, place, stretch)
+      if shows_causes { row.add("\t{report.cause_name(workload, cause)}") }
+      row.add("\n")
+      add(row)
     })
   })
 }
@@ -110,7 +115,7 @@ fn main() -> u8 {
 
   {
     if options.timeline {
-      print_timeline(chip, workload, options.governor)
+      print_timeline(chip, workload, options.governor, shows_causes: options.sources)
     } else {
       print_report(chip, workload, options.governor)
     }

@@ -244,7 +244,9 @@ test "with sources left out, the rest run as in the model" (seed: u64, policy: P
   (left_out, without) = draw_left_out(seed, trial)
   (rest, options) = (trial.without(left_out), "-g {policy.name}{without}")
   with_tool(() => {
-    expect_timeline(trial, options, transcript.timeline(rest.run(policy)))
+    modeled = rest.run(policy)
+    expect_timeline(trial, options, transcript.timeline(modeled))
+    expect_timeline(trial, "{options} --sources", transcript.timeline_with_causes(modeled))
     expect_report(trial, options, transcript.report(rest, policy))
   })
 }
@@ -602,5 +604,80 @@ test "a name that no line has is a wrong option" with scenarios {
     (name, shown) = each(("Radio", "Radio"), ("interrupt", "interrupt"), ("(end)", "\"(end)\""))
     expect run_command("chip load --without radio --without {name}")
       == CommandResult { exit_code: 2, stderr: "doze: --without: no line has the name {shown}\n" }
+  })
+}
+
+test "the timeline gives each stretch's cause, and a tie goes by byte order" with scenarios {
+  with_tool(() => {
+    write_file("chip", wearable_chip.replace("cores 1", "cores 2"))
+    write_file(
+      "load",
+      """
+          run 40ms
+          timer core=0 at=5ms work=100us name=poll
+          timer core=0 at=5ms work=100us name=clock
+          interrupt core=0 at=4750us work=10us name=button
+          interrupt core=1 at=9ms work=100us name=radio
+          interrupt core=0 at=9ms work=100us name=touch
+          timer core=1 at=15ms work=100us name=beacon
+          interrupt core=0 at=14500us work=100us name=touch
+          task core=1 limit=200us at=25ms until=30ms name=call
+          task core=1 limit=2ms at=25ms until=30ms name=backup
+          task core=0 limit=5ms until=40ms name=app
+          """,
+    )
+    expected = """
+      place|state|start|asleep|leave|ready|predicted|actual|verdict|cause
+      cluster|off|150|550|4150|4750|4600|4600|too deep|clock
+      core 0|off|0|150|4750|5000|5000|4750|too deep|clock
+      cluster|off|5360|5760|9000|9600|9390|3640|too deep|radio
+      core 0|off|5210|5360|9600|9850|34790|3790|too deep|touch
+      core 1|off|0|150|9600|9850|15000|9000|too deep|radio
+      cluster|off|10100|10500|14150|14750|4650|4400|too deep|beacon
+      core 0|off|9950|10100|14750|15000|30050|4550|too deep|touch
+      core 1|off|9950|10100|14750|15000|5050|5050|too deep|beacon
+      cluster|off|15250|15650|24150|24750|9500|9500|too deep|backup
+      core 1|off|15100|15250|24750|25000|9900|9900|too deep|backup
+      cluster|retain|25020|25050|29910|29960|4940|4940|right|call
+      core 1|retain|25000|25020|29960|30000|5000|5000|right|call
+      cluster|off|30150|30550|39150|39750|9600|9600|too deep|(end)
+      core 0|off|15100|15250|39750|40000|24900|24900|right|(end)
+      core 1|off|30000|30150|39750|40000|10000|10000|too deep|(end)
+      """
+    expect run_command("chip load --sources --timeline -g deepest")
+      == CommandResult { stdout: "{expected.replace("|", "\t")}\n" }
+  })
+}
+
+test "a series keeps its jitter when an earlier one is left out" with scenarios {
+  with_tool(() => {
+    write_file("chip", wearable_chip)
+    write_file(
+      "load",
+      """
+          run 100ms
+          timer core=0 every=3ms work=100us
+          interrupt core=0 every=500us jitter=200us at=1ms until=9ms work=40us name=radio
+          """,
+    )
+    expected = """
+      place|state|start|asleep|leave|ready|predicted|actual|verdict|cause
+      cluster|off|150|550|1000|1600|99600|850|too deep|radio
+      core 0|off|0|150|1600|1850|100000|1000|too deep|radio
+      cluster|off|2080|2480|2480|3080|97670|9|too deep|radio
+      core 0|off|1930|2080|3080|3330|98070|159|too deep|radio
+      cluster|off|3600|4000|4000|4600|84133|54|too deep|radio
+      core 0|off|3450|3600|4600|4850|84502|204|too deep|radio
+      cluster|off|5160|5560|5560|6160|73721|278|too deep|radio
+      core 0|off|5010|5160|6160|6410|72766|428|too deep|radio
+      core 0|off|6490|6640|6640|6890|65118|142|too deep|radio
+      cluster|off|7080|7480|7480|8080|65342|235|too deep|radio
+      core 0|off|6930|7080|8080|8330|56731|385|too deep|radio
+      core 0|off|8410|8560|8560|8810|51560|147|too deep|radio
+      cluster|off|9000|9400|99150|99750|57627|90750|right|(end)
+      core 0|off|8850|9000|99750|100000|44919|91150|right|(end)
+      """
+    expect run_command("chip load --without timer --timeline --sources")
+      == CommandResult { stdout: "{expected.replace("|", "\t")}\n" }
   })
 }

@@ -38,6 +38,8 @@ pub data Unit {
   allowed: List<Int> = [],
   depth: Int = 0,
   predicted: Int = 0,
+  timer_names: List<Text> = [],  // all that set the timer
+  interrupt_names: List<Text> = [],
 
   // What a core knew of the rest of the chip when it chose.
   cluster_rungs: List<Rung> = [],
@@ -53,6 +55,7 @@ pub data Unit {
   idle_energy: List<Int>,  // for each state, metered as the run goes
   usages: List<Usage>,
   stretches: List<Stretch> = [],
+  causes: List<Text> = [],  // one for each stretch
 }
 
 fn Unit.costs(self) -> Costs { @rungs[@depth].costs }
@@ -182,6 +185,7 @@ fn Unit.go_idle(edit self, now: Int, policy: Policy, lightest_core: Int) {
   }
 
   if policy == :predictive and @depth != if_quiet {
+    if now + horizon < @timer { @timer_names = ["(governor)"] }
     @timer = now + horizon
     @find_allowed(horizon, lightest_core)
   }
@@ -234,6 +238,8 @@ fn Unit.advance(edit self, now: Int, has_power: Bool) {
   }
 
   @stretches.push(Stretch { visit, predicted: @predicted, length, verdict })
+  tied = if @interrupt < @timer - @costs().exit { @interrupt_names } else { @timer_names }
+  @causes.push(tied.sorted()[0])
 }
 
 fn Unit.spend(edit self, time: Int) {
@@ -276,6 +282,23 @@ fn Unit.look_ahead(edit self, now: Int, end: Int) {
     least(@tasks.map(task => Int(task.start)).filter(start => start > now)),
     tightest.map(task => Int(task.until)).max() else never_due,
   ])
+
+  @interrupt_names = @names_at(@interrupt, false)
+  @timer_names = @names_at(@timer, true)
+  if end == @timer { @timer_names.push("(end)") }
+  for task in @tasks.filter(task => task.start == @timer) {
+    @timer_names.push(name_of(task.source))
+  }
+
+  if tightest.all(task => task.until <= @timer) {
+    for task in tightest.filter(task => task.until == @timer) {
+      @timer_names.push(name_of(task.source))
+    }
+  }
+}
+
+fn Unit.names_at(self, time: Int, is_timer: Bool) -> List<Text> {
+  @arrivals.filter(next => next.at == time and next.is_timer == is_timer).map(next => next.name)
 }
 
 fn Unit.is_asleep(self) -> Bool { @phase == :resting and @depth > 0 }
@@ -315,6 +338,10 @@ fn step(edit cores: [Unit], edit cluster: Unit, now: Int, end: Int, policy: Poli
     cluster.timer = least(cores.map(unit => unit.timer - unit.costs().exit))
     cluster.limit = least(cores.map(unit => unit.limit - unit.costs().exit))
     cluster.interrupt = least(cores.map(unit => unit.interrupt))
+    cluster.timer_names = cores
+      .filter(unit => unit.timer - unit.costs().exit == cluster.timer)
+      .flat_map(unit => unit.timer_names)
+    cluster.interrupt_names = cores.flat_map(unit => unit.names_at(cluster.interrupt, false))
     cluster.go_idle(now, policy, least(cores.map(unit => unit.depth)))
     cluster.advance(now, true)
   }
@@ -514,11 +541,15 @@ fn compare(trial: Trial, policy: Policy) {
   modeled = trial.run(policy)
   workload = Workload { length: trial.end, loads: trial.loads }
   var stretches = List.filled(modeled.size, List<Stretch>())
-  outcome = simulation.run(trial.chip(), workload, policy, (place, stretch) => {
-    stretches[if place is :core(index) { index } else { trial.cores.size }].push(stretch)
+  var causes = List.filled(modeled.size, List<Text>())
+  outcome = simulation.run(trial.chip(), workload, policy, (place, stretch, cause) => {
+    row = if place is :core(index) { index } else { trial.cores.size }
+    stretches[row].push(stretch)
+    causes[row].push((["(end)", "(governor)"] + names)[cause])
   })
 
   expect stretches == modeled.map(unit => unit.stretches)
+  expect causes == modeled.map(unit => unit.causes)
   expect (outcome.cores + [outcome.cluster]).map(account => (Int(account.busy), account.by_depth))
     == modeled.map(unit => (unit.busy, unit.usages))
   expect outcome.unfinished == modeled.sum(unit => unit.backlog)

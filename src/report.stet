@@ -2,7 +2,8 @@
 import unicode
 import ./domain { Policy, Stretch }
 import ./ledger { Ledger, Usage }
-import ./simulation { Chip, Outcome, Place }
+import ./simulation { Chip, Outcome, Place, Workload }
+import ./sources { Cause, own_timer, run_end }
 import ./states { Ladder, awake }
 import ./units { Micros, Microwatts }
 
@@ -115,8 +116,13 @@ fn Account.rows(self) -> List<List<Text>> {
   rows
 }
 
-pub const timeline_heading =
-  "place\tstate\tstart\tasleep\tleave\tready\tpredicted\tactual\tverdict\n"
+pub fn cause_name(workload: Workload, cause: Cause) -> Str {
+  if cause == run_end { return "(end)" }
+  if cause == own_timer { return "(governor)" }
+  workload.names.get(cause) else panic("a source that's left out causes nothing")
+}
+
+pub const timeline_heading = "place\tstate\tstart\tasleep\tleave\tready\tpredicted\tactual\tverdict"
 
 pub fn timeline_row(chip: Chip, place: Place, stretch: Stretch) -> Text {
   visit = stretch.visit
@@ -126,6 +132,6 @@ pub fn timeline_row(chip: Chip, place: Place, stretch: Stretch) -> Text {
   }
 
   row.add("\t{visit.start}\t{visit.asleep_at}\t{visit.leave_at}\t{visit.ready_at}")
-  row.add("\t{stretch.predicted}\t{stretch.length}\t{stretch.verdict.text}\n")
+  row.add("\t{stretch.predicted}\t{stretch.length}\t{stretch.verdict.text}")
   row
 }

@@ -5,11 +5,11 @@
 // first. If every core has a plan and those plans overlap, the overlap is an idle stretch of the
 // cluster.
 import ./core { Core, Load, no_turn }
-import ./domain { Domain, Policy, Stretch, plan_is_blind }
+import ./domain { Domain, Plan, Policy, Stretch, plan_is_blind }
 import ./governor { Bounds }
 import ./ledger { Ledger, Visit }
 import ./sharing { Neighbors, Room }
-import ./sources { Source }
+import ./sources { Cause, Source, own_timer }
 import ./states { Ladder, awake }
 import ./units { Micros, Microwatts, max_time }
 
@@ -33,12 +33,12 @@ pub data Outcome {
   unfinished: i128,  // microseconds of work that didn't fit in the run
 }
 
-// Passes each idle stretch to `observe`, in the order of the wakeups that end them.
+// Passes each idle stretch and its cause to `observe`, in the order of the wakeups that end them.
 pub fn run<E>(
   chip: Chip,
   workload: Workload,
   policy: Policy,
-  observe: fn(Place, Stretch) fails E,
+  observe: fn(Place, Stretch, Cause) fails E,
 ) -> Outcome {
   claim if succeeds {
     result.cores.size == workload.loads.size
@@ -91,9 +91,12 @@ pub fn run<E>(
       cores[index].choose(find_neighbors(cores, now: turns[index]))
     } else {
       // The cluster may wake to choose again, so it can have several stretches in a row.
-      while rest_cluster(edit cluster, cores) is some(stretch) { observe(:cluster, stretch) }
+      while rest_cluster(edit cluster, cores) is some((stretch, cause)) {
+        observe(:cluster, stretch, cause)
+      }
 
-      observe(:core(index), wake_core(edit cores[index], cluster))
+      cause = cores[index].cause()
+      observe(:core(index), wake_core(edit cores[index], cluster), cause)
     }
 
     turns[index] = cores[index].turn_at()
@@ -318,11 +321,11 @@ fn find_overlap(cores: [Core], not_before: Micros) -> Overlap? {
 }
 
 // Takes the cluster through an idle stretch, if it has one before the next core wakes.
-fn rest_cluster(edit cluster: Domain, cores: [Core]) -> Stretch? {
+fn rest_cluster(edit cluster: Domain, cores: [Core]) -> (Stretch, Cause)? {
   proved require every member in cores { goes_with(member, cluster) }
 
   // Every core is asleep before the cluster's entry begins, and as deeply as its state needs.
-  claim if result is some(stretch) {
+  claim if result is some((stretch, _)) {
     every member in cores {
       member.plan is some(plan)
         and plan.depth != awake
@@ -332,7 +335,7 @@ fn rest_cluster(edit cluster: Domain, cores: [Core]) -> Stretch? {
   }
 
   // Every core can stay asleep until the cluster is back.
-  claim if result is some(stretch) { stretch.visit.ready_at == cluster.ledger.clock }
+  claim if result is some((stretch, _)) { stretch.visit.ready_at == cluster.ledger.clock }
   claim every member in cores { goes_with(member, cluster) }
   claim cluster.ladder == old cluster.ladder and cluster.policy == old cluster.policy
 
@@ -369,7 +372,31 @@ fn rest_cluster(edit cluster: Domain, cores: [Core]) -> Stretch? {
 
   // The plan is given the next interrupt, but only foresight looks at it.
   proof plan_is_blind(cluster, bounds, overlap.interrupt, Neighbors {})
-  stretch = cluster.rest(cluster.plan(bounds, overlap.interrupt), overlap.interrupt)
+  chosen = cluster.plan(bounds, overlap.interrupt)
+  stretch = cluster.rest(chosen, overlap.interrupt)
   prove every member in cores { member.agenda.load.permits(cluster.ladder, stretch.visit) }
-  stretch
+  (stretch, cluster_cause(chosen, overlap, cores))
+}
+
+// Every core's interrupts count for the cluster, and its timer is the first of their planned exits.
+fn cluster_cause(chosen: Plan, overlap: Overlap, cores: [Core]) -> Cause {
+  if chosen.is_cut_short_by(overlap.interrupt) {
+    interrupted = cores.filter_map(
+      member => if member.agenda.interrupts.next_at == overlap.interrupt {
+        member.agenda.interrupts.next_due().cause
+      } else {
+        none
+      }
+    )
+    return interrupted.min() else panic("the interrupt is some core's")
+  }
+
+  if chosen.timer() < overlap.alarm { return own_timer }
+  leaving = cores.filter_map(member => if member.plan?.alarm == overlap.alarm {
+    member.timer_cause
+  } else {
+    none
+  })
+
+  leaving.min() else panic("the alarm is some core's")
 }

@@ -7,7 +7,7 @@ import ./samples { cluster_ladder, core_ladder, down, nap, off, retain }
 fn visits(place: Place, loads: List<Load>, length: Micros = 2000) -> List<Visit> {
   chip = Chip { busy_power: 200, core_states: core_ladder(), cluster_states: cluster_ladder() }
   var found = List<Visit>()
-  _ = run(chip, Workload { length, loads }, :predictive, (seen, stretch) => {
+  _ = run(chip, Workload { length, loads }, :predictive, (seen, stretch, _) => {
     if seen == place { found.push(stretch.visit) }
   })
 
@@ -70,7 +70,7 @@ fn choices_before(cutoff: Int, trial: Trial, policy: Policy) -> Set<(Place, Int,
     trial.chip(),
     Workload { length: trial.end, loads: trial.loads },
     policy,
-    (place, stretch) => {
+    (place, stretch, _) => {
       visit = stretch.visit
       if visit.start < cutoff {
         choices.add((place, visit.start, visit.depth, stretch.predicted))
@@ -100,7 +100,7 @@ fn idle_energy(account: Ledger, ladder: Ladder) -> i128 {
 
 // The time that a core is busy is left out. With no interrupts, it's the same for every governor.
 fn chip_energy(chip: Chip, workload: Workload, policy: Policy) -> i128 {
-  outcome = run(chip, workload, policy, (_, _) => {})
+  outcome = run(chip, workload, policy, (_, _, _) => {})
   outcome.cores.sum(account => idle_energy(account, chip.core_states))
     + idle_energy(outcome.cluster, chip.cluster_states)
     + i128(outcome.cluster.busy) * chip.cluster_states.states[awake].costs.power
@@ -130,7 +130,9 @@ test "foresight makes no mistakes, on any number of cores" (seed: u64) {
     loads: trial.loads + Trial.draw(seed / 2, trial.scale).loads,
   }
 
-  _ = run(trial.chip(), workload, :foresight, (_, stretch) => { expect stretch.verdict == :right })
+  _ = run(trial.chip(), workload, :foresight, (_, stretch, _) => {
+    expect stretch.verdict == :right
+  })
 }
 
 // In a tie, the cluster comes first and then the cores by number. But a stretch of the cluster's
@@ -139,7 +141,7 @@ fn expect_order_of_wakeups(seed: u64, policy: Policy) {
   trial = Trial.draw(seed, 1)
   workload = Workload { length: trial.end, loads: trial.loads }
   var times = List<Int>(), ranked = List<(Int, Int)>()
-  _ = run(trial.chip(), workload, policy, (place, stretch) => {
+  _ = run(trial.chip(), workload, policy, (place, stretch, _) => {
     asked_at = min(stretch.visit.leave_at, stretch.visit.start + stretch.length)
     times.push(asked_at)
     match place {

@@ -81,6 +81,15 @@ pub fn timeline(modeled: [Unit]) -> List<List<Text>> {
   }))
 }
 
+pub fn timeline_with_causes(modeled: [Unit]) -> List<List<Text>> {
+  var rows = timeline(modeled)
+  for index, unit in modeled {
+    for at, cause in unit.causes { rows[index][at].add("\t{cause}") }
+  }
+
+  rows
+}
+
 // A fraction to one or three places, with halves rounded away from zero.
 fn decimal(part: Int, whole: Int, places: Size) -> Text {
   scale = Int(10).pow(places)
