@@ -7,6 +7,7 @@ import ./limits { Limits, Task, Window }
 import ./sharing { Neighbors }
 import ./sources { Cause, Source, own_timer, run_end }
 import ./states { Ladder, awake }
+import ./tally { Tally }
 import ./units { Micros }
 
 // One core's part of the workload.
@@ -109,7 +110,7 @@ pub spec fn Agenda.gives(self, bounds: Bounds, start: Int) -> Bool {
 }
 
 // Works until nothing is due, or the run ends.
-fn Agenda.work_until_idle(edit self, edit domain: Domain) {
+fn Agenda.work_until_idle(edit self, edit domain: Domain, edit tally: Tally) {
   proved require @timers.taken_until <= domain.ledger.clock,
     @interrupts.taken_until <= domain.ledger.clock
   claim @is_clear_at(domain.ledger.clock)
@@ -118,9 +119,11 @@ fn Agenda.work_until_idle(edit self, edit domain: Domain) {
   claim domain.ladder == old domain.ladder and domain.policy == old domain.policy
   claim @load == old @load and @end() == old @end() and @limits.tasks == old @limits.tasks
 
+  woke_at = domain.ledger.clock
   loop {
     now = domain.ledger.clock
-    work = @timers.take_due(now) + @interrupts.take_due(now)
+    work = @timers.take_due(now, event => tally.add_event(event, woke_at))
+      + @interrupts.take_due(now, event => tally.add_event(event, woke_at))
     done = Int(min(work, i128(@end() - now)))
     @unfinished += work - done
     if done == 0 { return }
@@ -134,6 +137,7 @@ pub fn Core.new(
   policy: Policy,
   load: Load,
   end: Micros,
+  edit tally: Tally,
 ) -> Core {
   claim result.agenda.end() == end and result.agenda.load == load and result.last_turn_at == 0
   claim result.domain.ladder == ladder and result.domain.policy == policy
@@ -146,7 +150,7 @@ pub fn Core.new(
     load: proof_only(load),
   }
 
-  agenda.work_until_idle(edit domain)
+  agenda.work_until_idle(edit domain, edit tally)
   Core { domain, plan: none, agenda }
 }
 
@@ -190,7 +194,7 @@ pub fn Core.cause(self) -> Cause {
 
 // Ends the idle stretch, and works until the next one. The cluster's clock says when it came back
 // from its latest rest.
-pub fn Core.wake(edit self, cluster: Domain) -> Stretch {
+pub fn Core.wake(edit self, cluster: Domain, edit tally: Tally) -> Stretch {
   proved require @can_wait_for(cluster.ledger.clock)
 
   // No timer is late, and no interrupt waits longer than a task that's current meanwhile allows.
@@ -221,7 +225,7 @@ pub fn Core.wake(edit self, cluster: Domain) -> Stretch {
   @last_turn_at = proof_only(@turn_at())
   stretch = @domain.rest(plan, @agenda.interrupts.next_at, powered_at: cluster.ledger.clock)
   @plan = none
-  @agenda.work_until_idle(edit @domain)
+  @agenda.work_until_idle(edit @domain, edit tally)
   stretch
 }
 

@@ -3,17 +3,21 @@ import ./samples { core_ladder, nap, off }
 
 // Returns the depth, start and end of each idle stretch.
 fn Core.finish(edit self) -> List<(Int, Int, Int)> {
-  var visits = List<(Int, Int, Int)>()
+  var visits = List<(Int, Int, Int)>(), tally = Tally()
   while @turn_at() != no_turn {
     @choose(Neighbors {})
-    visit = @wake(Domain(Ladder(0), :predictive)).visit
+    visit = @wake(Domain(Ladder(0), :predictive), edit tally).visit
     visits.push((visit.depth, visit.start, visit.ready_at))
   }
 
   visits
 }
 
-fn core_with(load: Load) -> Core { Core(core_ladder(), Ladder(0), :predictive, load, 1000) }
+fn core_with(load: Load) -> Core {
+  var tally = Tally()
+  Core(core_ladder(), Ladder(0), :predictive, load, 1000, edit tally)
+}
+
 fn once(at: Micros, work: Micros) -> Schedule { Schedule { singles: [Event { at, work }] } }
 
 test "a timer's work starts on time, and an interrupt's waits for the exit" {

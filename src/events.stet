@@ -124,8 +124,8 @@ fn Pending.first_before(self, end: Micros) -> Micros {
   min(end, min(@singles.last()?.at else end, @cursors.peek()?.at else end))
 }
 
-// Removes one of the first events, which are due `at` this time, and returns its work.
-fn Pending.take_first(edit self, at: Micros) -> Micros {
+// Removes one of the first events, which are due `at` this time, and returns it.
+fn Pending.take_first(edit self, at: Micros) -> Event {
   proved require @starts_at(at, at + 1)
   claim every time: Int {
     if time != at { @has_event_at(time) == (old self).has_event_at(time) }
@@ -133,7 +133,7 @@ fn Pending.take_first(edit self, at: Micros) -> Micros {
 
   if @singles.last() is some(event) and event.at == at {
     @singles.pop()
-    return event.work
+    return event
   }
 
   cursor = @cursors.peek() else panic("the next event is a single or is in a series")
@@ -143,14 +143,14 @@ fn Pending.take_first(edit self, at: Micros) -> Micros {
   prove @has_event_at(cursor.at)
   prove cursor.at == at
 
-  work = cursor.series.first.work
+  taken = Event { ..cursor.series.first, at }
   if cursor.following() is some(next) {
     @cursors.replace_first(next, is_earlier)
   } else {
     @cursors.pop(is_earlier)
   }
 
-  work
+  taken
 }
 
 pub type Feed {
@@ -187,9 +187,9 @@ pub fn Feed.next_due(self) -> Due {
   first
 }
 
-// Removes the events that are due by now, and returns their total work. It's an i128 because a
-// workload may ask for far more work than fits in the run.
-pub fn Feed.take_due(edit self, now: Micros) -> i128 {
+// Removes the events that are due by now, passes each to `observe`, and returns their total work.
+// It's an i128 because a workload may ask for far more work than fits in the run.
+pub fn Feed.take_due(edit self, now: Micros, observe: fn(Event)) -> i128 {
   claim result >= 0
   claim @taken_until == max(old @taken_until, now)
   claim @schedule == old @schedule and @end == old @end
@@ -203,7 +203,9 @@ pub fn Feed.take_due(edit self, now: Micros) -> i128 {
       }
     }
 
-    work += @pending.take_first(@next_at)
+    event = @pending.take_first(@next_at)
+    observe(event)
+    work += event.work
     @next_at = @pending.first_before(@end)
   }
 

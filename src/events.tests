@@ -3,7 +3,7 @@ fn drain(schedule: Schedule, end: Micros) -> List<(Int, Int)> {
   var feed = Feed(schedule, end), arrivals = List<(Int, Int)>()
   while feed.next_at < end {
     at = feed.next_at
-    arrivals.push((at, Int(feed.take_due(at))))
+    arrivals.push((at, Int(feed.take_due(at, _ => {}))))
   }
 
   arrivals

@@ -10,6 +10,7 @@ import ./limits { Task }
 import ./simulation { Chip, Workload }
 import ./sources { Source, first_source }
 import ./states { Costs, Ladder }
+import ./tally { Counts }
 import ./units
 
 const never_due = units.max_time
@@ -537,15 +538,43 @@ pub fn Trial.run(self, policy: Policy) -> List<Unit> {
   cores + [cluster]
 }
 
+fn Unit.wakeups(self, name: Str) -> Int {
+  var count = 0
+  for index, stretch in @stretches {
+    if stretch.visit.depth > 0 and @causes[index] == name { count += 1 }
+  }
+
+  count
+}
+
+// What one cause did in a run that's over.
+pub fn counts_of(modeled: [Unit], name: Str) -> Counts {
+  var counts = Counts { cluster_wakeups: modeled[modeled.size - 1].wakeups(name) }
+  for unit in modeled[..modeled.size - 1] {
+    counts.core_wakeups += unit.wakeups(name)
+    for next in unit.arrivals.filter(next => next.name == name) {
+      counts.events += 1
+      for stretch in unit.stretches {
+        if not next.is_timer and stretch.visit.start < next.at < stretch.visit.ready_at {
+          counts.longest_wait = max(counts.longest_wait, stretch.visit.ready_at - next.at)
+        }
+      }
+    }
+  }
+
+  counts
+}
+
 fn compare(trial: Trial, policy: Policy) {
   modeled = trial.run(policy)
+  cause_names: List<Text> = ["(end)", "(governor)"] + names
   workload = Workload { length: trial.end, loads: trial.loads }
   var stretches = List.filled(modeled.size, List<Stretch>())
   var causes = List.filled(modeled.size, List<Text>())
   outcome = simulation.run(trial.chip(), workload, policy, (place, stretch, cause) => {
     row = if place is :core(index) { index } else { trial.cores.size }
     stretches[row].push(stretch)
-    causes[row].push((["(end)", "(governor)"] + names)[cause])
+    causes[row].push(cause_names[cause])
   })
 
   expect stretches == modeled.map(unit => unit.stretches)
@@ -553,6 +582,8 @@ fn compare(trial: Trial, policy: Policy) {
   expect (outcome.cores + [outcome.cluster]).map(account => (Int(account.busy), account.by_depth))
     == modeled.map(unit => (unit.busy, unit.usages))
   expect outcome.unfinished == modeled.sum(unit => unit.backlog)
+  expect outcome.tally.by_cause[..cause_names.size]
+    == cause_names.map(name => counts_of(modeled, name))
 }
 
 test "the simulation agrees with the model on short runs" (seed: u64, policy: Policy) {

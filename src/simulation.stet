@@ -11,6 +11,7 @@ import ./ledger { Ledger, Visit }
 import ./sharing { Neighbors, Room }
 import ./sources { Cause, Source, own_timer }
 import ./states { Ladder, awake }
+import ./tally { Tally }
 import ./units { Micros, Microwatts, max_time }
 
 pub data Chip { busy_power: Microwatts, core_states: Ladder, cluster_states: Ladder }
@@ -31,6 +32,7 @@ pub data Outcome {
   cores: List<Ledger>,
   cluster: Ledger,   // It's busy whenever some core isn't asleep.
   unfinished: i128,  // microseconds of work that didn't fit in the run
+  tally: Tally,
 }
 
 // Passes each idle stretch and its cause to `observe`, in the order of the wakeups that end them.
@@ -69,7 +71,8 @@ pub fn run<E>(
     last find_neighbors(_, now) returned found and found == neighbors and now == chooser.turn_at()
   }
 
-  var cores = start_cores(chip, workload, policy)
+  var tally = Tally()
+  var cores = start_cores(chip, workload, policy, edit tally)
   var cluster = Domain(chip.cluster_states, policy)
   var turns = cores.map(member => member.turn_at())  // These are quicker to search than the cores.
   spec var latest = 0
@@ -92,11 +95,14 @@ pub fn run<E>(
     } else {
       // The cluster may wake to choose again, so it can have several stretches in a row.
       while rest_cluster(edit cluster, cores) is some((stretch, cause)) {
+        tally.add_cluster_visit(stretch.visit, cause)
         observe(:cluster, stretch, cause)
       }
 
       cause = cores[index].cause()
-      observe(:core(index), wake_core(edit cores[index], cluster), cause)
+      stretch = wake_core(edit cores[index], cluster, edit tally)
+      tally.add_core_visit(stretch.visit, cause)
+      observe(:core(index), stretch, cause)
     }
 
     turns[index] = cores[index].turn_at()
@@ -107,10 +113,11 @@ pub fn run<E>(
     cores: cores.map(member => member.domain.ledger),
     cluster: cluster.ledger,
     unfinished: cores.sum(member => member.agenda.unfinished),
+    tally,
   }
 }
 
-fn start_cores(chip: Chip, workload: Workload, policy: Policy) -> List<Core> {
+fn start_cores(chip: Chip, workload: Workload, policy: Policy, edit tally: Tally) -> List<Core> {
   claim result.size == workload.loads.size and every at, member in result {
     member.agenda.load == workload.loads[at]
       and member.agenda.end() == workload.length
@@ -121,7 +128,9 @@ fn start_cores(chip: Chip, workload: Workload, policy: Policy) -> List<Core> {
 
   var cores = List<Core>()
   for load in workload.loads {
-    cores.push(Core(chip.core_states, chip.cluster_states, policy, load, workload.length))
+    cores.push(
+      Core(chip.core_states, chip.cluster_states, policy, load, workload.length, edit tally)
+    )
   }
 
   cores
@@ -153,7 +162,7 @@ spec fn goes_with(member: Core, cluster: Domain) -> Bool {
     }
 }
 
-fn wake_core(edit member: Core, cluster: Domain) -> Stretch {
+fn wake_core(edit member: Core, cluster: Domain, edit tally: Tally) -> Stretch {
   proved require goes_with(member, cluster)
   claim goes_with(member, cluster) and member.last_turn_at == (old member).turn_at()
   claim member.agenda.load == old member.agenda.load
@@ -162,7 +171,7 @@ fn wake_core(edit member: Core, cluster: Domain) -> Stretch {
     and member.domain.policy == old member.domain.policy
   claim before Domain.rest(chooser, _, _, _) { chooser.policy == old member.domain.policy }
 
-  member.wake(cluster)
+  member.wake(cluster, edit tally)
 }
 
 // Cores whose turns come in the same microsecond take them in order of number.

@@ -2,6 +2,7 @@ import ./events { Event, Schedule, Series }
 import ./ledger { Visit }
 import ./limits { Task }
 import ./model { Trial }
+import ./sources { first_source }
 import ./samples { cluster_ladder, core_ladder, down, nap, off, retain }
 
 fn visits(place: Place, loads: List<Load>, length: Micros = 2000) -> List<Visit> {
@@ -53,12 +54,31 @@ test "after a burst, a long silence with no timers is spent in deep sleep" {
   expect last.depth == down and last.start == settled.asleep_at
 }
 
+// The first interrupt catches the core off and the cluster down, and the core is up at 590 us. It
+// then works until 790 us. The last one's work doesn't fit in the run.
+test "each interrupt that finds its core asleep waits, and one that's queued behind work doesn't" {
+  times = [500, 510, 589, 600, 1999, 2000]
+  singles = List.filled_by(times.size, index => {
+    Event { at: times[index], work: 50, source: first_source + index }
+  })
+
+  chip = Chip { busy_power: 200, core_states: core_ladder(), cluster_states: cluster_ladder() }
+  workload = Workload { length: 2000, loads: [Load { interrupts: Schedule { singles } }] }
+  tally = run(chip, workload, :deepest, (_, _, _) => {}).tally
+  expect singles
+      .map(event => tally.by_cause[event.source])
+      .map(counts => (counts.events, counts.core_wakeups, Int(counts.longest_wait)))
+    == [(1, 1, 90), (1, 0, 80), (1, 0, 1), (1, 0, 0), (1, 0, 1), (0, 0, 0)]
+}
+
 test "a core is a sleeper from its choice until its interrupt or its exit comes" {
   (load, wakes_at) = each((Load { interrupts: once(500, 5) }, 500), (Load {}, 1970))
   now = each(0, wakes_at - 1, wakes_at)
-  var sleeper = Core(core_ladder(), cluster_ladder(), :deepest, load, 2000)
+  var tally = Tally()
+  var sleeper = Core(core_ladder(), cluster_ladder(), :deepest, load, 2000, edit tally)
   sleeper.choose(Neighbors { others: 1 })
-  chooser = Core(core_ladder(), cluster_ladder(), :deepest, Load { timers: once(0, now) }, 2000)
+  chooser =
+    Core(core_ladder(), cluster_ladder(), :deepest, Load { timers: once(0, now) }, 2000, edit tally)
   found = find_neighbors([chooser, sleeper], now)
   expect (found.sleepers, found.others) == if now < wakes_at { (1, 0) } else { (0, 1) }
 }

@@ -1,0 +1,33 @@
+// Counts what each cause does in a run, over all the cores and the cluster.
+import ./events { Event }
+import ./ledger { Visit }
+import ./sources { Cause, cause_count }
+import ./states { awake }
+import ./units { Micros }
+
+pub data Counts {
+  events: Int = 0,
+  core_wakeups: Int = 0,
+  cluster_wakeups: Int = 0,
+  longest_wait: Micros = 0,  // from an interrupt until its core had left its state
+}
+
+pub type Tally { pub readonly by_cause: List<Counts> } where by_cause.size == cause_count
+
+pub fn Tally.new() -> Tally { Tally { by_cause: List.filled(cause_count, Counts {}) } }
+
+// `woke_at` is when the event's core last left a state. That's never after a timer, and an event
+// that comes later can only wait behind work, which doesn't count.
+pub fn Tally.add_event(edit self, event: Event, woke_at: Micros) {
+  edit counts = @by_cause[event.source]
+  counts.events += 1
+  counts.longest_wait = max(counts.longest_wait, woke_at - event.at)
+}
+
+pub fn Tally.add_core_visit(edit self, visit: Visit, cause: Cause) {
+  if visit.depth != awake { @by_cause[cause].core_wakeups += 1 }
+}
+
+pub fn Tally.add_cluster_visit(edit self, visit: Visit, cause: Cause) {
+  if visit.depth != awake { @by_cause[cause].cluster_wakeups += 1 }
+}
