@@ -5,7 +5,7 @@ import parallel
 import system
 import ./chip_file
 import ./domain { Policy }
-import ./report
+import ./report { Rerun }
 import ./simulation { Chip, Workload }
 import ./sources { Source }
 import ./syntax { Invalid, invalid }
@@ -79,14 +79,27 @@ fn read_inputs(options: Options) -> (Chip, Workload) {
   (chip, workload.without(left_out))
 }
 
-fn print_report(chip: Chip, workload: Workload, policy: Policy) {
+fn rerun_without_each(chip: Chip, workload: Workload, policy: Policy) -> List<Rerun> {
+  parallel.map(workload.names.keys(), source => {
+    outcome = simulation.run(chip, workload.without(Set.of([source])), policy, (_, _, _) => {})
+    Rerun { source, energy: report.total_energy(chip, outcome) }
+  })
+}
+
+fn print_report(chip: Chip, workload: Workload, policy: Policy, shows_sources: Bool) {
   outcomes = parallel.map([policy, :foresight], chosen => {
     simulation.run(chip, workload, chosen, (_, _, _) => {})
   })
 
+  tables = if shows_sources {
+    report.by_source(chip, workload, outcomes[0], rerun_without_each(chip, workload, policy))
+  } else {
+    report.details(chip, outcomes[0])
+  }
+
   io.with_stdout(add => {
     add(report.summary(chip, workload.length, policy, outcomes[0], ideal: outcomes[1]))
-    add(report.details(chip, outcomes[0]))
+    add(tables)
   })
 }
 
@@ -117,7 +130,7 @@ fn main() -> u8 {
     if options.timeline {
       print_timeline(chip, workload, options.governor, shows_causes: options.sources)
     } else {
-      print_report(chip, workload, options.governor)
+      print_report(chip, workload, options.governor, shows_sources: options.sources)
     }
   } catch e {
     return io.report(3, "doze: the output is incomplete: {e}")

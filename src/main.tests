@@ -251,6 +251,15 @@ test "with sources left out, the rest run as in the model" (seed: u64, policy: P
   })
 }
 
+test "the table of sources is the model's" (seed: u64, policy: Policy) with scenarios {
+  set_time_limit(120s)
+  trial = Trial.draw(seed, scales[seed % 3])
+  (left_out, without) = draw_left_out(seed, trial)
+  names = trial.names().filter(name => not left_out.has(name))
+  expected = transcript.source_report(trial.without(left_out), policy, names)
+  with_tool(() => expect_report(trial, "--sources -g {policy.name}{without}", expected))
+}
+
 // Foresight goes down again between the two interrupts, and takes 50 + 50 + 10 pJ. The lightest
 // governor's slow exit happens to serve both with one wakeup, and it takes 51 + 10 pJ.
 test "a lucky late wakeup makes the gap negative" with scenarios {
@@ -523,8 +532,10 @@ test "any mix of the largest and the smallest amounts is run" (seed: u64) with s
   with_tool(() => {
     write_file("chip", chip)
     for policy in Policy.all {
-      ending = run_command("chip - -g {policy.name}", input: load)
-      expect ending.exit_code == 0 and ending.stderr == ""
+      for option in ["", " --sources"] {
+        ending = run_command("chip - -g {policy.name}{option}", input: load)
+        expect ending.exit_code == 0 and ending.stderr == ""
+      }
     }
   })
 }
@@ -679,5 +690,127 @@ test "a series keeps its jitter when an earlier one is left out" with scenarios 
       """
     expect run_command("chip load --without timer --timeline --sources")
       == CommandResult { stdout: "{expected.replace("|", "\t")}\n" }
+  })
+}
+
+test "each source has a row, by what leaving it out would save" with scenarios {
+  with_tool(() => {
+    write_file("chip", wearable_chip.replace("cores 1", "cores 2"))
+    write_file(
+      "load",
+      """
+          run 100ms
+          timer core=0 every=20ms work=100us name=sensor
+          interrupt core=0 every=20ms at=400us work=200us name=sensor
+          interrupt core=1 every=500us at=70ms until=90ms work=40us name=radio
+          task core=1 limit=200us at=10ms until=60ms name=audio
+          interrupt name=audio core=1 every=10ms at=15ms until=60ms work=600us
+          timer core=0 at=55ms work=2ms
+          interrupt core=0 at=200ms work=2ms name=touch
+          """,
+    )
+    expected = """
+      Governor        predictive
+      Run             100.000 ms
+      Energy          2.889 mJ, a mean of 28.886 mW
+      With foresight  2.520 mJ
+      Gap             368.779 uJ (14.6%)
+      Choices         111
+      Too deep        45 (40.5%)
+      Too light       1 (0.9%)
+
+      Source      events  core wakeups  cluster wakeups  longest wait      saving  of total
+      radio           40            39               35        850 us  828.111 uJ     28.7%
+      sensor          10             9                7        790 us  401.404 uJ     13.9%
+      audio            5             7                6         90 us  400.262 uJ     13.9%
+      timer            1             1                1          0 us  226.470 uJ      7.8%
+      touch            0             0                0          0 us        0 pJ      0.0%
+      (governor)                     1                1
+      (end)                          2                1
+      """
+    expect run_command("chip load --sources") == CommandResult { stdout: "{expected}\n" }
+  })
+}
+
+test "one task's limit hides another's" with scenarios {
+  with_tool(() => {
+    write_file("chip", wearable_chip)
+    expected = """
+      Governor        predictive
+      Run             50.000 ms
+      Energy          1.600 mJ, a mean of 32.001 mW
+      With foresight  1.600 mJ
+      Gap             0 pJ (0.0%)
+      Choices         2
+      Too deep        0 (0.0%)
+      Too light       0 (0.0%)
+
+      Source      events  core wakeups  cluster wakeups  longest wait    saving  of total
+      codec            0             0                0          0 us  1.192 mJ     74.5%
+      gps              0             0                0          0 us      0 pJ      0.0%
+      (governor)                     0                0
+      (end)                          1                0
+      """
+    expect run_command("chip - --sources --without usb --without tick", input: limited_load)
+      == CommandResult { stdout: "{expected}\n" }
+  })
+}
+
+test "a saving may be negative" with scenarios {
+  with_tool(() => {
+    write_file("chip", wearable_chip)
+    write_file(
+      "load",
+      """
+          run 20ms
+          interrupt core=0 every=500us work=40us name=radio
+          task core=0 limit=100us name=audio
+          """,
+    )
+    expected = """
+      Governor        deepest
+      Run             20.000 ms
+      Energy          840.000 uJ, a mean of 42.000 mW
+      With foresight  644.640 uJ
+      Gap             195.360 uJ (30.3%)
+      Choices         80
+      Too deep        40 (50.0%)
+      Too light       0 (0.0%)
+
+      Source      events  core wakeups  cluster wakeups  longest wait       saving  of total
+      radio           40            39                0         40 us   375.180 uJ     44.7%
+      audio            0             0                0          0 us  -926.980 uJ   -110.4%
+      (governor)                     0                0
+      (end)                          1                0
+      """
+    expect run_command("chip load --sources -g deepest") == CommandResult { stdout: "{expected}\n" }
+  })
+}
+
+test "with no energy, rows go by name and have no percentage" with scenarios {
+  with_tool(() => {
+    write_file("chip", "cores 1 busy=0 awake=0\ncluster awake=0")
+    load = "run 1ms\ntimer core=0 every=1us work=0\ntask core=0 limit=0 name=usb\ntask core=0 limit=0 name=USB"
+    expect run_command("chip - --sources", input: load).stdout.lines()[9..] == [
+      "Source      events  core wakeups  cluster wakeups  longest wait  saving  of total",
+      "USB              0             0                0          0 us    0 pJ",
+      "timer        1,000             0                0          0 us    0 pJ",
+      "usb              0             0                0          0 us    0 pJ",
+      "(governor)                     0                0",
+      "(end)                          0                0",
+    ]
+  })
+}
+
+// Both savings show as 1.000 mJ, but b's is 1 pJ more.
+test "rows go by the exact saving, and not by the one that's shown" with scenarios {
+  with_tool(() => {
+    write_file("chip", "cores 1 busy=1uW awake=0\ncluster awake=0")
+    load =
+      "run 3000s\ntimer core=0 at=0 work=1000s name=a\ntimer core=0 at=0 work=1000000001us name=b"
+    expect run_command("chip - --sources", input: load).stdout.lines()[10..12] == [
+      "b                1             0                0          0 us  1.000 mJ     50.0%",
+      "a                1             0                0          0 us  1.000 mJ     50.0%",
+    ]
   })
 }

@@ -3,7 +3,7 @@ import unicode
 import ./domain { Policy, Stretch }
 import ./ledger { Ledger, Usage }
 import ./simulation { Chip, Outcome, Place, Workload }
-import ./sources { Cause, own_timer, run_end }
+import ./sources { Cause, Source, own_timer, run_end }
 import ./states { Ladder, awake }
 import ./units { Micros, Microwatts }
 
@@ -34,6 +34,10 @@ fn Account.energy(self) -> i128 {
   total
 }
 
+pub fn total_energy(chip: Chip, outcome: Outcome) -> i128 {
+  accounts(chip, outcome).sum(account => account.energy())
+}
+
 fn percent(part: i128, whole: i128) -> Text {
   if whole == 0 { "" } else { " ({units.ratio(100 * part, whole, 1)}%)" }
 }
@@ -46,13 +50,11 @@ pub fn summary(
   outcome: Outcome,
   ideal: Outcome,
 ) -> Text {
-  all = accounts(chip, outcome)
-  energy = all.sum(account => account.energy())
-  ideal_energy = accounts(chip, ideal).sum(account => account.energy())
+  (energy, ideal_energy) = (total_energy(chip, outcome), total_energy(chip, ideal))
   gap = energy - ideal_energy
   mean_power = energy.div_round(length, :half_up) else panic("a run lasts at least 1 us")
 
-  usages = all.flat_map(account => account.ledger.by_depth)
+  usages = accounts(chip, outcome).flat_map(account => account.ledger.by_depth)
   choices = usages.sum(usage => usage.visits)
   too_deep = usages.sum(usage => usage.too_deep)
   too_light = usages.sum(usage => usage.too_light)
@@ -120,6 +122,44 @@ pub fn cause_name(workload: Workload, cause: Cause) -> Str {
   if cause == run_end { return "(end)" }
   if cause == own_timer { return "(governor)" }
   workload.names.get(cause) else panic("a source that's left out causes nothing")
+}
+
+// The energy of a run that leaves out one more source.
+pub data Rerun { source: Source, energy: i128 }
+
+const source_headings: List<Text> = [
+  "events", "core wakeups", "cluster wakeups", "longest wait", "saving", "of total",
+]
+
+// Shows what each source did, and what leaving it out would save.
+pub fn by_source(chip: Chip, workload: Workload, outcome: Outcome, reruns: [Rerun]) -> Text {
+  energy = total_energy(chip, outcome)
+  var rows: List<List<Text>> = [[], ["Source"] + source_headings]
+  for rerun in reruns.sorted_by(rerun => (rerun.energy, rerun.source)) {
+    counts = outcome.tally.by_cause[rerun.source]
+    saving = energy - rerun.energy
+    rows.push([
+      cause_name(workload, rerun.source),
+      counts.events.with_commas(),
+      counts.core_wakeups.with_commas(),
+      counts.cluster_wakeups.with_commas(),
+      exact(counts.longest_wait),
+      units.energy.show(saving),
+      if energy == 0 { "" } else { "{units.ratio(100 * saving, energy, 1)}%" },
+    ])
+  }
+
+  for cause in [own_timer, run_end] {
+    counts = outcome.tally.by_cause[cause]
+    rows.push([
+      cause_name(workload, cause),
+      "",
+      counts.core_wakeups.with_commas(),
+      counts.cluster_wakeups.with_commas(),
+    ])
+  }
+
+  unicode.format_table(rows, [:left] + List.filled(source_headings.size, unicode.Align.right))
 }
 
 pub const timeline_heading = "place\tstate\tstart\tasleep\tleave\tready\tpredicted\tactual\tverdict"

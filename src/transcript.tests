@@ -5,6 +5,7 @@ import ./events { Event, Schedule }
 import ./model { Trial, Unit }
 import ./sources { Source }
 import ./states { Costs }
+import ./tally { Counts }
 import ./units { max_time }
 
 fn state_name(prefix: Str, depth: Int) -> Text {
@@ -131,7 +132,40 @@ fn total_energy(modeled: [Unit]) -> Int {
 
 // The lines of the report, with one space between words.
 pub fn report(trial: Trial, policy: Policy) -> List<Text> {
-  (modeled, ideal) = (trial.run(policy), trial.run(:foresight))
+  modeled = trial.run(policy)
+  var lines = opening_lines(trial, policy, modeled)
+  for index in 0..modeled.size { lines.append(table_of(modeled, index)) }
+  lines
+}
+
+// The same with --sources, where `names` are those that aren't left out.
+pub fn source_report(trial: Trial, policy: Policy, names: [Text]) -> List<Text> {
+  modeled = trial.run(policy)
+  energy = total_energy(modeled)
+  var lines = opening_lines(trial, policy, modeled)
+  lines.extend(["", "Source events core wakeups cluster wakeups longest wait saving of total"])
+  savings = names.map(name => (name, energy - total_energy(trial.without([name]).run(policy))))
+  for (name, saving) in savings.sorted_by(((name, saving)) => (-saving, name[..])) {
+    counts = model.counts_of(modeled, name)
+    var line = "{name} {counts.events.with_commas()} {wakeups(counts)}"
+    line.add(" {counts.longest_wait.with_commas()} us {joules(saving)}")
+    if energy != 0 { line.add(" {decimal(100 * saving, energy, 1)}%") }
+    lines.push(line)
+  }
+
+  for name in ["(governor)", "(end)"] {
+    lines.push("{name} {wakeups(model.counts_of(modeled, name))}")
+  }
+
+  lines
+}
+
+fn wakeups(counts: Counts) -> Text {
+  "{counts.core_wakeups.with_commas()} {counts.cluster_wakeups.with_commas()}"
+}
+
+fn opening_lines(trial: Trial, policy: Policy, modeled: [Unit]) -> List<Text> {
+  ideal = trial.run(:foresight)
   (energy, ideal_energy) = (total_energy(modeled), total_energy(ideal))
   mean_power = (2 * energy + trial.end) / (2 * trial.end)
   verdicts = modeled.flat_map(unit => unit.stretches.map(stretch => stretch.verdict))
@@ -153,7 +187,6 @@ pub fn report(trial: Trial, policy: Policy) -> List<Text> {
     lines.push("Work left undone {seconds(left)}, and {seconds(ideal_left)} with foresight")
   }
 
-  for index in 0..modeled.size { lines.append(table_of(modeled, index)) }
   lines
 }
 
