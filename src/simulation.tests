@@ -1,8 +1,9 @@
+import random
 import ./events { Event, Schedule, Series }
 import ./ledger { Visit }
 import ./limits { Task }
 import ./model { Trial }
-import ./sources { first_source }
+import ./sources { Source, first_source, max_sources }
 import ./samples { cluster_ladder, core_ladder, down, nap, off, retain }
 
 fn visits(place: Place, loads: List<Load>, length: Micros = 2000) -> List<Visit> {
@@ -110,6 +111,31 @@ test "an added interrupt changes no choice that was made before it came" (seed: 
   for policy in Policy.all.filter(policy => policy != :foresight) {
     expect choices_before(at, disturbed, policy) == choices_before(at, trial, policy)
   }
+}
+
+fn stretches_of(trial: Trial, policy: Policy) -> List<(Place, Stretch)> {
+  var stretches = List<(Place, Stretch)>()
+  workload = Workload { length: trial.end, loads: trial.loads }
+  _ = run(trial.chip(), workload, policy, (place, stretch, _) => stretches.push((place, stretch)))
+  stretches
+}
+
+fn rename_events(edit schedule: Schedule, draw: fn() -> Source) {
+  for edit event in schedule.singles { event.source = draw() }
+  for edit series in schedule.series { series.first.source = draw() }
+}
+
+test "giving every line a new name changes no stretch" (seed: u64, policy: Policy) {
+  set_time_limit(120s)
+  trial = Trial.draw(seed, each(1, 1000))
+  var renamed = copy trial, rng = random.new(seed)
+  for edit load in renamed.loads {
+    for edit task in load.tasks { task.source = first_source + rng.below(max_sources) }
+    rename_events(edit load.timers, () => first_source + rng.below(max_sources))
+    rename_events(edit load.interrupts, () => first_source + rng.below(max_sources))
+  }
+
+  expect stretches_of(renamed, policy) == stretches_of(trial, policy)
 }
 
 fn idle_energy(account: Ledger, ladder: Ladder) -> i128 {

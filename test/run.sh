@@ -16,9 +16,9 @@ test "$(gap predictive)" -lt 50
 test "$(gap lightest)" -gt 500
 test "$(gap deepest)" -gt 500
 
-# Output that's lost has its own exit code, in the report and in the timeline.
+# Output that's lost has its own exit code, in the report, the timeline and the table of sources.
 if [ -w /dev/full ]; then
-  for option in --governor=predictive --timeline; do
+  for option in --governor=predictive --timeline --sources; do
     code=0
     "$PROGRAM" "$examples/wearable.chip" "$examples/music.load" $option > /dev/full || code=$?
     test $code -eq 3
