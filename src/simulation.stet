@@ -9,7 +9,7 @@ import ./domain { Domain, Plan, Policy, Stretch, plan_is_blind }
 import ./governor { Bounds }
 import ./ledger { Ledger, Visit }
 import ./sharing { Neighbors, Room }
-import ./sources { Cause, Source, own_timer }
+import ./sources { Cause, Source, cause_count, own_timer }
 import ./states { Ladder, awake }
 import ./tally { Tally }
 import ./units { Micros, Microwatts, max_time }
@@ -389,23 +389,19 @@ fn rest_cluster(edit cluster: Domain, cores: [Core]) -> (Stretch, Cause)? {
 
 // Every core's interrupts count for the cluster, and its timer is the first of their planned exits.
 fn cluster_cause(chosen: Plan, overlap: Overlap, cores: [Core]) -> Cause {
+  var first = cause_count
   if chosen.is_cut_short_by(overlap.interrupt) {
-    interrupted = cores.filter_map(
-      member => if member.agenda.interrupts.next_at == overlap.interrupt {
-        member.agenda.interrupts.next_due().cause
-      } else {
-        none
-      }
-    )
-    return interrupted.min() else panic("the interrupt is some core's")
+    for member in cores {
+      interrupts = member.agenda.interrupts
+      if interrupts.next_at == overlap.interrupt { first = min(first, interrupts.next_due().cause) }
+    }
+  } else if chosen.timer() < overlap.alarm {
+    first = own_timer
+  } else {
+    for member in cores {
+      if member.plan?.alarm == overlap.alarm { first = min(first, member.timer_cause) }
+    }
   }
 
-  if chosen.timer() < overlap.alarm { return own_timer }
-  leaving = cores.filter_map(member => if member.plan?.alarm == overlap.alarm {
-    member.timer_cause
-  } else {
-    none
-  })
-
-  leaving.min() else panic("the alarm is some core's")
+  Cause.of(first) else panic("the overlap's interrupt and its alarm are each some core's")
 }
