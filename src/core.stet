@@ -118,9 +118,12 @@ fn Agenda.work_until_idle(edit self, edit domain: Domain, edit tally: Tally) {
     and domain.ledger.visits == old domain.ledger.visits
   claim domain.ladder == old domain.ladder and domain.policy == old domain.policy
   claim @load == old @load and @end() == old @end() and @limits.tasks == old @limits.tasks
+  claim tally.wakeups() == (old tally).wakeups()
 
   woke_at = domain.ledger.clock
   loop {
+    invariant tally.wakeups() == (old tally).wakeups()
+
     now = domain.ledger.clock
     work = @timers.take_due(now, event => tally.add_event(event, woke_at))
       + @interrupts.take_due(now, event => tally.add_event(event, woke_at))
@@ -141,6 +144,8 @@ pub fn Core.new(
 ) -> Core {
   claim result.agenda.end() == end and result.agenda.load == load and result.last_turn_at == 0
   claim result.domain.ladder == ladder and result.domain.policy == policy
+  claim result.domain.ledger.visits.is_empty()
+  claim tally.wakeups() == (old tally).wakeups()
 
   var domain = Domain(ladder, policy, cluster_states)
   var agenda = Agenda {
@@ -220,6 +225,7 @@ pub fn Core.wake(edit self, cluster: Domain, edit tally: Tally) -> Stretch {
   claim @agenda.end() == old @agenda.end() and @agenda.load == old @agenda.load
   claim @domain.ladder == old @domain.ladder and @domain.policy == old @domain.policy
   claim @domain.ledger.visits == old @domain.ledger.visits + [result.visit]
+  claim tally.wakeups() == (old tally).wakeups()
 
   plan = @plan else panic("a core that has no plan isn't woken")
   @last_turn_at = proof_only(@turn_at())

@@ -1,6 +1,6 @@
 // Accounts for every microsecond of one core, or of the cluster.
 import ./governor { Hindsight }
-import ./states { Costs }
+import ./states { Costs, awake }
 import ./units { Micros }
 
 // One visit to a state. The entry lasts until `asleep_at`, and the exit begins at `leave_at`.
@@ -30,6 +30,7 @@ pub type Ledger {
   claim @busy + idle_time(@by_depth) == @clock
   claim every visit in @visits { visit.depth < @by_depth.size and visit.ready_at <= @clock }
   claim every depth, usage in @by_depth { usage.sums_up(@visits, depth) }
+  claim @sleeps() == @by_depth.sum(usage => usage.visits) - (@by_depth.get(awake)?.visits else 0)
 
 // Whether these are the totals of the visits to one state.
 spec fn Usage.sums_up(self, visits: [Visit], depth: Int) -> Bool {
@@ -44,6 +45,9 @@ spec fn Usage.sums_up(self, visits: [Visit], depth: Int) -> Bool {
 spec fn idle_time(by_depth: [Usage]) -> Int {
   by_depth.sum(usage => usage.resting + usage.in_transition)
 }
+
+// How many visits there have been to any state but `awake`.
+pub spec fn Ledger.sleeps(self) -> Int { @visits.count(visit => visit.depth != awake) }
 
 pub spec fn Ledger.adds_up_to(self, length: Int) -> Bool { @busy + idle_time(@by_depth) == length }
 

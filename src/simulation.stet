@@ -63,6 +63,12 @@ pub fn run<E>(
     }
   }
 
+  // Every wakeup is charged exactly once.
+  claim if succeeds {
+    result.tally.core_wakeups() == result.cores.sum(account => account.sleeps())
+      and result.tally.cluster_wakeups() == result.cluster.sleeps()
+  }
+
   // Only the governor that was asked for makes any choice.
   claim before Domain.rest(chooser, _, _, _) { chooser.policy == policy }
 
@@ -88,6 +94,8 @@ pub fn run<E>(
     }
 
     invariant every member in cores { goes_with(member, cluster) }
+    invariant tally.core_wakeups() == cores.sum(member => member.domain.ledger.sleeps())
+    invariant tally.cluster_wakeups() == cluster.ledger.sleeps()
 
     spec latest = turns[index]
     if cores[index].plan is none {
@@ -124,7 +132,10 @@ fn start_cores(chip: Chip, workload: Workload, policy: Policy, edit tally: Tally
       and member.domain.ladder == chip.core_states
       and member.domain.policy == policy
       and member.last_turn_at == 0
+      and member.domain.ledger.sleeps() == 0
   }
+
+  claim tally.wakeups() == (old tally).wakeups()
 
   var cores = List<Core>()
   for load in workload.loads {
@@ -170,6 +181,9 @@ fn wake_core(edit member: Core, cluster: Domain, edit tally: Tally) -> Stretch {
   claim member.domain.ladder == old member.domain.ladder
     and member.domain.policy == old member.domain.policy
   claim before Domain.rest(chooser, _, _, _) { chooser.policy == old member.domain.policy }
+  claim member.domain.ledger.sleeps()
+    == (old member).domain.ledger.sleeps() + Int(result.visit.depth != awake)
+  claim tally.wakeups() == (old tally).wakeups()
 
   member.wake(cluster, edit tally)
 }
@@ -347,6 +361,9 @@ fn rest_cluster(edit cluster: Domain, cores: [Core]) -> (Stretch, Cause)? {
   claim if result is some((stretch, _)) { stretch.visit.ready_at == cluster.ledger.clock }
   claim every member in cores { goes_with(member, cluster) }
   claim cluster.ladder == old cluster.ladder and cluster.policy == old cluster.policy
+  claim cluster.ledger.sleeps()
+    == (old cluster).ledger.sleeps()
+      + if result is some((stretch, _)) { Int(stretch.visit.depth != awake) } else { 0 }
 
   // Interrupts that are still to come don't decide whether the cluster rests, when, or in what
   // bounds.
