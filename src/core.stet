@@ -18,9 +18,19 @@ pub data Load {
 }
 
 pub fn Load.leave_out(edit self, sources: Set<Source>) {
+  claim @is_rest_of(old self, sources)
+
   @tasks.retain(task => not sources.has(task.source))
   @timers.leave_out(sources)
   @interrupts.leave_out(sources)
+}
+
+pub spec fn Load.is_rest_of(self, whole: Load, left_out: Set<Source>) -> Bool {
+  @timers.is_rest_of(whole.timers, left_out)
+    and @interrupts.is_rest_of(whole.interrupts, left_out)
+    and every task: Task {
+      @tasks.has(task) == (whole.tasks.has(task) and not left_out.has(task.source))
+    }
 }
 
 // The rules that a core's load sets for a visit to a state, by the core or by its cluster. They

@@ -23,6 +23,8 @@ pub data Schedule { singles: List<Event> = [], series: List<Series> = [] }
 
 // A series has its own seed, so those that stay keep their jitter.
 pub fn Schedule.leave_out(edit self, sources: Set<Source>) {
+  claim @is_rest_of(old self, sources)
+
   @singles.retain(event => not sources.has(event.source))
   @series.retain(series => not sources.has(series.first.source))
 }
@@ -30,6 +32,22 @@ pub fn Schedule.leave_out(edit self, sources: Set<Source>) {
 // What the schedule means: whether one of its events happens at this time.
 pub spec fn Schedule.has_event_at(self, time: Int) -> Bool {
   @singles.any(event => event.at == time) or @series.any(series => Cursor(series).reaches(time))
+}
+
+// Whether the source has an event at this time, with this much work.
+spec fn Schedule.has_event(self, source: Source, time: Int, work: Int) -> Bool {
+  @singles.any(event => event.source == source and event.at == time and event.work == work)
+    or @series.any(series => {
+      series.first.source == source and series.first.work == work and Cursor(series).reaches(time)
+    })
+}
+
+// Whether these sources' events are gone from the whole, and every other is just where it was.
+pub spec fn Schedule.is_rest_of(self, whole: Schedule, left_out: Set<Source>) -> Bool {
+  every source: Source, time: Int, work: Int {
+    @has_event(source, time, work)
+      == (whole.has_event(source, time, work) and not left_out.has(source))
+  }
 }
 
 // One event of a series.

@@ -21,6 +21,9 @@ pub data Workload { length: Micros, loads: List<Load>, names: Map<Source, Text> 
 
 // The sources that stay keep their numbers.
 pub fn Workload.without(take self, sources: Set<Source>) -> Workload {
+  claim result.length == old @length and result.loads.size == old @loads.size
+  claim every index, load in result.loads { load.is_rest_of((old @loads)[index], sources) }
+
   for edit load in @loads { load.leave_out(sources) }
   @names.retain((source, _) => not sources.has(source))
   self
