@@ -55,6 +55,21 @@ test "after a burst, a long silence with no timers is spent in deep sleep" {
   expect last.depth == down and last.start == settled.asleep_at
 }
 
+test "where cores tie, the cluster is charged to the first in byte order, on whichever core" {
+  (shift, is_timer) = (each(0..3), each(true, false))
+  loads = List.filled_by(3, index => {
+    event = Event { at: 500, work: 5, source: first_source + (index + shift) % 3 }
+    schedule = Schedule { singles: [event] }
+    if is_timer { Load { timers: schedule } } else { Load { interrupts: schedule } }
+  })
+
+  chip = Chip { busy_power: 200, core_states: core_ladder(), cluster_states: cluster_ladder() }
+  tally = run(chip, Workload { length: 2000, loads }, :deepest, (_, _, _) => {}).tally
+  expect tally.by_cause[first_source..first_source + 3].map(
+    counts => (counts.core_wakeups, counts.cluster_wakeups)
+  ) == [(1, 1), (1, 0), (1, 0)]
+}
+
 // The first interrupt catches the core off and the cluster down, and the core is up at 590 us. It
 // then works until 790 us. The last one's work doesn't fit in the run.
 test "each interrupt that finds its core asleep waits, and one that's queued behind work doesn't" {
