@@ -23,8 +23,47 @@ An idle-loop governor, and a simulator to try it in. It predicts each idle stret
 
 - `--governor lightest` or `deepest` shows what a kernel loses by always sleeping that way (245% and 73% more than foresight here), and `--governor foresight` shows foresight's own tables.
 - `--timeline` lists every idle stretch in place of the report, as tab-separated microseconds, with its predicted and actual length.
+- `--sources` shows what drains the battery, and `--without NAME` leaves one source out. See below.
 - A workload of `-` is read from standard input.
 - The exit code is 1 for a mistake in a file, 2 for a wrong option or a file that can't be read, and 3 if output was lost. A closed pipe, as with `| head`, ends it quietly with 141.
+
+## What drains the battery
+The lines of a workload that have one name are a *source*. The example's lines are named like this:
+
+    interrupt core=1 every=500us jitter=300us at=1s until=3s work=40us name=radio
+
+`--sources` prints the report's opening lines, and then one table in place of the others:
+
+    $ tmp/doze examples/wearable.chip examples/music.load --sources
+    Governor        predictive
+    Run             10.000 s
+    Energy          180.862 mJ, a mean of 18.086 mW
+    ...
+
+    Source      events  core wakeups  cluster wakeups  longest wait     saving  of total
+    radio        3,974         3,933            3,835      1,219 us  62.284 mJ     34.4%
+    audio          250           251              200         90 us  52.759 mJ     29.2%
+    sensor         400           399              198      1,100 us  22.644 mJ     12.5%
+    face            10             9                1          0 us  11.104 mJ      6.1%
+    beacon         100            98               77          0 us   7.242 mJ      4.0%
+    touch           13            13               11        850 us   4.202 mJ      2.3%
+    (governor)                     1                7
+    (end)                          4                1
+
+- `events` are the source's timers and interrupts that happen in the run.
+- The wakeups are the stretches that have it as their cause, in any state but `awake`.
+- `longest wait` is the longest time from any of its interrupts until that core had left its state. Time queued behind work doesn't count.
+- `saving` is this run's energy, less that of a run which also leaves out this source, under the same governor. It may be negative. Rows go by exact saving, and then by name in byte order.
+
+Savings needn't add up, since one task's limit can hide another's. If `usb` and `codec` each hold a core to 50 us, leaving out either saves nothing, and what `codec` costs only shows with `--without usb`.
+
+`--without NAME` leaves out a source's lines, in foresight's run too, and moves no other's events. It may be repeated, and goes with every other option. A name that no line has is a wrong option. Here, `--without radio` takes 118.578 mJ, which is 62.284 mJ less.
+
+Each idle stretch, of a core or the cluster, has one *cause*, which `--timeline --sources` adds as a last column:
+- If an interrupt comes before the planned exit would begin, it's the first such interrupt's source. For the cluster, every core's interrupts count.
+- Otherwise it's what set the stretch's timer: the source of a timer, or of a task whose start or end counts as one, or `(end)` for the run's end. It's `(governor)` if the governor's own timer is sooner than all of those.
+- The cluster's timer, unless its own is sooner, is set by whatever set the timer of the core whose planned exit is first.
+- Of causes that tie, the first in byte order is taken, so `(end)` comes before any other.
 
 ## How a core counts the cluster
 The predictive governor and foresight take the allowed state with the lowest *price* over the length that they expect, or the lighter in a tie. A core's price is its own energy, less its *share* of what the cluster would save. The cluster's price is just its energy.
@@ -53,14 +92,16 @@ A chip lists its states from lightest to deepest, each drawing less power than t
 A workload has one `run` line, and any number of the others, in any order:
 
     run TIME
-    task core=N limit=TIME [at=TIME] [until=TIME]
-    timer core=N work=TIME at=TIME
-    timer core=N work=TIME every=TIME [at=TIME] [until=TIME] [jitter=TIME]
+    task core=N limit=TIME [at=TIME] [until=TIME] [name=NAME]
+    timer core=N work=TIME at=TIME [name=NAME]
+    timer core=N work=TIME every=TIME [at=TIME] [until=TIME] [jitter=TIME] [name=NAME]
 
 Cores count from 0. `limit` is the longest wakeup delay that a task allows from `at` to `until`, which default to the whole run. `work` is how long an event keeps its core busy, and `jitter` varies each gap by up to that much either way. An `interrupt` line is written like a `timer` line, but the governor can't see it coming.
 
+A line's `name` has up to 32 ASCII letters, digits, `-` or `_`, and begins with a letter. Case matters. Without one, its name is its keyword. A source may have lines of any kind and on any core, and there may be 1,000 sources.
+
 ## What's proved
-The proofs begin with the chip and the workload as they were read, and end with the times that the simulator records. They cover every run that finishes, under all four governors, whatever a core's share comes to.
+The proofs begin with the chip and the workload as they were read, and end with the times that the simulator records. They cover every run that finishes, under all four governors, whatever a core's share comes to and whichever sources are left out.
 
 Of each whole run:
 - No state is chosen whose wakeup delay exceeds the limit of a task that's current during the stretch. An interrupt never waits longer than that limit for its core to wake, counting the wait for the cluster.
@@ -68,8 +109,11 @@ Of each whole run:
 - The cluster keeps both of those rules for the tasks and timers of every core.
 - Whenever the cluster sleeps, every core is asleep from before its entry until after its exit, and as deeply as its state needs.
 - For each core and the cluster, the time spent busy, in states and in transitions adds up exactly to the run's length.
+- Every wakeup is charged exactly once, so the two columns add up to the cores' and the cluster's visits to sleep states. Which cause it's charged to is only tested.
 
 A timer or an interrupt there means any that the workload lists, or that its series give. A series without jitter has an event exactly once each period, from `at` to `until`. With jitter, each gap is proved to be within the jitter, but which gap is drawn is only tested.
+
+Leaving sources out removes all of their tasks and events. Every other task stays as it was, and every other event stays at its time, jittered or not, with its work. Finding the source that has a name is only tested.
 
 Of each choice:
 - Only foresight sees an interrupt before it comes. A core's limit and next timer are exactly those that its tasks and timers give, and the cluster's are those that the cores' plans give. What a core knows of the others, even under foresight, is fixed by their plans and by which of their interrupts have come, and no core chooses out of order in time. Given all that, any other governor makes the choice that it would if no interrupt were ever to come. No exit, by a core or the cluster, begins until its planned time or until an interrupt has really come. An interrupt that comes after a stretch changes neither that stretch nor what's learned from it. That these steps add up, so that an interrupt changes no earlier choice in a whole run, is only tested.
@@ -82,9 +126,12 @@ Of each choice:
 - How long a core stays busy, and so when it next chooses, and the work that's left undone.
 - The predictions' values, the shares, the order of cores that choose in the same microsecond, and which of the allowed states each governor takes. One that never slept would keep every rule above.
 - The energies, the gap and the totals of mistakes.
+- Each stretch's cause, and each source's events, longest wait and saving. That a saving is what `--without` takes off, and that a name changes no choice, each have a test of their own too.
 - That a whole run ends. Overflows, indexes and the ranges of times that aren't proved safe are checked as it runs, and that none of those checks fails is tested.
 
-All of that is compared with a plain model, on random chips and workloads of up to three cores, for each governor. The model ticks each microsecond in runs of up to 500 us, and skips the quiet ticks in runs of up to months. Every stretch, and every number that the report and the timeline print, has to match. It shares the library's random numbers with the program, for jitter. Refused files, overlong lines and the largest amounts have tests of their own, and test/large.sh audits the built program on a large trace.
+All of that is compared with a plain model, on random chips and workloads of up to three cores, for each governor, with and without some sources. The model ticks each microsecond in runs of up to 500 us, and skips the quiet ticks in runs of up to months. Every stretch and its cause, and every number that the report and the timeline print, has to match. It shares the library's random numbers with the program, for jitter. Refused files, overlong lines and the largest amounts have tests of their own. test/large.sh audits the built program on a large trace, and test/sources.sh does with 1,000 sources.
 
 ## Speed
-With four cores, it makes about 2 million choices a second, alongside the foresight run. Repeating events take no extra memory in a longer run, and a trace of 5 million lines takes about 7 seconds and 300 MB. Each choice and each wakeup looks at every core, so 1,024 cores are about 20 times slower. Pricing tries each state of the core with each of the cluster.
+With four cores, it makes about 2 million choices a second, alongside the foresight run. Repeating events take no extra memory in a longer run, and a trace of 5 million lines takes about 7 seconds and 400 MB. Each choice and each wakeup looks at every core, so 1,024 cores are about 20 times slower. Pricing tries each state of the core with each of the cluster.
+
+The table of sources takes one more run for each source, on all of the machine's processors, and each run in progress has its own copy of the trace. On four processors, those 5 million lines as 10 sources take about 30 seconds and 1.1 GB, and 100,000 lines as 1,000 sources take about 45 seconds.
