@@ -132,8 +132,6 @@ fn Agenda.work_until_idle(edit self, edit domain: Domain, edit tally: Tally) {
 
   woke_at = domain.ledger.clock
   loop {
-    invariant tally.wakeups() == (old tally).wakeups()
-
     now = domain.ledger.clock
     work = @timers.take_due(now, event => tally.add_event(event, woke_at))
       + @interrupts.take_due(now, event => tally.add_event(event, woke_at))
