@@ -1,7 +1,7 @@
 # Notes
 
 ## Open questions about the spec
-None.
+- What should a pinned core do when its state would break rule 1 or 2? The ticket for `--pin` says that it takes that state, but SPEC.md says that no such state is chosen. Here the rules win, and that one choice is the governor's, as is any other that a pin doesn't make. Taking the deepest allowed state that's lighter than the pin would keep the rules too, and would be more like a kernel with no governor.
 
 ## Rules that must always hold
 1. No state is chosen whose wakeup delay exceeds a current task's limit, so sleep never keeps a task waiting longer than it allows.
@@ -10,10 +10,11 @@ None.
 4. For each core and for the cluster, time in all states and transitions adds up exactly to the run's length.
 5. A prediction takes a fixed number of steps, however long the history is.
 6. No governor but foresight sees an interrupt before it comes, on any core. Even under foresight, a core doesn't see another's.
-7. No share of the cluster's saving makes a core or the cluster break rule 1 or 2.
+7. No pin, and no share of the cluster's saving, makes a core or the cluster break rule 1 or 2.
 8. Every wakeup is charged to exactly one cause, so the two columns of wakeups add up to the cores' and the cluster's visits to sleep states.
 9. Leaving a source out never moves another's events, jittered or not, and a row's saving is exactly what `--without` then takes off the energy.
 10. A name changes no choice, and every rule here holds with any source left out.
+11. Pins never change the `With foresight` figure, and without `--pin` no choice is pinned.
 
 ## Other rules
 - A state's wakeup delay is its entry time plus its exit time, since an interrupt can come just after an entry has begun. Under a sleeping cluster, it's the cluster's entry and exit plus the core's exit.
@@ -33,3 +34,6 @@ None.
 - A line that's left out is still checked for mistakes, and its source still counts toward the 1,000. So does a keyword that stands in for a name. A mistake in a file is reported ahead of an unknown name in `--without`.
 - `(end)` and `(governor)` aren't sources, so they can't be left out. Leaving a source out twice is the same as once.
 - An interrupt's wait counts even if it isn't the stretch's cause, as when it comes second or during the exit. An event counts even if its work is left undone.
+- The predictive governor learns from a core's pinned stretches too, for the choices that the pin can't make. Other cores work out their shares without knowing of a pin, even one to `awake`.
+- A pin's core is written in digits, with no sign, and case matters in `all` and in a state's name. A pin that a later one overrides is still checked, and still listed.
+- A mistake in a file, or an unknown name in `--without`, is reported ahead of a wrong pin. Of several wrong pins, the first is reported.
