@@ -149,13 +149,14 @@ pub fn Core.new(
   load: Load,
   end: Micros,
   edit tally: Tally,
+  pin: Size? = none,
 ) -> Core {
   claim result.agenda.end() == end and result.agenda.load == load and result.last_turn_at == 0
   claim result.domain.ladder == ladder and result.domain.policy == policy
   claim result.domain.ledger.visits.is_empty()
   claim tally.wakeups() == (old tally).wakeups()
 
-  var domain = Domain(ladder, policy, cluster_states)
+  var domain = Domain(ladder, policy, cluster_states, pin)
   var agenda = Agenda {
     timers: Feed(load.timers, end),
     interrupts: Feed(load.interrupts, end),

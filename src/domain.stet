@@ -47,15 +47,22 @@ pub type Domain {
   pub readonly ladder: Ladder,
   pub readonly ledger: Ledger,
   pub readonly policy: Policy,
+  pub readonly pin: Size?,  // the depth that a core takes whenever that's allowed
   predictor: Predictor,
   cluster_states: Ladder?,  // A core has these, and the cluster doesn't.
-}
+} where (pin else awake) < ladder.states.size
 
-pub fn Domain.new(ladder: Ladder, policy: Policy, take cluster_states: Ladder? = none) -> Domain {
+pub fn Domain.new(
+  ladder: Ladder,
+  policy: Policy,
+  take cluster_states: Ladder? = none,
+  pin: Size? = none,
+) -> Domain {
   Domain {
     ladder,
     ledger: Ledger(ladder.states.size),
     policy,
+    pin,
     predictor: Predictor(),
     cluster_states,
   }
@@ -88,6 +95,9 @@ pub fn Domain.plan(
   start = @ledger.clock
   outlook = @outlook(neighbors)
   choice = match @policy {
+    // A pin overrules any governor, but never a task's limit or the next timer.
+    _ if @pin is some(depth) and bounds.allows(@ladder.states[depth]) =>
+      Choice.by_timer(depth, bounds)
     :predictive =>
       governor.choose_by_history(@ladder, bounds, @predictor).counting(@ladder, outlook)
     :foresight => {

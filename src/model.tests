@@ -7,6 +7,7 @@ import ./events { Event, Series }
 import ./governor { Verdict }
 import ./ledger { Usage, Visit }
 import ./limits { Task }
+import ./pins { Pins }
 import ./simulation { Chip, Workload }
 import ./sources { Source, first_source }
 import ./states { Costs, Ladder }
@@ -27,6 +28,7 @@ pub data Unit {
   rungs: List<Rung>,
   arrivals: List<Arrival> = [],
   tasks: List<Task> = [],
+  pin: Int? = none,
   backlog: Int = 0,
   phase: Phase = :busy,
   phase_ends: Int = 0,
@@ -173,6 +175,12 @@ fn Unit.find_allowed(edit self, room: Int, lightest_core: Int) {
 fn Unit.go_idle(edit self, now: Int, policy: Policy, lightest_core: Int) {
   room = @timer - now
   @find_allowed(room, lightest_core)
+  if @pin is some(pinned) and @allowed.has(pinned) {
+    (@depth, @predicted, @start) = (pinned, room, now)
+    (@phase, @phase_ends) = (:entering, now + @costs().entry)
+    return
+  }
+
   if_quiet = @cheapest(room)
   horizon = min(room, 4 * @beats_lighter(if_quiet))
   @depth = match policy {
@@ -503,6 +511,38 @@ pub fn Trial.without(self, left_out: [Text]) -> Trial {
   trial
 }
 
+// A pin that names no core covers them all.
+pub data Pin { core: Int?, depth: Int }
+
+// Draws one to three pins, which often cover the same core.
+pub fn Trial.draw_pins(self, seed: u64) -> List<Pin> {
+  var rng = random.new(seed +% 1)
+  List.filled_by(rng.between(1, 3), _ => Pin {
+    core: if rng.chance(0.3) { none } else { rng.below(@cores.size) },
+    depth: rng.below(@cores[0].rungs.size),
+  })
+}
+
+// Each core goes by the last of these that covers it.
+pub fn Trial.pinned(self, pins: [Pin]) -> Trial {
+  var trial = copy self
+  for index in 0..@cores.size {
+    trial.cores[index].pin = pins.last_where(pin => pin.core is none or pin.core == index)?.depth
+  }
+
+  trial
+}
+
+// The pins as the program is given them.
+pub fn Trial.pins(self) -> Pins {
+  var depths: Pins = Map()
+  for index, unit in @cores {
+    if unit.pin is some(depth) { depths[index] = depth }
+  }
+
+  depths
+}
+
 pub fn Trial.chip(self) -> Chip {
   Chip {
     busy_power,
@@ -575,7 +615,7 @@ fn compare(trial: Trial, policy: Policy) {
     row = if place is :core(index) { index } else { trial.cores.size }
     stretches[row].push(stretch)
     causes[row].push(cause_names[cause])
-  })
+  }, trial.pins())
 
   expect stretches == modeled.map(unit => unit.stretches)
   expect causes == modeled.map(unit => unit.causes)
@@ -595,4 +635,12 @@ test "the simulation agrees with the model on short runs" (seed: u64, policy: Po
 test "the simulation agrees with the model on long runs" (seed: u64, policy: Policy) {
   set_time_limit(120s)
   for scale in [10, 100, 1000, 10_000, 20_000_000_000] { compare(Trial.draw(seed, scale), policy) }
+}
+
+test "the simulation agrees with the model when cores are pinned" (seed: u64, policy: Policy) {
+  set_time_limit(120s)
+  for scale in [1, 1000, 20_000_000_000] {
+    trial = Trial.draw(seed, scale)
+    compare(trial.pinned(trial.draw_pins(seed)), policy)
+  }
 }

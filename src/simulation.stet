@@ -8,6 +8,7 @@ import ./core { Core, Load, no_turn }
 import ./domain { Domain, Plan, Policy, Stretch, plan_is_blind }
 import ./governor { Bounds }
 import ./ledger { Ledger, Visit }
+import ./pins { Pins }
 import ./sharing { Neighbors, Room }
 import ./sources { Cause, Source, cause_count, own_timer }
 import ./states { Ladder, awake }
@@ -44,6 +45,7 @@ pub fn run<E>(
   workload: Workload,
   policy: Policy,
   observe: fn(Place, Stretch, Cause) fails E,
+  pins: Pins = Map(),
 ) -> Outcome {
   claim if succeeds {
     result.cores.size == workload.loads.size
@@ -81,7 +83,7 @@ pub fn run<E>(
   }
 
   var tally = Tally()
-  var cores = start_cores(chip, workload, policy, edit tally)
+  var cores = start_cores(chip, workload, policy, pins, edit tally)
   var cluster = Domain(chip.cluster_states, policy)
   var turns = cores.map(member => member.turn_at())  // These are quicker to search than the cores.
   spec var latest = 0
@@ -128,7 +130,13 @@ pub fn run<E>(
   }
 }
 
-fn start_cores(chip: Chip, workload: Workload, policy: Policy, edit tally: Tally) -> List<Core> {
+fn start_cores(
+  chip: Chip,
+  workload: Workload,
+  policy: Policy,
+  pins: Pins,
+  edit tally: Tally,
+) -> List<Core> {
   claim result.size == workload.loads.size and every at, member in result {
     member.agenda.load == workload.loads[at]
       and member.agenda.end() == workload.length
@@ -141,9 +149,10 @@ fn start_cores(chip: Chip, workload: Workload, policy: Policy, edit tally: Tally
   claim tally.wakeups() == (old tally).wakeups()
 
   var cores = List<Core>()
-  for load in workload.loads {
+  for index, load in workload.loads {
+    pin = pins.get(index)
     cores.push(
-      Core(chip.core_states, chip.cluster_states, policy, load, workload.length, edit tally)
+      Core(chip.core_states, chip.cluster_states, policy, load, workload.length, edit tally, pin)
     )
   }
 

@@ -112,6 +112,7 @@ fn choices_before(cutoff: Int, trial: Trial, policy: Policy) -> Set<(Place, Int,
         choices.add((place, visit.start, visit.depth, stretch.predicted))
       }
     },
+    trial.pins(),
   )
 
   choices
@@ -119,7 +120,8 @@ fn choices_before(cutoff: Int, trial: Trial, policy: Policy) -> Set<(Place, Int,
 
 test "an added interrupt changes no choice that was made before it came" (seed: u64, percent: u8) {
   set_time_limit(120s)
-  trial = Trial.draw(seed, each(1, 1000))
+  drawn = Trial.draw(seed, each(1, 1000))
+  trial = if each(false, true) { drawn.pinned(drawn.draw_pins(seed)) } else { drawn }
   at = trial.end * (Int(percent) % 100) / 100
   var disturbed = copy trial
   disturbed.loads[Int(percent) % trial.loads.size].interrupts.singles.push(Event { at, work: 1 })
@@ -221,4 +223,48 @@ test "stretches come in order of wakeup" (seed: u64, policy: Policy) {
 
 test "a core wakes and sleeps, and the cluster enters and leaves, all in one microsecond" {
   expect_order_of_wakeups(68_719_476_745, :foresight)
+}
+
+// Returns the depth, start and end of each stretch of a lone core that's pinned.
+fn pinned_visits(pin: Size, policy: Policy, load: Load, length: Micros) -> List<(Int, Int, Int)> {
+  chip = Chip { busy_power: 200, core_states: core_ladder(), cluster_states: cluster_ladder() }
+  var found = List<(Int, Int, Int)>()
+  _ = run(
+    chip,
+    Workload { length, loads: [load] },
+    policy,
+    (place, stretch, _) => {
+      visit = stretch.visit
+      if place != :cluster { found.push((visit.depth, visit.start, visit.ready_at)) }
+    },
+    Map.of_pairs([(0, pin)]),
+  )
+
+  found
+}
+
+test "a pin gives way to the governor just while a task's limit rules it out" {
+  (limit, policy, depth) = each(
+    (50, Policy.lightest, off),
+    (49, Policy.lightest, nap),
+    (49, Policy.predictive, nap),
+    (1, Policy.deepest, awake),
+  )
+  load = Load { tasks: [Task { limit, start: 300, until: 700 }] }
+  expect pinned_visits(off, policy, load, 1000)
+    == [(off, 0, 300), (depth, 300, 700), (off, 700, 1000)]
+}
+
+test "a pin gives way to the governor if it would break even after the next timer" {
+  (at, depth) = each((100, off), (99, nap), (1, awake))
+  expect pinned_visits(off, :lightest, Load { timers: once(at, 0) }, 1000)
+    == [(depth, 0, at), (off, at, 1000)]
+}
+
+// The last interrupt is at 9,950 us. The cluster takes 5 us to leave, the core 1 us, and the
+// work 1.
+test "after a burst, a pinned core isn't woken to choose again" {
+  burst = Series { first: Event { at: 0, work: 1 }, period: 50, until: 10_000 }
+  load = Load { interrupts: Schedule { series: [burst] } }
+  expect pinned_visits(nap, :predictive, load, 1_000_000).last() == (nap, 9957, 1_000_000)
 }
