@@ -5,6 +5,7 @@ import parallel
 import system
 import ./chip_file
 import ./domain { Policy }
+import ./pins { Pins, WrongPin, read_pins }
 import ./report { Rerun }
 import ./simulation { Chip, Workload }
 import ./sources { Source }
@@ -20,11 +21,18 @@ data Options {
   timeline: Bool,  // list every idle stretch in place of the report
   sources: Bool,  // show what each source costs, or in the timeline each stretch's cause
   without: List<Text>,  // leave out the lines of this source
+  pin: List<cli.AnyText>,  // have a core, or all, take this state whenever that's allowed
 }
 
 Options is cli.Cli {
-  chip as "CHIP", workload as "WORKLOAD", governor as "-g --governor", without as "--without NAME"
+  chip as "CHIP",
+  workload as "WORKLOAD",
+  governor as "-g --governor",
+  without as "--without NAME",
+  pin as "--pin CORE=STATE"
 }
+
+fn Options.given_pins(self) -> List<Text> { @pin.map(pin => pin.text()) }
 
 const max_line_bytes = 4096  // before the newline
 const byte_order_mark = "\u{feff}"
@@ -72,38 +80,46 @@ fn find_source(workload: Workload, name: Str) -> Source {
   fail UnknownSource { name }
 }
 
-fn read_inputs(options: Options) -> (Chip, Workload) {
+fn read_inputs(options: Options) -> (Chip, Workload, Pins) {
   (chip, core_count) = read_chip(options.chip)
   workload = read_workload(options.workload, core_count)
   left_out = Set.of(options.without.map(name => find_source(workload, name)))
-  (chip, workload.without(left_out))
+  pins = read_pins(options.given_pins(), chip.core_states, core_count)
+  (chip, workload.without(left_out), pins)
 }
 
-fn rerun_without_each(chip: Chip, workload: Workload, policy: Policy) -> List<Rerun> {
+fn rerun_without_each(chip: Chip, workload: Workload, policy: Policy, pins: Pins) -> List<Rerun> {
   parallel.map(workload.names.keys(), source => {
-    outcome = simulation.run(chip, workload.without(Set.of([source])), policy, (_, _, _) => {})
+    rest = workload.without(Set.of([source]))
+    outcome = simulation.run(chip, rest, policy, (_, _, _) => {}, pins)
     Rerun { source, energy: report.total_energy(chip, outcome) }
   })
 }
 
-fn print_report(chip: Chip, workload: Workload, policy: Policy, shows_sources: Bool) {
-  outcomes = parallel.map([policy, :foresight], chosen => {
-    simulation.run(chip, workload, chosen, (_, _, _) => {})
+fn print_report(chip: Chip, workload: Workload, pins: Pins, options: Options) {
+  policy = options.governor
+
+  // Foresight's run has no pins, so that the gap shows what they cost.
+  runs: List<(Policy, Pins)> = [(policy, pins), (:foresight, Map())]
+  outcomes = parallel.map(runs, ((chosen, pinned)) => {
+    simulation.run(chip, workload, chosen, (_, _, _) => {}, pinned)
   })
 
-  tables = if shows_sources {
-    report.by_source(chip, workload, outcomes[0], rerun_without_each(chip, workload, policy))
+  tables = if options.sources {
+    report.by_source(chip, workload, outcomes[0], rerun_without_each(chip, workload, policy, pins))
   } else {
     report.details(chip, outcomes[0])
   }
 
   io.with_stdout(add => {
-    add(report.summary(chip, workload.length, policy, outcomes[0], ideal: outcomes[1]))
+    given = options.given_pins()
+    add(report.summary(chip, workload.length, policy, given, outcomes[0], ideal: outcomes[1]))
     add(tables)
   })
 }
 
-fn print_timeline(chip: Chip, workload: Workload, policy: Policy, shows_causes: Bool) {
+fn print_timeline(chip: Chip, workload: Workload, pins: Pins, options: Options) {
+  (policy, shows_causes) = (options.governor, options.sources)
   io.with_stdout(add => {
     add(report.timeline_heading)
     add(if shows_causes { "\tcause\n" } else { "\n" })
@@ -112,25 +128,29 @@ fn print_timeline(chip: Chip, workload: Workload, policy: Policy, shows_causes: 
       if shows_causes { row.add("\t{report.cause_name(workload, cause)}") }
       row.add("\n")
       add(row)
-    })
+    }, pins)
   })
 }
 
 fn main() -> u8 {
   options = cli.read<Options>("doze") catch e { return cli.report(e) }
-  (chip, workload) = read_inputs(options) catch e {
+  (chip, workload, pins) = read_inputs(options) catch e {
     return match e {
       Invalid(problem) => io.report(1, "doze: {system.unquoted_line(problem.message)}")
       io.Error(reason) => io.report(2, "doze: {reason}")
       UnknownSource(unknown) => io.report(2, "doze: --without: no line has the name {unknown.name}")
+      WrongPin(wrong) => {
+        message = "'{wrong.pin}' {wrong.problem.message}"
+        io.report(2, "doze: --pin: {system.unquoted_line(message)}")
+      }
     }
   }
 
   {
     if options.timeline {
-      print_timeline(chip, workload, options.governor, shows_causes: options.sources)
+      print_timeline(chip, workload, pins, options)
     } else {
-      print_report(chip, workload, options.governor, shows_sources: options.sources)
+      print_report(chip, workload, pins, options)
     }
   } catch e {
     return io.report(3, "doze: the output is incomplete: {e}")

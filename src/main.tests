@@ -814,3 +814,189 @@ test "rows go by the exact saving, and not by the one that's shown" with scenari
     ]
   })
 }
+
+const pin_chip = """
+  cores 2 busy=120mW awake=45mW
+  core-state gate power=12mW entry=1us exit=1us transition=90nJ
+  core-state retain power=3mW entry=20us exit=40us transition=5uJ
+  core-state off power=100uW entry=150us exit=250us transition=45uJ
+  cluster awake=20mW
+  cluster-state retain power=5mW entry=30us exit=50us transition=3uJ
+  cluster-state deep power=300uW entry=400us exit=600us transition=60uJ needs=retain
+  """
+
+const pin_load = """
+  run 20000us
+  timer core=0 work=100us at=0us every=5000us name=sensor
+  interrupt core=1 work=40us at=11000us every=500us until=14000us name=radio
+  """
+
+fn with_pin_files(scene: fn()) {
+  scenarios.run(main, autostart: false, files: [("chip", pin_chip), ("load", pin_load)], scene)
+}
+
+test "every core is pinned, and the gap shows what that costs" with scenarios {
+  with_pin_files(() => {
+    expected = """
+      Governor        predictive
+      Pinned          all=retain
+      Run             20.000 ms
+      Energy          392.500 uJ, a mean of 19.625 mW
+      With foresight  384.729 uJ
+      Gap             7.771 uJ (2.0%)
+      Choices         21
+      Too deep        5 (23.8%)
+      Too light       0 (0.0%)
+
+      Core 0    break-even  visits   in state  in transit      energy  mistakes    wasted
+        busy                           400 us               48.000 uJ
+        awake         0 us       0       0 us        0 us        0 pJ         0      0 pJ
+        gate          2 us       0       0 us        0 us        0 pJ         0      0 pJ
+        retain      115 us       4  19,360 us      240 us   78.080 uJ         0      0 pJ
+        off       1,002 us       0       0 us        0 us        0 pJ         0      0 pJ
+
+      Core 1    break-even  visits   in state  in transit      energy  mistakes    wasted
+        busy                           240 us               28.800 uJ
+        awake         0 us       0       0 us        0 us        0 pJ         0      0 pJ
+        gate          2 us       0       0 us        0 us        0 pJ         0      0 pJ
+        retain      115 us       7  19,340 us      420 us   93.020 uJ         5  8.545 uJ
+        off       1,002 us       0       0 us        0 us        0 pJ         0      0 pJ
+
+      Cluster   break-even  visits   in state  in transit      energy  mistakes    wasted
+        busy                         1,240 us               24.800 uJ
+        awake         0 us       0       0 us        0 us        0 pJ         0      0 pJ
+        retain      174 us      10  17,960 us      800 us  119.800 uJ         0      0 pJ
+        deep      3,031 us       0       0 us        0 us        0 pJ         0      0 pJ
+      """
+    expect run_command("chip load --pin all=retain") == CommandResult { stdout: "{expected}\n" }
+  })
+}
+
+test "a pinned core predicts its next timer, and the cluster goes by its history" with scenarios {
+  with_pin_files(() => {
+    expected = """
+      place|state|start|asleep|leave|ready|predicted|actual|verdict|cause
+      cluster|retain|120|150|4910|4960|4840|4840|right|sensor
+      core 0|retain|100|120|4960|5000|4900|4900|right|sensor
+      cluster|retain|5120|5150|9910|9960|4840|4840|right|sensor
+      core 0|retain|5100|5120|9960|10000|4900|4900|right|sensor
+      cluster|retain|10120|10150|11000|11050|4840|880|right|radio
+      core 1|retain|0|20|11050|11090|20000|11000|right|radio
+      cluster|retain|11150|11180|11500|11550|3810|350|right|radio
+      core 1|retain|11130|11150|11550|11590|8870|370|too deep|radio
+      cluster|retain|11650|11680|12000|12050|2940|350|right|radio
+      core 1|retain|11630|11650|12050|12090|8370|370|too deep|radio
+      cluster|retain|12150|12180|12500|12550|2234|350|right|radio
+      core 1|retain|12130|12150|12550|12590|7870|370|too deep|radio
+      cluster|retain|12650|12680|13000|13050|1664|350|right|radio
+      core 1|retain|12630|12650|13050|13090|7370|370|too deep|radio
+      cluster|retain|13150|13180|13500|13550|1206|350|right|radio
+      core 1|retain|13130|13150|13550|13590|6870|370|too deep|radio
+      cluster|retain|13650|13680|14910|14960|843|1310|right|sensor
+      core 0|retain|10100|10120|14960|15000|4900|4900|right|sensor
+      cluster|retain|15120|15150|19910|19960|4345|4840|right|(end)
+      core 0|retain|15100|15120|19960|20000|4900|4900|right|(end)
+      core 1|retain|13630|13650|19960|20000|6370|6370|right|(end)
+      """
+    expect run_command("chip load --pin 1=retain --timeline --sources")
+      == CommandResult { stdout: "{expected.replace("|", "\t")}\n" }
+  })
+}
+
+test "a later pin wins, and foresight is compared with its own run without pins" with scenarios {
+  with_pin_files(() => {
+    expected = """
+      Governor        foresight
+      Pinned          1=awake all=off 0=gate
+      Run             20.000 ms
+      Energy          795.900 uJ, a mean of 39.795 mW
+      With foresight  384.729 uJ
+      Gap             411.171 uJ (106.9%)
+      Choices         21
+      Too deep        7 (33.3%)
+      Too light       4 (19.0%)
+
+      Core 0    break-even  visits   in state  in transit      energy  mistakes      wasted
+        busy                           400 us               48.000 uJ
+        awake         0 us       0       0 us        0 us        0 pJ         0        0 pJ
+        gate          2 us       4  19,592 us        8 us  235.464 uJ         4  154.774 uJ
+        retain      115 us       0       0 us        0 us        0 pJ         0        0 pJ
+        off       1,002 us       0       0 us        0 us        0 pJ         0        0 pJ
+
+      Core 1    break-even  visits   in state  in transit      energy  mistakes      wasted
+        busy                           240 us               28.800 uJ
+        awake         0 us       0       0 us        0 us        0 pJ         0        0 pJ
+        gate          2 us       0       0 us        0 us        0 pJ         0        0 pJ
+        retain      115 us       0       0 us        0 us        0 pJ         0        0 pJ
+        off       1,002 us       7  16,960 us    2,800 us  316.696 uJ         7  248.706 uJ
+
+      Cluster   break-even  visits   in state  in transit      energy  mistakes      wasted
+        busy                         3,346 us               66.920 uJ
+        awake         0 us       5     250 us        0 us    5.000 uJ         0        0 pJ
+        retain      174 us       5  16,004 us      400 us   95.020 uJ         0        0 pJ
+        deep      3,031 us       0       0 us        0 us        0 pJ         0        0 pJ
+      """
+    expect run_command("chip load -g foresight --pin 1=awake --pin all=off --pin 0=gate")
+      == CommandResult { stdout: "{expected}\n" }
+  })
+}
+
+test "a core that's pinned awake keeps the cluster up" with scenarios {
+  with_pin_files(() => {
+    expected = """
+      place|state|start|asleep|leave|ready|predicted|actual|verdict
+      core 0|off|100|250|4750|5000|4900|4900|too deep
+      core 0|off|5100|5250|9750|10000|4900|4900|too deep
+      core 1|awake|0|0|11000|11000|20000|11000|too light
+      core 1|awake|11040|11040|11500|11500|8960|460|too light
+      core 1|awake|11540|11540|12000|12000|8460|460|too light
+      core 1|awake|12040|12040|12500|12500|7960|460|too light
+      core 1|awake|12540|12540|13000|13000|7460|460|too light
+      core 1|awake|13040|13040|13500|13500|6960|460|too light
+      core 0|off|10100|10250|14750|15000|4900|4900|too deep
+      core 0|off|15100|15250|19750|20000|4900|4900|too deep
+      core 1|awake|13540|13540|20000|20000|6460|6460|too light
+      """
+    expect run_command("chip load -g deepest --pin 1=awake --timeline")
+      == CommandResult { stdout: "{expected.replace("|", "\t")}\n" }
+  })
+}
+
+test "a source's saving is worked out with the same pins" with scenarios {
+  with_pin_files(() => {
+    write_file("load", "{pin_load}\ninterrupt core=0 work=500us at=7000us name=touch")
+    expected = """
+      Governor        predictive
+      Pinned          1=gate
+      Run             20.000 ms
+      Energy          531.842 uJ, a mean of 26.592 mW
+      With foresight  384.729 uJ
+      Gap             147.113 uJ (38.2%)
+      Choices         21
+      Too deep        0 (0.0%)
+      Too light       2 (9.5%)
+
+      Source      events  core wakeups  cluster wakeups  longest wait     saving  of total
+      sensor           4             3                3          0 us  90.520 uJ     17.0%
+      radio            6             6                6         51 us  45.696 uJ      8.6%
+      (governor)                     0                0
+      (end)                          2                1
+      """
+    expect run_command("chip load --pin 1=gate --sources --without touch")
+      == CommandResult { stdout: "{expected}\n" }
+  })
+}
+
+test "a wrong pin is a wrong option, and the message gives it" with scenarios {
+  with_pin_files(() => {
+    write_file("load", "run 10ms\n")
+    (pins, message) = each(
+      ("0=deep", "'0=deep' names a core state that the chip doesn't have"),
+      ("2=off --pin all=gate", "'2=off' names a core that the chip doesn't have"),
+      ("retain", "'retain' should be CORE=STATE, where CORE is a number or 'all'"),
+      ("-all=off", "'-all=off' should be CORE=STATE, where CORE is a number or 'all'"),
+    )
+    expect run_command("chip load --pin {pins}")
+      == CommandResult { exit_code: 2, stderr: "doze: --pin: {message}\n" }
+  })
+}

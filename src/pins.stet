@@ -1,4 +1,35 @@
 // A pin gives a core one fixed sleep state, in place of the governor's choice.
+import ./states { Ladder }
 
 // The depth that each pinned core takes, by the core's number.
 pub type Pins = Map<Size, Size>
+
+pub table Problem | message: Str {
+  malformed       | "should be CORE=STATE, where CORE is a number or 'all'"
+  unknown_core    | "names a core that the chip doesn't have"
+  unknown_state   | "names a core state that the chip doesn't have"
+}
+
+pub data WrongPin { pin: Text, problem: Problem }
+
+const digits = ascii_set("0123456789")
+
+// Reads pins such as 1=off and all=retain. Where two cover one core, the later one wins.
+pub fn read_pins(given: [Text], core_states: Ladder, core_count: Size) -> Pins {
+  var pins: Pins = Map()
+  for pin in given {
+    (core, some(state)) = pin.cut('=') else fail WrongPin { pin, problem: :malformed }
+    is_number = not core.is_empty() and core.skip(0, digits) == core.size
+    if not is_number and core != "all" { fail WrongPin { pin, problem: :malformed } }
+    depth = core_states.find(state) else fail WrongPin { pin, problem: :unknown_state }
+    if core == "all" {
+      for index in 0..core_count { pins[index] = depth }
+    } else if core.parse_digits(10) is some(index) and index < core_count {
+      pins[index] = depth
+    } else {
+      fail WrongPin { pin, problem: :unknown_core }
+    }
+  }
+
+  pins
+}

@@ -42,11 +42,12 @@ fn percent(part: i128, whole: i128) -> Text {
   if whole == 0 { "" } else { " ({units.ratio(100 * part, whole, 1)}%)" }
 }
 
-// `ideal` is the outcome of the same workload under perfect foresight.
+// `ideal` is the outcome of the same workload under perfect foresight, with no pins.
 pub fn summary(
   chip: Chip,
   length: Micros,
   policy: Policy,
+  given_pins: [Text],
   outcome: Outcome,
   ideal: Outcome,
 ) -> Text {
@@ -70,6 +71,7 @@ pub fn summary(
     ["Too light", "{too_light.with_commas()}{percent(too_light, choices)}"],
   ]
 
+  if not given_pins.is_empty() { rows.insert(1, ["Pinned", given_pins.join(" ")]) }
   if outcome.unfinished > 0 or ideal.unfinished > 0 {
     (left, ideal_left) = (units.time.show(outcome.unfinished), units.time.show(ideal.unfinished))
     rows.push(["Work left undone", "{left}, and {ideal_left} with foresight"])
