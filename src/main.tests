@@ -1,7 +1,7 @@
 // These tests run the real main on a simulated machine.
 import random
 import server/scenarios { CommandResult, run_command, start_command, write_file }
-import ./model { Trial }
+import ./model { Pin, Trial }
 import ./samples { chip_text }
 import ./transcript
 import ./units { max_time }
@@ -258,6 +258,41 @@ test "the table of sources is the model's" (seed: u64, policy: Policy) with scen
   names = trial.names().filter(name => not left_out.has(name))
   expected = transcript.source_report(trial.without(left_out), policy, names)
   with_tool(() => expect_report(trial, "--sources -g {policy.name}{without}", expected))
+}
+
+fn pin_options(pins: [Pin]) -> Text {
+  pins.map(pin => " --pin {transcript.pin_text(pin)}").join("")
+}
+
+test "with pins, all that's printed is the model's" (seed: u64, policy: Policy) with scenarios {
+  set_time_limit(120s)
+  trial = Trial.draw(seed, scales[seed % 3])
+  (left_out, without) = draw_left_out(seed, trial)
+  pins = trial.draw_pins(seed)
+  rest = trial.without(left_out).pinned(pins)
+  options = "-g {policy.name}{without}{pin_options(pins)}"
+  names = trial.names().filter(name => not left_out.has(name))
+  with_tool(() => {
+    expect_timeline(trial, "{options} --sources", transcript.timeline_with_causes(rest.run(policy)))
+    expect_report(trial, options, transcript.report(rest, policy))
+    expect_report(trial, "{options} --sources", transcript.source_report(rest, policy, names))
+  })
+}
+
+fn foresight_line(trial: Trial, options: Str) -> Text {
+  report = output_for(trial, options)
+  line =
+    report.lines().first_where(line => line.starts_with("With foresight")) else panic("{report}")
+  line.words().list().join(" ")
+}
+
+test "pins never change the figure with foresight" (seed: u64, policy: Policy) with scenarios {
+  set_time_limit(120s)
+  trial = Trial.draw(seed, scales[seed % 3])
+  options = "-g {policy.name}{each("", " --sources")}{pin_options(trial.draw_pins(seed))}"
+  with_tool(() => {
+    expect foresight_line(trial, options) == foresight_line(trial, "")
+  })
 }
 
 // Foresight goes down again between the two interrupts, and takes 50 + 50 + 10 pJ. The lightest
@@ -532,7 +567,7 @@ test "any mix of the largest and the smallest amounts is run" (seed: u64) with s
   with_tool(() => {
     write_file("chip", chip)
     for policy in Policy.all {
-      for option in ["", " --sources"] {
+      for option in ["", " --sources", " --pin all=s0 --pin 1=s1"] {
         ending = run_command("chip - -g {policy.name}{option}", input: load)
         expect ending.exit_code == 0 and ending.stderr == ""
       }

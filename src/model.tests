@@ -468,7 +468,14 @@ fn to_ladder(rungs: [Rung]) -> Ladder {
 }
 
 // A random chip and workload. The loads are what the program is given.
-pub data Trial { scale: Int, end: Int, cores: List<Unit>, cluster: Unit, loads: List<Load> }
+pub data Trial {
+  scale: Int,
+  end: Int,
+  cores: List<Unit>,
+  cluster: Unit,
+  loads: List<Load>,
+  given_pins: List<Pin> = [],
+}
 
 pub const busy_power = 20
 
@@ -525,7 +532,7 @@ pub fn Trial.draw_pins(self, seed: u64) -> List<Pin> {
 
 // Each core goes by the last of these that covers it.
 pub fn Trial.pinned(self, pins: [Pin]) -> Trial {
-  var trial = copy self
+  var trial = Trial { ..self, given_pins: pins }
   for index in 0..@cores.size {
     trial.cores[index].pin = pins.last_where(pin => pin.core is none or pin.core == index)?.depth
   }

@@ -2,7 +2,7 @@
 // it. None of the program's code for parsing, pricing or printing is used.
 import ./domain { Policy }
 import ./events { Event, Schedule }
-import ./model { Trial, Unit }
+import ./model { Pin, Trial, Unit }
 import ./sources { Source }
 import ./states { Costs }
 import ./tally { Counts }
@@ -10,6 +10,11 @@ import ./units { max_time }
 
 fn state_name(prefix: Str, depth: Int) -> Text {
   if depth == 0 { "awake" } else { "{prefix}{depth}" }
+}
+
+pub fn pin_text(pin: Pin) -> Text {
+  state = state_name("c", pin.depth)
+  if pin.core is some(core) { "{core}={state}" } else { "all={state}" }
 }
 
 fn cost_fields(costs: Costs) -> Text {
@@ -165,7 +170,7 @@ fn wakeups(counts: Counts) -> Text {
 }
 
 fn opening_lines(trial: Trial, policy: Policy, modeled: [Unit]) -> List<Text> {
-  ideal = trial.run(:foresight)
+  ideal = trial.pinned([]).run(:foresight)
   (energy, ideal_energy) = (total_energy(modeled), total_energy(ideal))
   mean_power = (2 * energy + trial.end) / (2 * trial.end)
   verdicts = modeled.flat_map(unit => unit.stretches.map(stretch => stretch.verdict))
@@ -181,6 +186,10 @@ fn opening_lines(trial: Trial, policy: Policy, modeled: [Unit]) -> List<Text> {
     "Too deep {too_deep.with_commas()}{share(too_deep, verdicts.size)}",
     "Too light {too_light.with_commas()}{share(too_light, verdicts.size)}",
   ]
+
+  if not trial.given_pins.is_empty() {
+    lines.insert(1, "Pinned {trial.given_pins.map(pin => pin_text(pin)).join(" ")}")
+  }
 
   (left, ideal_left) = (modeled.sum(unit => unit.backlog), ideal.sum(unit => unit.backlog))
   if left + ideal_left > 0 {

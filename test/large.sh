@@ -14,8 +14,9 @@ awk 'BEGIN {
     printf "interrupt core=%d at=%dus work=20us\n", i % 4, rand() * rand() * 1e8
 }' > load
 
-for governor in predictive foresight lightest deepest; do
-  "$PROGRAM" "$chip" load --governor $governor > report
+# The pin is to a state that core 2's limit rules out, and that's too slow for a timer that's near.
+for options in "-g predictive" "-g foresight" "-g lightest" "-g deepest" "--pin all=off"; do
+  "$PROGRAM" "$chip" load $options > report
   tr -d , < report | awk '
     $1 == "Core" || $1 == "Cluster" { table++ }
     /^  / { total[table] += $1 == "busy" ? $2 : $5 + $7 }
@@ -24,7 +25,7 @@ for governor in predictive foresight lightest deepest; do
         if (total[i] != 1e8) { print "table " i " adds up to " total[i]; exit 1 }
     }'
 
-  "$PROGRAM" "$chip" load --governor $governor --timeline > timeline
+  "$PROGRAM" "$chip" load $options --timeline > timeline
   awk -F '\t' '
     function refuse(reason) { print reason ": " $0; exit 1 }
     NR == 1 { next }
