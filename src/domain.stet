@@ -91,6 +91,9 @@ pub fn Domain.plan(
   claim result.start == @ledger.clock and result.bounds.limit == bounds.limit
   claim result.bounds.lightest_core == bounds.lightest_core
   claim min(bounds.until_timer, 1) <= result.bounds.until_timer <= bounds.until_timer
+  claim if @can_take_pin(bounds) {
+    result.depth == @pin and result.bounds == bounds and result.predicted == bounds.until_timer
+  }
 
   start = @ledger.clock
   outlook = @outlook(neighbors)
@@ -120,6 +123,27 @@ pub fn Domain.plan(
     alarm: start + choice.bounds.until_timer - costs.exit,
     given: proof_only(bounds),
   }
+}
+
+// Whether there's a pin, and its state keeps the rules for a choice.
+pub spec fn Domain.can_take_pin(self, bounds: Bounds) -> Bool {
+  depth = @pin else return false
+  state = @ladder.states[depth]
+  state.costs.entry + state.costs.exit <= bounds.limit
+    and state.costs.pays_off(bounds.until_timer, @ladder.states[awake].costs.power)
+    and state.needs <= bounds.lightest_core
+}
+
+pub proof fn governor_makes_other_choices(
+  domain: Domain,
+  bounds: Bounds,
+  interrupt: Micros,
+  neighbors: Neighbors,
+) {
+  require not domain.can_take_pin(bounds), domain.ledger.clock <= interrupt
+  require domain.ledger.clock + bounds.until_timer <= units.max_time
+  claim domain.plan(bounds, interrupt, neighbors)
+    == Domain { ..domain, pin: none }.plan(bounds, interrupt, neighbors)
 }
 
 pub proof fn only_foresight_looks_ahead(
