@@ -60,6 +60,32 @@ pub spec fn Load.waits_at_most(self, limit: Int, visit: Visit) -> Bool {
   }
 }
 
+// Whether a stretch that begins at `start` is in the pinned state, or else that state is ruled out.
+pub spec fn Load.honors(
+  self,
+  pin: Size?,
+  ladder: Ladder,
+  depth: Int,
+  start: Int,
+  end: Int,
+) -> Bool {
+  opaque
+  pinned = pin else return true
+  state = ladder.states.get(pinned) else return false
+  depth == pinned
+    or state.needs != awake  // Only the cluster's states need anything.
+    or @tasks.any(task => task.start <= start < task.until and task.limit < state.costs.delay())
+    or any time in start + 1..=end {
+      (time == end or @may_wake_at(time))
+        and not state.costs.pays_off(time - start, ladder.states[awake].costs.power)
+    }
+}
+
+// Whether a timer is due at this time, or a task starts or ends.
+spec fn Load.may_wake_at(self, time: Int) -> Bool {
+  @timers.has_event_at(time) or @tasks.any(task => task.start == time or task.until == time)
+}
+
 // Between calls a core is idle. It has no plan until it has chosen, or at the end of the run.
 pub type Core {
   pub readonly domain: Domain,
@@ -77,6 +103,12 @@ pub type Core {
     @domain.chose_blind(plan) and @agenda.gives(plan.given, plan.start)
   }
   claim every visit in @domain.ledger.visits { @agenda.load.permits(@domain.ladder, visit) }
+  claim if @plan is some(plan) {
+    @agenda.load.honors(@domain.pin, @domain.ladder, plan.depth, plan.start, @agenda.end())
+  }
+  claim every visit in @domain.ledger.visits {
+    @agenda.load.honors(@domain.pin, @domain.ladder, visit.depth, visit.start, @agenda.end())
+  }
 
 // What's still to come.
 pub type Agenda {
@@ -127,6 +159,7 @@ fn Agenda.work_until_idle(edit self, edit domain: Domain, edit tally: Tally) {
   claim domain.ledger.clock >= old domain.ledger.clock
     and domain.ledger.visits == old domain.ledger.visits
   claim domain.ladder == old domain.ladder and domain.policy == old domain.policy
+  claim domain.pin == old domain.pin
   claim @load == old @load and @end() == old @end() and @limits.tasks == old @limits.tasks
   claim tally.wakeups() == (old tally).wakeups()
 
@@ -152,7 +185,9 @@ pub fn Core.new(
   pin: Size? = none,
 ) -> Core {
   claim result.agenda.end() == end and result.agenda.load == load and result.last_turn_at == 0
-  claim result.domain.ladder == ladder and result.domain.policy == policy
+  claim result.domain.ladder == ladder
+    and result.domain.policy == policy
+    and result.domain.pin == pin
   claim result.domain.ledger.visits.is_empty()
   claim tally.wakeups() == (old tally).wakeups()
 
@@ -193,6 +228,8 @@ pub fn Core.choose(edit self, neighbors: Neighbors) {
   // The plan is given the next interrupt, but only foresight looks at it.
   proof plan_is_blind(@domain, bounds, @agenda.interrupts.next_at, neighbors)
   plan = @domain.plan(bounds, @agenda.interrupts.next_at, neighbors)
+  prove start + until_timer == @agenda.end() or @agenda.load.may_wake_at(start + until_timer)
+  prove @agenda.load.honors(@domain.pin, @domain.ladder, plan.depth, start, @agenda.end())
   timer = @agenda.timers.next_due().or_sooner(@agenda.limits.next_change())
   @timer_cause = if plan.timer() < timer.at { own_timer } else { timer.cause }
   @plan = plan
@@ -233,6 +270,7 @@ pub fn Core.wake(edit self, cluster: Domain, edit tally: Tally) -> Stretch {
   claim @can_wait_for(cluster.ledger.clock) and @last_turn_at == (old self).turn_at()
   claim @agenda.end() == old @agenda.end() and @agenda.load == old @agenda.load
   claim @domain.ladder == old @domain.ladder and @domain.policy == old @domain.policy
+  claim @domain.pin == old @domain.pin
   claim @domain.ledger.visits == old @domain.ledger.visits + [result.visit]
   claim tally.wakeups() == (old tally).wakeups()
 

@@ -61,6 +61,16 @@ pub fn run<E>(
     }
   }
 
+  // A pinned core takes its state in every stretch, unless a task's limit or a timer rules that
+  // out.
+  claim if succeeds {
+    every index, load in workload.loads {
+      every visit in result.cores[index].visits {
+        load.honors(pins.get(index), chip.core_states, visit.depth, visit.start, workload.length)
+      }
+    }
+  }
+
   // The cluster sleeps only while every core does.
   claim if succeeds {
     every visit in result.cluster.visits {
@@ -74,7 +84,7 @@ pub fn run<E>(
       and result.tally.cluster_wakeups() == result.cluster.sleeps()
   }
 
-  // Only the governor that was asked for makes any choice.
+  // Only the governor that was asked for makes any choice that a pin doesn't.
   claim before Domain.rest(chooser, _, _, _) { chooser.policy == policy }
 
   // A core is told of the others only what `find_neighbors` finds as its stretch begins.
@@ -96,6 +106,7 @@ pub fn run<E>(
       member.agenda.load == workload.loads[at]
         and member.agenda.end() == workload.length
         and member.domain.ladder == chip.core_states
+        and member.domain.pin == pins.get(at)
     }
 
     invariant every member in cores { goes_with(member, cluster) }
@@ -142,6 +153,7 @@ fn start_cores(
       and member.agenda.end() == workload.length
       and member.domain.ladder == chip.core_states
       and member.domain.policy == policy
+      and member.domain.pin == pins.get(at)
       and member.last_turn_at == 0
       and member.domain.ledger.sleeps() == 0
   }
@@ -192,6 +204,7 @@ fn wake_core(edit member: Core, cluster: Domain, edit tally: Tally) -> Stretch {
     and member.agenda.end() == old member.agenda.end()
   claim member.domain.ladder == old member.domain.ladder
     and member.domain.policy == old member.domain.policy
+    and member.domain.pin == old member.domain.pin
   claim before Domain.rest(chooser, _, _, _) { chooser.policy == old member.domain.policy }
   claim member.domain.ledger.sleeps()
     == (old member).domain.ledger.sleeps() + Int(result.visit.depth != awake)
