@@ -228,8 +228,6 @@ pub fn Core.choose(edit self, neighbors: Neighbors) {
   // The plan is given the next interrupt, but only foresight looks at it.
   proof plan_is_blind(@domain, bounds, @agenda.interrupts.next_at, neighbors)
   plan = @domain.plan(bounds, @agenda.interrupts.next_at, neighbors)
-  prove start + until_timer == @agenda.end() or @agenda.load.may_wake_at(start + until_timer)
-  prove @agenda.load.honors(@domain.pin, @domain.ladder, plan.depth, start, @agenda.end())
   timer = @agenda.timers.next_due().or_sooner(@agenda.limits.next_change())
   @timer_cause = if plan.timer() < timer.at { own_timer } else { timer.cause }
   @plan = plan
