@@ -24,8 +24,30 @@ An idle-loop governor, and a simulator to try it in. It predicts each idle stret
 - `--governor lightest` or `deepest` shows what a kernel loses by always sleeping that way (245% and 73% more than foresight here), and `--governor foresight` shows foresight's own tables.
 - `--timeline` lists every idle stretch in place of the report, as tab-separated microseconds, with its predicted and actual length.
 - `--sources` shows what drains the battery, and `--without NAME` leaves one source out. See below.
+- `--pin CORE=STATE` gives a core one fixed sleep state. See below.
 - A workload of `-` is read from standard input.
 - The exit code is 1 for a mistake in a file, 2 for a wrong option or a file that can't be read, and 3 if output was lost. A closed pipe, as with `| head`, ends it quietly with 141.
+
+## Pinning a core to one state
+Many kernels have no governor, and give each core one fixed state. `--pin CORE=STATE` shows what that costs. CORE is a core's number or `all`, and STATE is one of the chip's core states or `awake`:
+
+    $ tmp/doze examples/wearable.chip examples/music.load --pin all=retain
+    Governor        predictive
+    Pinned          all=retain
+    Run             10.000 s
+    Energy          266.611 mJ, a mean of 26.661 mW
+    With foresight  174.887 mJ
+    Gap             91.724 mJ (52.4%)
+    Choices         9,127
+    Too deep        4,274 (46.8%)
+    Too light       311 (3.4%)
+    ...
+
+- A pinned core takes its state whatever the governor would prefer. The governor sets no timer of its own for that stretch, and `predicted` is the time to the next timer. The stretch is judged and charged like any other, so a poor pin shows as mistakes.
+- A pin never overrules a task's limit or the next timer. If its state would wake too slowly for the limit, or break even beyond the timer, the governor makes that choice, as it does the cluster's. So core 1 takes `gate` six times here, and with `--pin all=off`, core 2 takes `retain` while the song plays.
+- The `With foresight` run has no pins, even under `-g foresight`. The runs behind each source's `saving` do have them.
+- The option may be repeated, and goes with every other option. Where two pins cover one core the later wins, as in `--pin all=off --pin 1=retain`.
+- A pin of any other form, or with a core or a core state that the chip doesn't have, is a wrong option.
 
 ## What drains the battery
 The lines of a workload that have one name are a *source*. The example's lines are named like this:
@@ -53,7 +75,7 @@ The lines of a workload that have one name are a *source*. The example's lines a
 - `events` are the source's timers and interrupts that happen in the run.
 - The wakeups are the stretches that have it as their cause, in any state but `awake`.
 - `longest wait` is the longest time from any of its interrupts until that core had left its state. Time queued behind work doesn't count.
-- `saving` is this run's energy, less that of a run which also leaves out this source, under the same governor. It may be negative. Rows go by exact saving, and then by name in byte order.
+- `saving` is this run's energy, less that of a run which also leaves out this source, under the same governor and pins. It may be negative. Rows go by exact saving, and then by name in byte order.
 
 Savings needn't add up, since one task's limit can hide another's. If `usb` and `codec` each hold a core to 50 us, leaving out either saves nothing, and what `codec` costs only shows with `--without usb`.
 
@@ -101,13 +123,14 @@ Cores count from 0. `limit` is the longest wakeup delay that a task allows from 
 A line's `name` has up to 32 ASCII letters, digits, `-` or `_`, and begins with a letter. Case matters. Without one, its name is its keyword. A source may have lines of any kind and on any core, and there may be 1,000 sources.
 
 ## What's proved
-The proofs begin with the chip and the workload as they were read, and end with the times that the simulator records. They cover every run that finishes, under all four governors, whatever a core's share comes to and whichever sources are left out.
+The proofs begin with the chip, the workload and the pins as they were read, and end with the times that the simulator records. They cover every run that finishes, under all four governors, whatever a core's share comes to, whichever cores are pinned and whichever sources are left out.
 
 Of each whole run:
 - No state is chosen whose wakeup delay exceeds the limit of a task that's current during the stretch. An interrupt never waits longer than that limit for its core to wake, counting the wait for the cluster.
 - No state is chosen that takes more energy than staying awake until the workload's next timer, or that can't be entered and left by then. The core is always awake when that timer is due.
 - The cluster keeps both of those rules for the tasks and timers of every core.
 - Whenever the cluster sleeps, every core is asleep from before its entry until after its exit, and as deeply as its state needs.
+- A pinned core takes its state in every stretch, unless a current task's limit rules that state out, or it would break even beyond a timer, a task's start or end, or the run's end.
 - For each core and the cluster, the time spent busy, in states and in transitions adds up exactly to the run's length.
 - Every wakeup is charged exactly once, so the two columns add up to the cores' and the cluster's visits to sleep states. Which cause it's charged to is only tested.
 
@@ -117,6 +140,7 @@ Leaving sources out removes all of their tasks and events. Every other task stay
 
 Of each choice:
 - Only foresight sees an interrupt before it comes. A core's limit and next timer are exactly those that its tasks and timers give, and the cluster's are those that the cores' plans give. What a core knows of the others, even under foresight, is fixed by their plans and by which of their interrupts have come, and no core chooses out of order in time. Given all that, any other governor makes the choice that it would if no interrupt were ever to come. No exit, by a core or the cluster, begins until its planned time or until an interrupt has really come. An interrupt that comes after a stretch changes neither that stretch nor what's learned from it. That these steps add up, so that an interrupt changes no earlier choice in a whole run, is only tested.
+- If a pin's state is allowed, it's taken, with no timer of the governor's own and with the time to the next timer as its prediction. Otherwise the choice is the one that the governor would make with no pin, from the same history.
 - Making a choice always ends and can't crash. It takes at most two predictions, and the length that it expects never lies beyond the next timer.
 - A bin's old history fades. An interrupt in it brings its length and its risk at least an eighth closer to what was seen, and a stretch that outlasts it takes at least an eighth off its risk. That each stretch goes to the right bin, and that a steady interrupt is learned exactly, is only tested.
 - Predicting and learning each visit exactly 16 bins, and allocate nothing. That they do no other work that grows with the history is only tested, by timing the built code in test/steps.stet.
@@ -126,10 +150,11 @@ Of each choice:
 - How long a core stays busy, and so when it next chooses, and the work that's left undone.
 - The predictions' values, the shares, the order of cores that choose in the same microsecond, and which of the allowed states each governor takes. One that never slept would keep every rule above.
 - The energies, the gap and the totals of mistakes.
+- Which pin covers each core, and which runs are given the pins. That they never change the `With foresight` figure has a test of its own too.
 - Each stretch's cause, and each source's events, longest wait and saving. That a saving is what `--without` takes off, and that a name changes no choice, each have a test of their own too.
 - That a whole run ends. Overflows, indexes and the ranges of times that aren't proved safe are checked as it runs, and that none of those checks fails is tested.
 
-All of that is compared with a plain model, on random chips and workloads of up to three cores, for each governor, with and without some sources. The model ticks each microsecond in runs of up to 500 us, and skips the quiet ticks in runs of up to months. Every stretch and its cause, and every number that the report and the timeline print, has to match. It shares the library's random numbers with the program, for jitter. Refused files, overlong lines and the largest amounts have tests of their own. test/large.sh audits the built program on a large trace, and test/sources.sh does with 1,000 sources.
+All of that is compared with a plain model, on random chips and workloads of up to three cores, for each governor, with and without some sources, and with and without pins. The model ticks each microsecond in runs of up to 500 us, and skips the quiet ticks in runs of up to months. Every stretch and its cause, and every number that the report and the timeline print, has to match. It shares the library's random numbers with the program, for jitter. Refused files, overlong lines and the largest amounts have tests of their own. test/large.sh audits the built program on a large trace, and test/sources.sh does with 1,000 sources.
 
 ## Speed
 With four cores, it makes about 2 million choices a second, alongside the foresight run. Repeating events take no extra memory in a longer run, and a trace of 5 million lines takes about 7 seconds and 400 MB. Each choice and each wakeup looks at every core, so 1,024 cores are about 20 times slower. Pricing tries each state of the core with each of the cluster.
