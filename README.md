@@ -126,31 +126,41 @@ A line's `name` has up to 32 ASCII letters, digits, `-` or `_`, and begins with 
 The proofs begin with the chip, the workload and the pins as they were read, and end with the times that the simulator records. They cover every run that finishes, under all four governors, whatever a core's share comes to, whichever cores are pinned and whichever sources are left out.
 
 Of each whole run:
-- No state is chosen whose wakeup delay exceeds the limit of a task that's current during the stretch. An interrupt never waits longer than that limit for its core to wake, counting the wait for the cluster.
-- No state is chosen that takes more energy than staying awake until the workload's next timer, or that can't be entered and left by then. The core is always awake when that timer is due.
+- No core chooses a state whose wakeup delay (its entry plus its exit) exceeds the limit of one of its tasks that's current during the stretch. An interrupt never waits longer than that limit for its core to wake, counting the wait for the cluster.
+- No core chooses a state that takes more energy than staying awake until its next timer in the workload, or that can't be entered and left by then. The core is always awake when that timer is due.
 - The cluster keeps both of those rules for the tasks and timers of every core.
 - Whenever the cluster sleeps, every core is asleep from before its entry until after its exit, and as deeply as its state needs.
-- A pinned core takes its state in every stretch, unless a current task's limit rules that state out, or it would break even beyond a timer, a task's start or end, or the run's end.
+- A pinned core takes its state in every stretch, unless the state wakes too slowly for a current task's limit, or wouldn't break even by the core's next timer, the next start or end of one of its tasks, or the run's end.
 - For each core and the cluster, the time spent busy, in states and in transitions adds up exactly to the run's length.
-- Every wakeup is charged exactly once, so the two columns add up to the cores' and the cluster's visits to sleep states. Which cause it's charged to is only tested.
+- Every wakeup is charged to exactly one cause. So the wakeups that are counted for `--sources` add up to the cores' and the cluster's visits to sleep states.
 
-A timer or an interrupt there means any that the workload lists, or that its series give. A series without jitter has an event exactly once each period, from `at` to `until`. With jitter, each gap is proved to be within the jitter, but which gap is drawn is only tested.
+Of the timers and interrupts that those rules cover:
+- They're all that the workload lists, and all that its series (the `every=` lines) give.
+- A series without jitter has an event exactly once each period, from `at` to `until`. With jitter, each gap is within the jitter. Which gap is drawn is only tested.
+- Leaving sources out removes all of their tasks and events. Every other task stays as it was, and every other event stays at its time, jittered or not, with its work. The proof doesn't count copies, so it doesn't show that two identical events both stay.
 
-Leaving sources out removes all of their tasks and events. Every other task stays as it was, and every other event stays at its time, jittered or not, with its work. Finding the source that has a name is only tested.
+Only foresight sees an interrupt before it comes. That's proved of each step below. That the steps add up, so that an interrupt changes no earlier choice in a whole run, is only tested.
+- A core's limit and next timer are exactly those that its tasks and timers give. The cluster's come from the cores' plans.
+- Cores choose in order of time. Even under foresight, a core knows only the others' plans, and which of their interrupts have already come.
+- From those facts, any governor but foresight makes the choice that it would if no interrupt were ever to come.
+- No exit, by a core or the cluster, begins until its planned time or until an interrupt has really come.
+- An interrupt that comes after a stretch's exit changes neither that stretch nor what's learned from it.
 
 Of each choice:
-- Only foresight sees an interrupt before it comes. A core's limit and next timer are exactly those that its tasks and timers give, and the cluster's are those that the cores' plans give. What a core knows of the others, even under foresight, is fixed by their plans and by which of their interrupts have come, and no core chooses out of order in time. Given all that, any other governor makes the choice that it would if no interrupt were ever to come. No exit, by a core or the cluster, begins until its planned time or until an interrupt has really come. An interrupt that comes after a stretch changes neither that stretch nor what's learned from it. That these steps add up, so that an interrupt changes no earlier choice in a whole run, is only tested.
 - If a pin's state is allowed, it's taken, with no timer of the governor's own and with the time to the next timer as its prediction. Otherwise the choice is the one that the governor would make with no pin, from the same history.
-- Making a choice always ends and can't crash. It takes at most two predictions, and the length that it expects never lies beyond the next timer.
-- A bin's old history fades. An interrupt in it brings its length and its risk at least an eighth closer to what was seen, and a stretch that outlasts it takes at least an eighth off its risk. That each stretch goes to the right bin, and that a steady interrupt is learned exactly, is only tested.
+- Once the limit, the next timer and the other cores' plans have been looked up, choosing a state always ends and can't crash. It takes at most two predictions, and the length that it expects never lies beyond the next timer.
+
+The predictor sorts stretches by length into 16 *bins*. Each bin remembers its *risk* of an interrupt, and the mean length of the stretches that were interrupted there.
+- A bin's old history fades. An interrupt in it brings its mean and its risk at least an eighth closer to what was seen. A stretch that outlasts its mean, with no interrupt in that bin, takes at least an eighth off its risk.
 - Predicting and learning each visit exactly 16 bins, and allocate nothing. That they do no other work that grows with the history is only tested, by timing the built code in test/steps.stet.
 
 ## What's only tested
 - Reading the files and the options, and printing the report and the timeline.
 - How long a core stays busy, and so when it next chooses, and the work that's left undone.
 - The predictions' values, the shares, the order of cores that choose in the same microsecond, and which of the allowed states each governor takes. One that never slept would keep every rule above.
+- That the predictive governor learns from each stretch, in the right bin, and learns a stretch of steady length exactly. A steady interrupt may not give steady stretches, since a slow exit shortens the next one. So where two states cost about the same, the governor can go on making small mistakes.
 - The energies, the gap and the totals of mistakes.
-- Which pin covers each core, and which runs are given the pins. That they never change the `With foresight` figure has a test of its own too.
+- Which pin covers each core, which source a name in `--without` means, and which runs get the pins or leave the sources out. That pins never change the `With foresight` figure has a test of its own too.
 - Each stretch's cause, and each source's events, longest wait and saving. That a saving is what `--without` takes off, and that a name changes no choice, each have a test of their own too.
 - That a whole run ends. Overflows, indexes and the ranges of times that aren't proved safe are checked as it runs, and that none of those checks fails is tested.
 
