@@ -1035,3 +1035,26 @@ test "a wrong pin is a wrong option, and the message gives it" with scenarios {
       == CommandResult { exit_code: 2, stderr: "doze: --pin: {message}\n" }
   })
 }
+
+const slow_or_quick_timeline: [u8] = embed "timelines/slow_or_quick.tsv"
+
+// Over 12 us, both of the cluster's states take 108 pJ. Over 10 us, slow takes 72 pJ and quick 90.
+test "the cluster's state fits its prediction, even if a deeper state is quicker" with scenarios {
+  with_tool(() => {
+    write_file(
+      "chip",
+      """
+        cores 1 busy=99uW awake=50uW
+        core-state gate power=0 entry=0 exit=0 transition=0
+        cluster awake=20uW
+        cluster-state slow power=18uW entry=9us exit=1us transition=72pJ
+        cluster-state quick power=9uW entry=0 exit=0 transition=0
+        """,
+    )
+    write_file("load", "run 200us\ninterrupt core=0 every=2us work=0")
+    timeline = run_command("chip load --timeline").stdout
+    expect timeline.contains("cluster\tslow\t80\t89\t89\t90\t12\t2\ttoo light\n")
+    expect timeline.contains("cluster\tslow\t90\t99\t99\t100\t10\t2\ttoo light\n")
+    expect timeline == slow_or_quick_timeline.utf8()
+  })
+}
