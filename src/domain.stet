@@ -1,5 +1,5 @@
 // A power domain is a core or the cluster. It plans each idle stretch, wakes from it, and learns.
-import ./governor { Bounds, Choice, Verdict }
+import ./governor { Bounds, Choice, Verdict, has_lowest_price }
 import ./ledger { Ledger, Visit }
 import ./predictor { Predictor }
 import ./sharing { Neighbors, Outlook }
@@ -93,6 +93,11 @@ pub fn Domain.plan(
   claim min(bounds.until_timer, 1) <= result.bounds.until_timer <= bounds.until_timer
   claim if @can_take_pin(bounds) {
     result.depth == @pin and result.bounds == bounds and result.predicted == bounds.until_timer
+  }
+
+  // A governor that goes by price takes the best state for the length that it says it expects.
+  claim if @policy is :predictive | :foresight and not @can_take_pin(bounds) {
+    has_lowest_price(@ladder, result.bounds, result.depth, result.predicted, @outlook(neighbors))
   }
 
   start = @ledger.clock

@@ -64,6 +64,24 @@ pub fn cheapest(ladder: Ladder, bounds: Bounds, length: Micros, outlook: Outlook
   best
 }
 
+// Whether this state is allowed, and no other allowed state has a lower price over this length.
+pub spec fn has_lowest_price(
+  ladder: Ladder,
+  bounds: Bounds,
+  depth: Size,
+  length: Micros,
+  outlook: Outlook?,
+) -> Bool {
+  depth < ladder.states.size
+    and bounds.allows(ladder.states[depth])
+    and every other, state in ladder.states {
+      if bounds.allows(state) {
+        price(ladder, bounds, depth, length, outlook)
+          <= price(ladder, bounds, other, length, outlook)
+      }
+    }
+}
+
 // The timer in `bounds` may be one that the governor has set itself, in order to choose again.
 pub data Choice { depth: Size, predicted: Micros, bounds: Bounds }
 
