@@ -15,6 +15,7 @@
 9. Leaving a source out never moves another's events, jittered or not, and a row's saving is exactly what `--without` then takes off the energy.
 10. A name changes no choice, and every rule here holds with any source left out.
 11. Pins never change the `With foresight` figure, and without `--pin` no choice is pinned.
+12. Every choice by the predictive governor or foresight has the lowest allowed price over its `predicted`.
 
 ## Other rules
 - A state's wakeup delay is its entry time plus its exit time, since an interrupt can come just after an entry has begun. Under a sleeping cluster, it's the cluster's entry and exit plus the core's exit.

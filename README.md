@@ -148,6 +148,7 @@ Only foresight sees an interrupt before it comes. That's proved of each step bel
 
 Of each choice:
 - If a pin's state is allowed, it's taken, with no timer of the governor's own and with the time to the next timer as its prediction. Otherwise the choice is the one that the governor would make with no pin, from the same history.
+- Any other choice by the predictive governor or foresight has the lowest price over its `predicted`, of the states that are allowed under that stretch's timer, which may be the governor's own. The claim uses the program's own prices, which are only tested.
 - Once the limit, the next timer and the other cores' plans have been looked up, choosing a state always ends and can't crash. It takes at most two predictions, and the length that it expects never lies beyond the next timer.
 
 The predictor sorts stretches by length into 16 *bins*. Each bin remembers its *risk* of an interrupt, and the mean length of the stretches that were interrupted there.
@@ -157,7 +158,7 @@ The predictor sorts stretches by length into 16 *bins*. Each bin remembers its *
 ## What's only tested
 - Reading the files and the options, and printing the report and the timeline.
 - How long a core stays busy, and so when it next chooses, and the work that's left undone.
-- The predictions' values, the shares, the order of cores that choose in the same microsecond, and which of the allowed states each governor takes. One that never slept would keep every rule above.
+- The predictions' values, the prices and shares, the order of cores that choose in the same microsecond, which state wins a tie, and which of the allowed states `lightest` and `deepest` take.
 - That the predictive governor learns from each stretch, in the right bin, and learns a stretch of steady length exactly. A steady interrupt may not give steady stretches, since a slow exit shortens the next one. So where two states cost about the same, the governor can go on making small mistakes.
 - The energies, the gap and the totals of mistakes.
 - Which pin covers each core, which source a name in `--without` means, and which runs get the pins or leave the sources out. That pins never change the `With foresight` figure has a test of its own too.

@@ -106,13 +106,9 @@ pub fn Domain.plan(
     // A pin overrules any governor, but never a task's limit or the next timer.
     _ if @pin is some(depth) and bounds.allows(@ladder.states[depth]) =>
       Choice.by_timer(depth, bounds)
-    :predictive =>
-      governor.choose_by_history(@ladder, bounds, @predictor).counting(@ladder, outlook)
-    :foresight => {
-      length: Micros = min(bounds.until_timer, interrupt - start)
-      depth = governor.cheapest(@ladder, bounds, length, outlook)
-      Choice { depth, predicted: length, bounds }
-    }
+    :predictive => governor.choose_by_history(@ladder, bounds, @predictor, outlook)
+    :foresight =>
+      Choice.by_price(@ladder, bounds, min(bounds.until_timer, interrupt - start), outlook)
     :lightest => Choice.by_timer(governor.lightest(@ladder, bounds), bounds)
     :deepest => Choice.by_timer(governor.deepest(@ladder, bounds), bounds)
   }

@@ -89,11 +89,13 @@ pub fn Choice.by_timer(depth: Size, bounds: Bounds) -> Choice {
   Choice { depth, predicted: bounds.until_timer, bounds }
 }
 
-// Has a core choose again by price, within the same bounds and for the same length. The cluster's
-// own choice stands.
-pub fn Choice.counting(self, ladder: Ladder, outlook: Outlook?) -> Choice {
-  if outlook is none { return self }
-  Choice { ..self, depth: cheapest(ladder, @bounds, @predicted, outlook) }
+pub fn Choice.by_price(
+  ladder: Ladder,
+  bounds: Bounds,
+  predicted: Micros,
+  outlook: Outlook?,
+) -> Choice {
+  Choice { depth: cheapest(ladder, bounds, predicted, outlook), predicted, bounds }
 }
 
 // With 4, a deep sleep is worth trying if about one stretch in four goes uninterrupted.
@@ -104,17 +106,25 @@ const horizon_factor = 4
 //
 // Without that wakeup, the last interrupt of a burst could leave it in a light sleep for hours. And
 // without the horizon, the faintest chance of such a silence would call for deep sleep mid-burst.
-pub fn choose_by_history(ladder: Ladder, bounds: Bounds, history: Predictor) -> Choice {
+pub fn choose_by_history(
+  ladder: Ladder,
+  bounds: Bounds,
+  history: Predictor,
+  outlook: Outlook? = none,
+) -> Choice {
   claim never panics
   claim Predictor.predict.calls.size <= 2
 
+  // The horizon, and whether to wake there, go by energy alone, with no share.
   if_quiet = cheapest(ladder, bounds, bounds.until_timer)
   horizon = horizon_factor * ladder.states[if_quiet].beats_lighter
   near = Bounds { ..bounds, until_timer: min(horizon, bounds.until_timer) }
   predicted = history.predict(near.until_timer)
-  depth = cheapest(ladder, near, predicted)
-  if depth != if_quiet or near == bounds { return Choice { depth, predicted, bounds: near } }
-  Choice { depth, predicted: history.predict(bounds.until_timer), bounds }
+  if near == bounds or cheapest(ladder, near, predicted) != if_quiet {
+    return Choice.by_price(ladder, near, predicted, outlook)
+  }
+
+  Choice.by_price(ladder, bounds, history.predict(bounds.until_timer), outlook)
 }
 
 // Returns the depth of the lightest sleep that's allowed, or `awake` if none is.

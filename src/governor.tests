@@ -1,4 +1,4 @@
-import ./samples { cluster_ladder, core_ladder, nap, off }
+import ./samples { core_ladder, nap, off }
 import ./sharing { Neighbors }
 
 const roomy = Bounds { until_timer: 10_000, limit: 10_000 }
@@ -20,11 +20,14 @@ test "even a wild prediction can't choose a state that breaks even after the tim
   expect cheapest(core_ladder(), Bounds { ..roomy, until_timer: 100 }, 5000) == off
 }
 
-test "a core chooses again by price, and the cluster's choice stands" {
-  choice = Choice { depth: nap, predicted: 1000, bounds: roomy }
-  outlook = Outlook { cluster_states: cluster_ladder(), neighbors: Neighbors {} }
-  expect choice.counting(core_ladder(), outlook) == Choice { ..choice, depth: off }
-  expect choice.counting(core_ladder(), none) == choice
+// Over 200 us, nap takes 10,100 pJ and off 11,000 pJ. A core in off lets the cluster go down.
+test "a core chooses by its energy less its share, and the cluster by its energy" {
+  var cluster_states = Ladder(60)
+  cluster_states.add("down", states.Costs { power: 0 }, needs: off)
+  outlook = Outlook { cluster_states, neighbors: Neighbors {} }
+  choice = Choice { depth: nap, predicted: 200, bounds: roomy }
+  expect Choice.by_price(core_ladder(), roomy, 200, outlook) == Choice { ..choice, depth: off }
+  expect Choice.by_price(core_ladder(), roomy, 200, none) == choice
 }
 
 test "hindsight says which way a choice was wrong, and by how much" {

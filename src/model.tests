@@ -206,8 +206,7 @@ fn Unit.go_idle(edit self, now: Int, policy: Policy, lightest_core: Int) {
   }
 
   @start = now
-  is_core = not @cluster_rungs.is_empty()
-  if is_core and policy is :predictive | :foresight { @depth = @best(@predicted) }
+  if policy is :predictive | :foresight { @depth = @best(@predicted) }
   (@phase, @phase_ends) = (:entering, now + @costs().entry)
 }
 
