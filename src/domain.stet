@@ -100,6 +100,13 @@ pub fn Domain.plan(
     has_lowest_price(@ladder, result.bounds, result.depth, result.predicted, @outlook(neighbors))
   }
 
+  // If no interrupt comes, the predictive governor doesn't stay long in a state that's a poor one.
+  claim if @policy == :predictive and not @can_take_pin(bounds) {
+    if_quiet = @ladder.states[governor.cheapest(@ladder, bounds, bounds.until_timer)]
+    has_lowest_price(@ladder, bounds, result.depth, bounds.until_timer, @outlook(neighbors))
+      or result.bounds.until_timer <= 4 * max(result.predicted, if_quiet.beats_lighter)
+  }
+
   start = @ledger.clock
   outlook = @outlook(neighbors)
   choice = match @policy {

@@ -55,6 +55,24 @@ test "after a burst, a long silence with no timers is spent in deep sleep" {
   expect last.depth == down and last.start == settled.asleep_at
 }
 
+// On these chips, any state has paid for its transitions within a millisecond. The silence lasts a
+// million times as long, so a stretch of over a second is a part of it.
+test "whatever the chip and the burst, no long silence is spent in the wrong state" (seed: u64) {
+  set_time_limit(120s)
+  chip = Trial.draw(seed, 1).chip()
+  for period in 2..300 by 3 {
+    burst = Series { first: Event { at: 0, work: 1 }, period, until: 150 * period }
+    workload = Workload {
+      length: 1_000_000_000,
+      loads: [Load { interrupts: Schedule { series: [burst] } }],
+    }
+
+    _ = run(chip, workload, :predictive, (_, stretch, _) => {
+      expect stretch.length <= 1_000_000 or stretch.verdict == :right
+    })
+  }
+}
+
 test "where cores tie, the cluster is charged to the first in byte order, on whichever core" {
   (shift, is_timer) = (each(0..3), each(true, false))
   loads = List.filled_by(3, index => {
