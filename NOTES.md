@@ -16,6 +16,7 @@
 10. A name changes no choice, and every rule here holds with any source left out.
 11. Pins never change the `With foresight` figure, and without `--pin` no choice is pinned.
 12. Every choice by the predictive governor or foresight has the lowest allowed price over its `predicted`.
+13. If the predictive governor takes a state that hasn't the lowest price until the next timer, it chooses again within four times `predicted`, or by when its first kind of timer, below, would fall.
 
 ## Other rules
 - A state's wakeup delay is its entry time plus its exit time, since an interrupt can come just after an entry has begun. Under a sleeping cluster, it's the cluster's entry and exit plus the core's exit.
@@ -28,6 +29,7 @@
 - `until` and the run's end are exclusive, and events from the run's end on don't happen. Work that doesn't fit in the run is reported as left undone.
 - The cluster chooses when the last core has finished its entry, by histograms of its own stretches. While any core isn't asleep, even if it's idle, the cluster counts as busy, at its `awake` power.
 - If the predictive governor sleeps lightly because it expects an interrupt, it sets a timer of its own to choose again. That's at four times the stretch from which the deeper state would beat all lighter ones, and the new choice is counted separately. Whether it sets that timer, and the length that it expects, go by a core's own energy, with no share.
+- Where that timer would fall before the next timer but isn't set, the governor checks its choice, for a core or the cluster. If another allowed state has a strictly lower price until the next timer, shares included, it sets its own timer at four times `predicted`, provided that's sooner. It then takes the state with the lowest price under that timer, for the same `predicted`.
 - Of two states with equal prices, the lighter is chosen, and neither is a mistake.
 - Jitter is the same in every run and for every governor. It depends on the order of the `every=` lines, counting those that are left out.
 - A percentage is left out when it would be a share of zero. One that's just below zero shows as -0.0%.

@@ -95,6 +95,8 @@ The predictive governor and foresight take the allowed state with the lowest *pr
 - The *saving* is the most that a cluster state which those plans allow would save over that span, against `awake`. It's zero if the span is empty or nothing saves.
 - The share is the saving divided by the number of cores that aren't sleepers, this one included, rounded down to a picojoule. It's never less than it would be with no sleepers, and staying awake earns none.
 
+If the predictive governor expects an interrupt, and takes a state that would be the wrong one for a silence, it sets a timer of its own to choose again. So the end of a burst doesn't leave a core or the cluster in a light sleep. NOTES.md says when that timer falls.
+
 Under any governor, a choice is *too deep* or *too light* if another allowed state had a lower price over the stretch's real length, with the sleepers as they were at the choice. *Wasted* is the difference. The energies count only what was really spent, and never a share. The *gap* comes from a second whole run, so it also counts knock-on effects, such as a late exit that shortens the next stretch.
 
 Foresight knows how long each stretch will last, but it isn't the least energy possible. It takes one stretch at a time, and a share is only a guess about the other cores, so a core may pay for a cluster's sleep that never comes. So a gap of zero doesn't mean that nothing can be saved, and a gap can be below zero.
@@ -148,7 +150,8 @@ Only foresight sees an interrupt before it comes. That's proved of each step bel
 
 Of each choice:
 - If a pin's state is allowed, it's taken, with no timer of the governor's own and with the time to the next timer as its prediction. Otherwise the choice is the one that the governor would make with no pin, from the same history.
-- Any other choice by the predictive governor or foresight has the lowest price over its `predicted`, of the states that are allowed under that stretch's timer, which may be the governor's own. The claim uses the program's own prices, which are only tested.
+- Any other choice by the predictive governor or foresight has the lowest price over its `predicted`, of the states that are allowed under that stretch's timer, which may be the governor's own.
+- If the predictive governor takes a state that hasn't the lowest price until the next timer, the stretch ends within four times `predicted`, or within four times the length from which the best state for a silence, by energy alone, beats all lighter ones. This claim and the last use the program's own prices and that length, which are only tested.
 - Once the limit, the next timer and the other cores' plans have been looked up, choosing a state always ends and can't crash. It takes at most two predictions, and the length that it expects never lies beyond the next timer.
 
 The predictor sorts stretches by length into 16 *bins*. Each bin remembers its *risk* of an interrupt, and the mean length of the stretches that were interrupted there.
@@ -158,7 +161,7 @@ The predictor sorts stretches by length into 16 *bins*. Each bin remembers its *
 ## What's only tested
 - Reading the files and the options, and printing the report and the timeline.
 - How long a core stays busy, and so when it next chooses, and the work that's left undone.
-- The predictions' values, the prices and shares, the order of cores that choose in the same microsecond, which state wins a tie, and which of the allowed states `lightest` and `deepest` take.
+- The predictions' values, the prices and shares, exactly when the governor sets a timer of its own, the order of cores that choose in the same microsecond, which state wins a tie, and which of the allowed states `lightest` and `deepest` take.
 - That the predictive governor learns from each stretch, in the right bin, and learns a stretch of steady length exactly. A steady interrupt may not give steady stretches, since a slow exit shortens the next one. So where two states cost about the same, the governor can go on making small mistakes.
 - The energies, the gap and the totals of mistakes.
 - Which pin covers each core, which source a name in `--without` means, and which runs get the pins or leave the sources out. That pins never change the `With foresight` figure has a test of its own too.

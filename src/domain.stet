@@ -51,6 +51,8 @@ pub type Domain {
   predictor: Predictor,
   cluster_states: Ladder?,  // A core has these, and the cluster doesn't.
 } where (pin else awake) < ladder.states.size
+  // No stretch is empty, so no prediction is zero, and a timer that's set by one lets time pass.
+  claim @predictor.has_no_empty_stretch()
 
 pub fn Domain.new(
   ladder: Ladder,
@@ -100,7 +102,7 @@ pub fn Domain.plan(
     has_lowest_price(@ladder, result.bounds, result.depth, result.predicted, @outlook(neighbors))
   }
 
-  // If no interrupt comes, the predictive governor doesn't stay long in a state that's a poor one.
+  // If no interrupt comes, the predictive governor doesn't stay long in the wrong state.
   claim if @policy == :predictive and not @can_take_pin(bounds) {
     if_quiet = @ladder.states[governor.cheapest(@ladder, bounds, bounds.until_timer)]
     has_lowest_price(@ladder, bounds, result.depth, bounds.until_timer, @outlook(neighbors))
@@ -190,6 +192,7 @@ pub fn Domain.rest(edit self, plan: Plan, interrupt: Micros, powered_at: Micros 
   // Every stretch of every domain comes through here, so these hold for the whole run.
   proved require plan.keeps_rules(@ladder), plan.start == @ledger.clock
   proved require plan.can_wait_for(powered_at, interrupt)
+  proved require plan.bounds.until_timer > 0, plan.start < interrupt
   proved require @chose_blind(plan)
 
   // No exit begins early to meet an interrupt that hasn't come yet.
@@ -232,6 +235,7 @@ pub fn rest_ignores_later_interrupts(
 ) -> ProofOnly<Bool> {
   proved require plan.keeps_rules(domain.ladder), plan.start == domain.ledger.clock
   proved require plan.can_wait_for(powered_at, min(a, b)), domain.chose_blind(plan)
+  proved require plan.bounds.until_timer > 0, plan.start < min(a, b)
   claim result
 
   var first = copy domain, second = copy domain

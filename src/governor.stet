@@ -31,6 +31,8 @@ fn price(ladder: Ladder, bounds: Bounds, depth: Size, length: Micros, outlook: O
 // Returns the depth of the allowed state with the lowest price over a stretch of this length. In a
 // tie, the lighter state wins.
 pub fn cheapest(ladder: Ladder, bounds: Bounds, length: Micros, outlook: Outlook? = none) -> Size {
+  claim never panics
+  claim terminates
   claim result < ladder.states.size and bounds.allows(ladder.states[result])
   claim every depth, state in ladder.states {
     if bounds.allows(state) {
@@ -125,6 +127,18 @@ pub fn choose_by_history(
   }
 
   Choice.by_price(ladder, bounds, history.predict(bounds.until_timer), outlook)
+    .checked_for_silence(ladder, outlook)
+}
+
+// A state that suits the prediction may be the wrong one if no interrupt comes, as when a share has
+// tipped a core into a light sleep. The governor then wakes to choose again.
+fn Choice.checked_for_silence(self, ladder: Ladder, outlook: Outlook?) -> Choice {
+  require @depth < ladder.states.size and @bounds.allows(ladder.states[@depth])
+
+  horizon = horizon_factor * @predicted
+  if horizon >= @bounds.until_timer { return self }
+  if judge(ladder, @bounds, @depth, @bounds.until_timer, outlook).verdict == :right { return self }
+  Choice.by_price(ladder, Bounds { ..@bounds, until_timer: horizon }, @predicted, outlook)
 }
 
 // Returns the depth of the lightest sleep that's allowed, or `awake` if none is.

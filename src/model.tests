@@ -193,6 +193,7 @@ fn Unit.go_idle(edit self, now: Int, policy: Policy, lightest_core: Int) {
     :deepest => @allowed[@allowed.size - 1]
   }
 
+  has_no_own_timer = policy == :predictive and @depth == if_quiet and horizon < room
   if policy == :predictive and @depth != if_quiet {
     if now + horizon < @timer { @timer_names = ["(governor)"] }
     @timer = now + horizon
@@ -207,6 +208,14 @@ fn Unit.go_idle(edit self, now: Int, policy: Policy, lightest_core: Int) {
 
   @start = now
   if policy is :predictive | :foresight { @depth = @best(@predicted) }
+  if has_no_own_timer
+      and 4 * @predicted < room
+      and @allowed.any(other => @price(other, room) < @price(@depth, room)) {
+    (@timer, @timer_names) = (now + 4 * @predicted, ["(governor)"])
+    @find_allowed(4 * @predicted, lightest_core)
+    @depth = @best(@predicted)
+  }
+
   (@phase, @phase_ends) = (:entering, now + @costs().entry)
 }
 
@@ -649,4 +658,45 @@ test "the simulation agrees with the model when cores are pinned" (seed: u64, po
     trial = Trial.draw(seed, scale)
     compare(trial.pinned(trial.draw_pins(seed)), policy)
   }
+}
+
+// Core 0 has a steady burst of interrupts, and then a silence. Random runs are too short and too
+// busy for the governor to set its timer at four times a prediction.
+fn compare_on_burst(core_count: Size, core: Unit, cluster: Unit, period: Int, count: Int) {
+  burst = Series { first: Event { at: 0, work: 0 }, period, until: count * period }
+  var cores = List.filled(core_count, core), loads = List.filled(core_count, Load {})
+  loads[0].interrupts.series.push(burst)
+  cores[0].arrivals = times_of(burst, never_due).map(at => {
+    Arrival { at, work: 0, is_timer: false, name: name_of(burst.first.source) }
+  })
+
+  compare(Trial { scale: 1000, end: 2 * burst.until, cores, cluster, loads }, :predictive)
+}
+
+test "the simulation agrees with the model after a burst in which a share keeps a core light" {
+  set_time_limit(120s)
+  core = Unit([
+    Rung { costs: Costs { power: 45_000 } },
+    Rung { costs: Costs { power: 3000, entry: 20, exit: 40, transition: 5_000_000 } },
+    Rung { costs: Costs { power: 100, entry: 150, exit: 250, transition: 45_000_000 } },
+  ])
+  cluster = Unit([
+    Rung { costs: Costs { power: 200_000 } },
+    Rung { costs: Costs { power: 300, entry: 40, exit: 60, transition: 25_000_000 } },
+  ])
+
+  core_count = each(1, 2)
+  for period in 12_000..26_000 by 500 { compare_on_burst(core_count, core, cluster, period, 60) }
+}
+
+test "the simulation agrees with the model after a burst that tips the cluster into a slow state" {
+  set_time_limit(120s)
+  core = Unit([Rung { costs: Costs { power: 50 } }, Rung { costs: Costs { power: 0 } }])
+  cluster = Unit([
+    Rung { costs: Costs { power: 20 } },
+    Rung { costs: Costs { power: 18, entry: 9, exit: 1, transition: 72 } },
+    Rung { costs: Costs { power: 9 } },
+  ])
+
+  for count in 10..120 by 2 { compare_on_burst(1, core, cluster, 2, count) }
 }

@@ -52,6 +52,10 @@ spec fn has_decayed(earlier: Int, later: Int) -> Bool { 8 * later.abs() <= 7 * e
 
 type Histogram { bins: [Bin; bin_count] = [Bin {}; bin_count] }
 
+spec fn Histogram.has_no_empty_stretch(self) -> Bool {
+  every bin in @bins { bin.risk == 0 or bin.length > 0 }
+}
+
 fn bin_of(length: Micros) -> Size {
   claim result < 16
   claim result == 0 or length >= 8 << result
@@ -62,10 +66,14 @@ fn bin_of(length: Micros) -> Size {
 
 fn Histogram.expected_length(self, until_timer: Micros) -> Micros {
   claim result <= until_timer
+  claim if @has_no_empty_stretch() and until_timer > 0 { result > 0 }
 
   var still_idle: Risk = certain, lost = 0
   for bin in @bins {
     invariant 0 <= lost <= (certain - still_idle) * until_timer
+    invariant if @has_no_empty_stretch() and until_timer > 0 {
+      lost <= (certain - still_idle) * (until_timer - 1)
+    }
 
     interrupted = bin.share_of(still_idle)
     lost += interrupted * max(until_timer - bin.length, 0)
@@ -90,10 +98,15 @@ pub type Predictor { histograms: [Histogram; 2] = [Histogram {}; 2], previous: E
 
 pub fn Predictor.new() -> Predictor { Predictor {} }
 
+pub spec fn Predictor.has_no_empty_stretch(self) -> Bool {
+  every histogram in @histograms { histogram.has_no_empty_stretch() }
+}
+
 // A state's energy grows in a straight line once its transitions are over, so the mean length is
 // enough to choose by.
 pub fn Predictor.predict(self, until_timer: Micros) -> Micros {
   claim result <= until_timer
+  claim if @has_no_empty_stretch() and until_timer > 0 { result > 0 }
 
   // It looks at 16 bins, whatever the history. test/steps.stet looks for other work that grows.
   claim Bin.share_of.calls.size == 16
@@ -105,6 +118,7 @@ pub fn Predictor.predict(self, until_timer: Micros) -> Micros {
 }
 
 pub fn Predictor.learn(edit self, length: Micros, ending: Ending) {
+  claim if (old self).has_no_empty_stretch() and length > 0 { @has_no_empty_stretch() }
   claim Bin.update.calls.size == 16
   claim terminates
   claim never allocates

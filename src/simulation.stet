@@ -370,7 +370,7 @@ fn find_overlap(cores: [Core], not_before: Micros) -> Overlap? {
 
 // Takes the cluster through an idle stretch, if it has one before the next core wakes.
 fn rest_cluster(edit cluster: Domain, cores: [Core]) -> (Stretch, Cause)? {
-  proved require every member in cores { goes_with(member, cluster) }
+  proved require cores.size > 0, every member in cores { goes_with(member, cluster) }
 
   // Every core is asleep before the cluster's entry begins, and as deeply as its state needs.
   claim if result is some((stretch, _)) {
