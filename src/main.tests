@@ -1183,3 +1183,38 @@ test "a light sleep that stays the cheapest isn't woken to choose again" with sc
     expect run_command("chip load") == CommandResult { stdout: "{expected}\n" }
   })
 }
+
+test "the report says how often pins gave way" with scenarios {
+  with_tool(() => {
+    write_file("chip", wearable_chip.replace("cores 1", "cores 4"))
+    write_file(
+      "load",
+      "run 100ms # short\r\ntask core=0 limit=50us\r\r\ninterrupt core=0 every=1ms work=10us\r",
+    )
+    expected = """
+      Governor        predictive
+      Pinned          all=off
+      Pins gave way   100 of 103
+      Run             100.000 ms
+      Energy          3.479 mJ, a mean of 34.795 mW
+      With foresight  3.479 mJ
+      Gap             0 pJ (0.0%)
+      Choices         203
+      Too deep        0 (0.0%)
+      Too light       0 (0.0%)
+
+      Source      events  core wakeups  cluster wakeups  longest wait      saving  of total
+      interrupt      100            99                0          1 us  114.534 uJ      3.3%
+      task             0             0                0          0 us   -3.232 mJ    -92.9%
+      (governor)                     0                0
+      (end)                          4                0
+      """
+    expect run_command("chip load --pin all=off --sources")
+      == CommandResult { stdout: "{expected}\n" }
+
+    // Only pinned cores count.
+    write_file("load", "run 2s\ntask core=0 limit=50us\ninterrupt core=0 every=1ms work=10us")
+    expect run_command("chip load --pin 0=off --pin 3=gate").stdout.lines()[1..3]
+      == ["Pinned          0=off 3=gate", "Pins gave way   2,000 of 2,001"]
+  })
+}
