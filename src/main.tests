@@ -279,6 +279,31 @@ test "with pins, all that's printed is the model's" (seed: u64, policy: Policy) 
   })
 }
 
+test "the report owns up to every stretch in which a pinned core took another state" (
+  seed: u64,
+  policy: Policy,
+) with scenarios {
+  set_time_limit(120s)
+  drawn = Trial.draw(seed, scales[seed % 3])
+  trial = drawn.pinned(drawn.draw_pins(seed))
+  options = "-g {policy.name}{pin_options(trial.given_pins)}"
+  with_tool(() => {
+    timeline = output_for(trial, "--timeline {options}")
+    var choices = 0, held = 0
+    for index, depth in trial.pins() {
+      choices += timeline.count("\ncore {index}\t")
+      held += timeline.count("\ncore {index}\t{transcript.state_name("c", depth)}\t")
+    }
+
+    admission = "Pins gave way   {(choices - held).with_commas()} of {choices.with_commas()}"
+    for option in ["", " --sources"] {
+      report = output_for(trial, "{options}{option}")
+      expect report.count("Pins gave way") == Int(held < choices)
+      if held < choices { expect report.lines()[2] == admission }
+    }
+  })
+}
+
 fn foresight_line(trial: Trial, options: Str) -> Text {
   report = output_for(trial, options)
   line =

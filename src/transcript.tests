@@ -8,7 +8,7 @@ import ./states { Costs }
 import ./tally { Counts }
 import ./units { max_time }
 
-fn state_name(prefix: Str, depth: Int) -> Text {
+pub fn state_name(prefix: Str, depth: Int) -> Text {
   if depth == 0 { "awake" } else { "{prefix}{depth}" }
 }
 
