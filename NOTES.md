@@ -17,6 +17,7 @@
 11. Pins never change the `With foresight` figure, and without `--pin` no choice is pinned.
 12. Every choice by the predictive governor or foresight has the lowest allowed price over its `predicted`.
 13. If the predictive governor takes a state that hasn't the lowest price until the next timer, it chooses again within four times `predicted`, or by when its first kind of timer, below, would fall.
+14. If a pinned core ever takes another state, the report says so.
 
 ## Other rules
 - A state's wakeup delay is its entry time plus its exit time, since an interrupt can come just after an entry has begun. Under a sleeping cluster, it's the cluster's entry and exit plus the core's exit.

@@ -34,6 +34,7 @@ Many kernels have no governor, and give each core one fixed state. `--pin CORE=S
     $ tmp/doze examples/wearable.chip examples/music.load --pin all=retain
     Governor        predictive
     Pinned          all=retain
+    Pins gave way   6 of 4,716
     Run             10.000 s
     Energy          266.611 mJ, a mean of 26.661 mW
     With foresight  174.887 mJ
@@ -45,6 +46,7 @@ Many kernels have no governor, and give each core one fixed state. `--pin CORE=S
 
 - A pinned core takes its state whatever the governor would prefer. The governor sets no timer of its own for that stretch, and `predicted` is the time to the next timer. The stretch is judged and charged like any other, so a poor pin shows as mistakes.
 - A pin never overrules a task's limit or the next timer. If its state would wake too slowly for the limit, or break even beyond the timer, the governor makes that choice, as it does the cluster's. So core 1 takes `gate` six times here, and with `--pin all=off`, core 2 takes `retain` while the song plays.
+- `Pins gave way` counts those choices, out of all the choices of pinned cores. The line is left out if there are none.
 - The `With foresight` run has no pins, even under `-g foresight`. The runs behind each source's `saving` do have them.
 - The option may be repeated, and goes with every other option. Where two pins cover one core the later wins, as in `--pin all=off --pin 1=retain`.
 - A pin of any other form, or with a core or a core state that the chip doesn't have, is a wrong option.
@@ -164,7 +166,7 @@ The predictor sorts stretches by length into 16 *bins*. Each bin remembers its *
 - The predictions' values, the prices and shares, exactly when the governor sets a timer of its own, the order of cores that choose in the same microsecond, which state wins a tie, and which of the allowed states `lightest` and `deepest` take.
 - That the predictive governor learns from each stretch, in the right bin, and learns a stretch of steady length exactly. A steady interrupt may not give steady stretches, since a slow exit shortens the next one. So where two states cost about the same, the governor can go on making small mistakes.
 - The energies, the gap and the totals of mistakes.
-- Which pin covers each core, which source a name in `--without` means, and which runs get the pins or leave the sources out. That pins never change the `With foresight` figure has a test of its own too.
+- Which pin covers each core, which source a name in `--without` means, and which runs get the pins or leave the sources out. That pins never change the `With foresight` figure, and that the report counts every choice in which a pin gave way, each have a test of their own too.
 - Each stretch's cause, and each source's events, longest wait and saving. That a saving is what `--without` takes off, and that a name changes no choice, each have a test of their own too.
 - That a whole run ends. Overflows, indexes and the ranges of times that aren't proved safe are checked as it runs, and that none of those checks fails is tested.
 

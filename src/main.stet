@@ -113,7 +113,7 @@ fn print_report(chip: Chip, workload: Workload, pins: Pins, options: Options) {
 
   io.with_stdout(add => {
     given = options.given_pins()
-    add(report.summary(chip, workload.length, policy, given, outcomes[0], ideal: outcomes[1]))
+    add(report.summary(chip, workload.length, policy, given, pins, outcomes[0], ideal: outcomes[1]))
     add(tables)
   })
 }

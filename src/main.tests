@@ -295,11 +295,13 @@ test "the report owns up to every stretch in which a pinned core took another st
       held += timeline.count("\ncore {index}\t{transcript.state_name("c", depth)}\t")
     }
 
-    admission = "Pins gave way   {(choices - held).with_commas()} of {choices.with_commas()}"
+    admission = "Pins gave way {(choices - held).with_commas()} of {choices.with_commas()}"
     for option in ["", " --sources"] {
       report = output_for(trial, "{options}{option}")
       expect report.count("Pins gave way") == Int(held < choices)
-      if held < choices { expect report.lines()[2] == admission }
+      if held < choices {
+        expect report.lines()[2].words().list().join(" ") == admission
+      }
     }
   })
 }

@@ -29,6 +29,7 @@ pub data Unit {
   arrivals: List<Arrival> = [],
   tasks: List<Task> = [],
   pin: Int? = none,
+  governors_choices: Int = 0,
   backlog: Int = 0,
   phase: Phase = :busy,
   phase_ends: Int = 0,
@@ -181,6 +182,7 @@ fn Unit.go_idle(edit self, now: Int, policy: Policy, lightest_core: Int) {
     return
   }
 
+  @governors_choices += 1
   if_quiet = @cheapest(room)
   horizon = min(room, 4 * @beats_lighter(if_quiet))
   @depth = match policy {

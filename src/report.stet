@@ -2,6 +2,7 @@
 import unicode
 import ./domain { Policy, Stretch }
 import ./ledger { Ledger, Usage }
+import ./pins { Pins }
 import ./simulation { Chip, Outcome, Place, Workload }
 import ./sources { Cause, Source, own_timer, run_end }
 import ./states { Ladder, awake }
@@ -42,12 +43,26 @@ fn percent(part: i128, whole: i128) -> Text {
   if whole == 0 { "" } else { " ({units.ratio(100 * part, whole, 1)}%)" }
 }
 
+// Returns how many of the pinned cores' choices the governor made, and how many there were in all.
+// It chooses only when a pin's state isn't allowed, so it never takes that state.
+fn count_pinned_choices(pins: Pins, outcome: Outcome) -> (Int, Int) {
+  var choices = 0, held = 0
+  for index, depth in pins {
+    usages = outcome.cores[index].by_depth
+    choices += usages.sum(usage => usage.visits)
+    held += usages[depth].visits
+  }
+
+  (choices - held, choices)
+}
+
 // `ideal` is the outcome of the same workload under perfect foresight, with no pins.
 pub fn summary(
   chip: Chip,
   length: Micros,
   policy: Policy,
   given_pins: [Text],
+  pins: Pins,
   outcome: Outcome,
   ideal: Outcome,
 ) -> Text {
@@ -72,6 +87,11 @@ pub fn summary(
   ]
 
   if not given_pins.is_empty() { rows.insert(1, ["Pinned", given_pins.join(" ")]) }
+  (gave_way, pinned_choices) = count_pinned_choices(pins, outcome)
+  if gave_way > 0 {
+    rows.insert(2, ["Pins gave way", "{gave_way.with_commas()} of {pinned_choices.with_commas()}"])
+  }
+
   if outcome.unfinished > 0 or ideal.unfinished > 0 {
     (left, ideal_left) = (units.time.show(outcome.unfinished), units.time.show(ideal.unfinished))
     rows.push(["Work left undone", "{left}, and {ideal_left} with foresight"])

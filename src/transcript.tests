@@ -191,6 +191,13 @@ fn opening_lines(trial: Trial, policy: Policy, modeled: [Unit]) -> List<Text> {
     lines.insert(1, "Pinned {trial.given_pins.map(pin => pin_text(pin)).join(" ")}")
   }
 
+  pinned = modeled.filter(unit => unit.pin is not none)
+  gave_way = pinned.sum(unit => unit.governors_choices)
+  if gave_way > 0 {
+    choices = pinned.sum(unit => unit.stretches.size)
+    lines.insert(2, "Pins gave way {gave_way.with_commas()} of {choices.with_commas()}")
+  }
+
   (left, ideal_left) = (modeled.sum(unit => unit.backlog), ideal.sum(unit => unit.backlog))
   if left + ideal_left > 0 {
     lines.push("Work left undone {seconds(left)}, and {seconds(ideal_left)} with foresight")
