@@ -1245,3 +1245,92 @@ test "the report says how often pins gave way" with scenarios {
       == ["Pinned          0=off 3=gate", "Pins gave way   2,000 of 2,001"]
   })
 }
+
+test "a core doesn't pay for a cluster's sleep that another's pin forbids" with scenarios {
+  with_tool(() => {
+    write_file("chip", hungry_chip.replace("cores 1", "cores 2"))
+    write_file("load", "run 100ms\ntimer core=0 every=2ms work=10us")
+    expected = """
+      Governor        predictive
+      Pinned          1=awake
+      Run             100.000 ms
+      Energy          25.100 mJ, a mean of 250.995 mW
+      With foresight  7.745 mJ
+      Gap             17.354 mJ (224.1%)
+      Choices         51
+      Too deep        0 (0.0%)
+      Too light       1 (2.0%)
+
+      Core 0    break-even  visits    in state  in transit      energy  mistakes     wasted
+        busy                            500 us               60.000 uJ
+        awake         0 us       0        0 us        0 us        0 pJ         0       0 pJ
+        gate          2 us       0        0 us        0 us        0 pJ         0       0 pJ
+        retain      115 us      50   96,500 us    3,000 us  539.500 uJ         0       0 pJ
+        off       1,002 us       0        0 us        0 us        0 pJ         0       0 pJ
+
+      Core 1    break-even  visits    in state  in transit      energy  mistakes     wasted
+        busy                              0 us                    0 pJ
+        awake         0 us       1  100,000 us        0 us    4.500 mJ         1  14.378 mJ
+        gate          2 us       0        0 us        0 us        0 pJ         0       0 pJ
+        retain      115 us       0        0 us        0 us        0 pJ         0       0 pJ
+        off       1,002 us       0        0 us        0 us        0 pJ         0       0 pJ
+
+      Cluster   break-even  visits    in state  in transit      energy  mistakes     wasted
+        busy                        100,000 us               20.000 mJ
+        awake         0 us       0        0 us        0 us        0 pJ         0       0 pJ
+        off         126 us       0        0 us        0 us        0 pJ         0       0 pJ
+      """
+    expect run_command("chip load --pin 1=awake") == CommandResult { stdout: "{expected}\n" }
+  })
+}
+
+// Cores 0 and 1 are too light, since each ignores the other's pin. Core 2 is too deep for theirs.
+test "a pin counts in other cores' verdicts, unless they're pinned to the same state"
+    with scenarios {
+  with_tool(() => {
+    write_file("chip", hungry_chip.replace("cores 1", "cores 3"))
+    write_file(
+      "load",
+      "run 100ms\ntimer core=0 every=2ms work=10us\ntimer core=2 every=2ms work=10us",
+    )
+    expected = """
+      Governor        predictive
+      Pinned          all=retain 2=off
+      Run             100.000 ms
+      Energy          23.222 mJ, a mean of 232.223 mW
+      With foresight  10.063 mJ
+      Gap             13.159 mJ (130.8%)
+      Choices         151
+      Too deep        50 (33.1%)
+      Too light       51 (33.8%)
+
+      Core 0    break-even  visits   in state  in transit      energy  mistakes    wasted
+        busy                           500 us               60.000 uJ
+        awake         0 us       0       0 us        0 us        0 pJ         0      0 pJ
+        gate          2 us       0       0 us        0 us        0 pJ         0      0 pJ
+        retain      115 us      50  96,500 us    3,000 us  539.500 uJ        50  3.157 mJ
+        off       1,002 us       0       0 us        0 us        0 pJ         0      0 pJ
+
+      Core 1    break-even  visits   in state  in transit      energy  mistakes    wasted
+        busy                             0 us                    0 pJ
+        awake         0 us       0       0 us        0 us        0 pJ         0      0 pJ
+        gate          2 us       0       0 us        0 us        0 pJ         0      0 pJ
+        retain      115 us       1  99,940 us       60 us  304.820 uJ         1  6.872 mJ
+        off       1,002 us       0       0 us        0 us        0 pJ         0      0 pJ
+
+      Core 2    break-even  visits   in state  in transit      energy  mistakes    wasted
+        busy                           500 us               60.000 uJ
+        awake         0 us       0       0 us        0 us        0 pJ         0      0 pJ
+        gate          2 us       0       0 us        0 us        0 pJ         0      0 pJ
+        retain      115 us       0       0 us        0 us        0 pJ         0      0 pJ
+        off       1,002 us      50  79,500 us   20,000 us    2.258 mJ        50  1.718 mJ
+
+      Cluster   break-even  visits   in state  in transit      energy  mistakes    wasted
+        busy                        20,500 us                4.100 mJ
+        awake         0 us      50  79,500 us        0 us   15.900 mJ         0      0 pJ
+        off         126 us       0       0 us        0 us        0 pJ         0      0 pJ
+      """
+    expect run_command("chip load --pin all=retain --pin 2=off")
+      == CommandResult { stdout: "{expected}\n" }
+  })
+}
