@@ -2,8 +2,9 @@ import random
 import ./events { Event, Schedule, Series }
 import ./ledger { Visit }
 import ./limits { Task }
-import ./model { Trial }
+import ./model { Pin, Rung, Trial }
 import ./sources { Source, first_source, max_sources }
+import ./states { Costs }
 import ./samples { cluster_ladder, core_ladder, down, nap, off, retain }
 
 fn visits(place: Place, loads: List<Load>, length: Micros = 2000) -> List<Visit> {
@@ -151,7 +152,13 @@ test "an added interrupt changes no choice that was made before it came" (seed: 
 fn stretches_of(trial: Trial, policy: Policy) -> List<(Place, Stretch)> {
   var stretches = List<(Place, Stretch)>()
   workload = Workload { length: trial.end, loads: trial.loads }
-  _ = run(trial.chip(), workload, policy, (place, stretch, _) => stretches.push((place, stretch)))
+  _ = run(
+    trial.chip(),
+    workload,
+    policy,
+    (place, stretch, _) => stretches.push((place, stretch)),
+    trial.pins(),
+  )
   stretches
 }
 
@@ -285,4 +292,31 @@ test "after a burst, a pinned core isn't woken to choose again" {
   burst = Series { first: Event { at: 0, work: 1 }, period: 50, until: 10_000 }
   load = Load { interrupts: Schedule { series: [burst] } }
   expect pinned_visits(nap, :predictive, load, 1_000_000).last() == (nap, 9957, 1_000_000)
+}
+
+// Core 0 is pinned, and the two chips differ only in a state that its pin keeps the cluster out of.
+test "a state that the cluster can't reach changes nothing for the unpinned cores" (
+  seed: u64,
+  policy: Policy,
+) {
+  set_time_limit(120s)
+  drawn = Trial.draw(seed, each(1, 1000))
+  pin = Int(seed / 2 % u64(drawn.cores[0].rungs.size))
+  var plain = drawn.pinned([Pin { core: 0, depth: pin }])
+  plain.cluster.rungs.retain(rung => rung.costs.power > 0)
+  var tempting = copy plain
+  tempting.cluster.rungs.push(Rung {
+    costs: Costs { power: 0 },
+    needs: if pin == awake { awake } else { pin + 1 },
+  })
+
+  (with_state, without_state) = (stretches_of(tempting, policy), stretches_of(plain, policy))
+
+  // A pin that gives way to a deeper and quicker state does let the cluster in.
+  if with_state.any(((place, stretch)) => place == :core(0) and stretch.visit.depth > pin) {
+    return
+  }
+
+  expect with_state.filter(((place, _)) => place != :core(0))
+    == without_state.filter(((place, _)) => place != :core(0))
 }
