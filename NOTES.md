@@ -38,6 +38,6 @@
 - A line that's left out is still checked for mistakes, and its source still counts toward the 1,000. So does a keyword that stands in for a name. A mistake in a file is reported ahead of an unknown name in `--without`.
 - `(end)` and `(governor)` aren't sources, so they can't be left out. Leaving a source out twice is the same as once.
 - An interrupt's wait counts even if it isn't the stretch's cause, as when it comes second or during the exit. An event counts even if its work is left undone.
-- The predictive governor learns from a core's pinned stretches too, for the choices that the pin can't make. Other cores work out their shares without knowing of a pin, even one to `awake`.
+- The predictive governor learns from a core's pinned stretches too, for the choices that the pin can't make.
 - A pin's core is written in digits, with no sign, and case matters in `all` and in a state's name. A pin that a later one overrides is still checked, and still listed.
 - A mistake in a file, or an unknown name in `--without`, is reported ahead of a wrong pin. Of several wrong pins, the first is reported.

@@ -96,6 +96,7 @@ The predictive governor and foresight take the allowed state with the lowest *pr
 - Suppose that this core takes the state, and that it and the sleepers are the only cores. The cluster's span runs from the end of their last entry to their first planned exit, or to the end of this core's length if that's sooner. Other cores' coming interrupts don't count, even for foresight.
 - The *saving* is the most that a cluster state which those plans allow would save over that span, against `awake`. It's zero if the span is empty or nothing saves.
 - The share is the saving divided by the number of cores that aren't sleepers, this one included, rounded down to a picojoule. It's never less than it would be with no sleepers, and staying awake earns none.
+- A share leaves out each cluster state that another core's pin rules out, even while that pin gives way: all of them if the pin is `awake`, and otherwise those that need a deeper state. Cores that are pinned to the same state ignore each other's pins, so `--pin all=retain` can still be too light for the cluster's sake.
 
 If the predictive governor expects an interrupt, and takes a state that would be the wrong one for a silence, it sets a timer of its own to choose again. So the end of a burst doesn't leave a core or the cluster in a light sleep. NOTES.md says when that timer falls.
 

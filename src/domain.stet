@@ -49,7 +49,7 @@ pub type Domain {
   pub readonly policy: Policy,
   pub readonly pin: Size?,  // the depth that a core takes whenever that's allowed
   predictor: Predictor,
-  cluster_states: Ladder?,  // A core has these, and the cluster doesn't.
+  cluster_states: Ladder?,  // those that a core may earn a share of; the cluster has none
 } where (pin else awake) < ladder.states.size
   // No stretch is empty, so no prediction is zero, and a timer that's set by one lets time pass.
   claim @predictor.has_no_empty_stretch()

@@ -329,6 +329,18 @@ fn Unit.is_sleeper(self, now: Int) -> Bool {
     and now + @costs().exit < @timer
 }
 
+// Staying awake, and each of the cluster's states that no other core's pin rules out for this core.
+fn rungs_shared_by(index: Int, cores: [Unit], cluster: Unit) -> List<Rung> {
+  var rungs = copy cluster.rungs[1..]
+  for other, unit in cores {
+    pin = unit.pin else continue
+    if other == index or cores[index].pin == pin { continue }
+    if pin == 0 { rungs.clear() } else { rungs.retain(rung => rung.needs <= pin) }
+  }
+
+  [cluster.rungs[0]] + rungs
+}
+
 // Makes every change that's due now.
 fn step(edit cores: [Unit], edit cluster: Unit, now: Int, end: Int, policy: Policy) {
   cluster.advance(now, true)
@@ -346,7 +358,7 @@ fn step(edit cores: [Unit], edit cluster: Unit, now: Int, end: Int, policy: Poli
     edit unit = cores[index]
     unit.backlog += unit.arrivals.filter(next => next.at == now).sum(next => next.work)
     if unit.phase == :busy and unit.backlog == 0 {
-      (unit.cluster_rungs, unit.core_count, unit.sleepers) = (cluster.rungs, core_count, sleepers)
+      (unit.core_count, unit.sleepers) = (core_count, sleepers)
       unit.look_ahead(now, end)
       unit.go_idle(now, policy, 0)
       unit.advance(now, true)
@@ -572,6 +584,7 @@ pub fn Trial.chip(self) -> Chip {
 // every microsecond. At any other, it passes over those in which nothing can change.
 pub fn Trial.run(self, policy: Policy) -> List<Unit> {
   var cores = copy @cores, cluster = copy @cluster, now = 0
+  for index, edit unit in cores { unit.cluster_rungs = rungs_shared_by(index, @cores, cluster) }
   while now < @end {
     step(edit cores, edit cluster, now, @end, policy)
     next = if @scale == 1 {

@@ -33,3 +33,11 @@ pub fn read_pins(given: [Text], core_states: Ladder, core_count: Size) -> Pins {
 
   pins
 }
+
+// Returns the lightest depth that another core is pinned to. Cores that are pinned to the same
+// state ignore each other's pins, or a pin on them all could never be judged too light for the
+// cluster.
+pub fn lightest_other_pin(pins: Pins, core: Size) -> Size? {
+  own = pins.get(core)
+  pins.values().filter(depth => depth != own).min()
+}

@@ -8,7 +8,7 @@ import ./core { Core, Load, no_turn }
 import ./domain { Domain, Plan, Policy, Stretch, plan_is_blind }
 import ./governor { Bounds }
 import ./ledger { Ledger, Visit }
-import ./pins { Pins }
+import ./pins { Pins, lightest_other_pin }
 import ./sharing { Neighbors, Room }
 import ./sources { Cause, Source, cause_count, own_timer }
 import ./states { Ladder, awake }
@@ -162,9 +162,13 @@ fn start_cores(
 
   var cores = List<Core>()
   for index, load in workload.loads {
+    // A core earns no share of a state that another's pin rules out, even while that pin gives way.
+    shared_states = lightest_other_pin(pins, index)
+        .map(depth => chip.cluster_states.reachable(depth))
+      else chip.cluster_states
     pin = pins.get(index)
     cores.push(
-      Core(chip.core_states, chip.cluster_states, policy, load, workload.length, edit tally, pin)
+      Core(chip.core_states, shared_states, policy, load, workload.length, edit tally, pin)
     )
   }
 

@@ -91,5 +91,11 @@ pub fn Ladder.add(edit self, name: Str, costs: Costs, needs: Size = 0) {
   @states.push(State { name, costs, break_even, beats_lighter, needs })
 }
 
+// The cluster's states that are left if some core goes no deeper than this.
+pub fn Ladder.reachable(self, core_depth: Size) -> Ladder {
+  sleeps = @states[1..].filter(state => core_depth != awake and state.needs <= core_depth)
+  Ladder { states: [@states[awake]] + sleeps }
+}
+
 // Returns the depth of the state with this name.
 pub fn Ladder.find(self, name: Str) -> Size? { @states.find_where(state => state.name == name) }
