@@ -174,6 +174,14 @@ test "a line that never ends is refused without waiting for more" with scenarios
   })
 }
 
+test "a file whose lines end in bare carriage returns is refused" with scenarios {
+  with_tool(() => {
+    write_file("load", "run 10s # ten\rtimer core=0 every=1ms work=100us\r")
+    complaint = "doze: load:1: a carriage return may only come at the end of a line\n"
+    expect run_command("chip load") == CommandResult { exit_code: 1, stderr: complaint }
+  })
+}
+
 test "the timeline lists every idle stretch" with scenarios {
   with_tool(() => {
     expect run_command("chip load --timeline").stdout.replace("\t", "|").lines() == [
