@@ -182,6 +182,42 @@ test "a file whose lines end in bare carriage returns is refused" with scenarios
   })
 }
 
+// A line may have a comment, and ends in any mix of the two characters that editors break lines at.
+test "no line is lost, however the lines end" (seed: u64) with scenarios {
+  set_time_limit(120s)
+  var rng = random.new(seed)
+  name = each("chip", "load", "-")
+  var text = ""
+  for line in (if name == "chip" { chip_text } else { load_text }).lines() {
+    text.add("{line}{if rng.chance(0.5) { " # note" } else { "" }}")
+    text.add("{"\r".repeat(rng.between(1, 3))}{if rng.chance(0.8) { "\n" } else { "" }}")
+  }
+
+  hiding = text.split('\n').list().find_where(line => line.trim_end().has('\r'))
+  with_tool(() => {
+    plain = run_command("chip load")
+    if name != "-" { write_file(name, text) }
+    ending = run_command(if name == "-" { "chip -" } else { "chip load" }, input: text)
+    if hiding is some(index) {
+      complaint = "doze: {name}:{index + 1}: a carriage return may only come at the end of a line\n"
+      expect ending == CommandResult { exit_code: 1, stderr: complaint }
+    } else {
+      expect ending == plain
+    }
+  })
+}
+
+test "only a line's length is checked before its carriage returns" with scenarios {
+  with_tool(() => {
+    write_file("load", concat(["run 1ms\n", [0xff], "\r \n"]))
+    expect run_command("chip load").stderr
+      == "doze: load:2: a carriage return may only come at the end of a line\n"
+
+    write_file("load", "run 1ms\n\r{"#".repeat(4096)}\n")
+    expect run_command("chip load").stderr == "doze: load:2: the line is over 4,096 bytes\n"
+  })
+}
+
 test "the timeline lists every idle stretch" with scenarios {
   with_tool(() => {
     expect run_command("chip load --timeline").stdout.replace("\t", "|").lines() == [
