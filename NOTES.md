@@ -34,7 +34,7 @@
 - Of two states with equal prices, the lighter is chosen, and neither is a mistake.
 - Jitter is the same in every run and for every governor. It depends on the order of the `every=` lines, counting those that are left out.
 - A percentage is left out when it would be a share of zero. One that's just below zero shows as -0.0%.
-- All that comes before the line feed counts toward a line's 4,096 bytes, even a carriage return or a byte-order mark. A last line with no newline has the same limit. A longer line is refused without reading on.
+- All that comes before the line feed counts toward a line's 4,096 bytes, even a carriage return or a byte-order mark. A last line with no newline has the same limit. A longer line is refused without reading on. A stray carriage return is looked for next, ahead of any other mistake in the line.
 - A line that's left out is still checked for mistakes, and its source still counts toward the 1,000. So does a keyword that stands in for a name. A mistake in a file is reported ahead of an unknown name in `--without`.
 - `(end)` and `(governor)` aren't sources, so they can't be left out. Leaving a source out twice is the same as once.
 - An interrupt's wait counts even if it isn't the stretch's cause, as when it comes second or during the exit. An event counts even if its work is left undone.

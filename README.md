@@ -105,7 +105,7 @@ Under any governor, a choice is *too deep* or *too light* if another allowed sta
 Foresight knows how long each stretch will last, but it isn't the least energy possible. It takes one stretch at a time, and a share is only a guess about the other cores, so a core may pay for a cluster's sleep that never comes. So a gap of zero doesn't mean that nothing can be saved, and a gap can be below zero.
 
 ## The files
-`#` begins a comment, and fields come in any order. Times are in `us`, `ms` or `s`, powers in `uW`, `mW` or `W`, and energies in `pJ`, `nJ`, `uJ`, `mJ` or `J`. A decimal such as `1.5ms` has to be a whole number of the smallest unit. A chip has up to 1,024 cores, no time is over 365 days, and a line has up to 4,096 bytes before its newline, comments included.
+`#` begins a comment, and fields come in any order. Times are in `us`, `ms` or `s`, powers in `uW`, `mW` or `W`, and energies in `pJ`, `nJ`, `uJ`, `mJ` or `J`. A decimal such as `1.5ms` has to be a whole number of the smallest unit. A chip has up to 1,024 cores, no time is over 365 days, and a line has up to 4,096 bytes before its newline, comments included. Lines end in a line feed, and a carriage return that's followed on its line by anything but more of them is a mistake, even in a comment.
 
 A chip lists its states from lightest to deepest, each drawing less power than the last:
 
@@ -171,7 +171,7 @@ The predictor sorts stretches by length into 16 *bins*. Each bin remembers its *
 - Each stretch's cause, and each source's events, longest wait and saving. That a saving is what `--without` takes off, and that a name changes no choice, each have a test of their own too.
 - That a whole run ends. Overflows, indexes and the ranges of times that aren't proved safe are checked as it runs, and that none of those checks fails is tested.
 
-All of that is compared with a plain model, on random chips and workloads of up to three cores, for each governor, with and without some sources, and with and without pins. The model ticks each microsecond in runs of up to 500 us, and skips the quiet ticks in runs of up to months. Every stretch and its cause, and every number that the report and the timeline print, has to match. It shares the library's random numbers with the program, for jitter. Refused files, overlong lines and the largest amounts have tests of their own. test/large.sh audits the built program on a large trace, and test/sources.sh does with 1,000 sources.
+All of that is compared with a plain model, on random chips and workloads of up to three cores, for each governor, with and without some sources, and with and without pins. The model ticks each microsecond in runs of up to 500 us, and skips the quiet ticks in runs of up to months. Every stretch and its cause, and every number that the report and the timeline print, has to match. It shares the library's random numbers with the program, for jitter. Refused files, overlong lines, line endings, long silences after bursts and the largest amounts have tests of their own. test/large.sh audits the built program on a large trace, and test/sources.sh does with 1,000 sources.
 
 ## Speed
 With four cores, it makes about 2 million choices a second, alongside the foresight run. Repeating events take no extra memory in a longer run, and a trace of 5 million lines takes about 7 seconds and 400 MB. Each choice and each wakeup looks at every core, so 1,024 cores are about 20 times slower. Pricing tries each state of the core with each of the cluster.

@@ -10,6 +10,11 @@ pub fn invalid(take message: Text) -> Invalid { Invalid { message } }
 pub type Line { words: List<Str> }
 
 pub fn Line.new(bytes: [u8]) -> Line {
+  // What follows a carriage return looks like a line of its own, and a comment would hide it.
+  if bytes.cut('\r').1 is some(rest) and rest.any(byte => byte != '\r') {
+    fail invalid("a carriage return may only come at the end of a line")
+  }
+
   text = bytes.cut('#').0.utf8() else fail invalid("the line isn't UTF-8")
   Line { words: text.words().list() }
 }
