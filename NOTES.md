@@ -1,7 +1,7 @@
 # Notes
 
 ## Open questions about the spec
-- What should a pinned core do when its state would break rule 1 or 2? The ticket for `--pin` says that it takes that state, but SPEC.md says that no such state is chosen. Here the rules win, and that one choice is the governor's, as is any other that a pin doesn't make. Taking the deepest allowed state that's lighter than the pin would keep the rules too, and would be more like a kernel with no governor.
+None.
 
 ## Rules that must always hold
 1. No state is chosen whose wakeup delay exceeds a current task's limit, so sleep never keeps a task waiting longer than it allows.
@@ -10,7 +10,7 @@
 4. For each core and for the cluster, time in all states and transitions adds up exactly to the run's length.
 5. A prediction takes a fixed number of steps, however long the history is.
 6. No governor but foresight sees an interrupt before it comes, on any core. Even under foresight, a core doesn't see another's.
-7. No pin, and no share of the cluster's saving, makes a core or the cluster break rule 1 or 2.
+7. No pin, and no share of the cluster's saving, makes a core or the cluster break rule 1 or 2. A pin gives way to a limit or a timer, and the governor then chooses.
 8. Every wakeup is charged to exactly one cause, so the two columns of wakeups add up to the cores' and the cluster's visits to sleep states.
 9. Leaving a source out never moves another's events, jittered or not, and a row's saving is exactly what `--without` then takes off the energy.
 10. A name changes no choice, and every rule here holds with any source left out.

@@ -104,6 +104,8 @@ Under any governor, a choice is *too deep* or *too light* if another allowed sta
 
 Foresight knows how long each stretch will last, but it isn't the least energy possible. It takes one stretch at a time, and a share is only a guess about the other cores, so a core may pay for a cluster's sleep that never comes. So a gap of zero doesn't mean that nothing can be saved, and a gap can be below zero.
 
+A sleeping core doesn't choose again when others fall asleep. On the example chip, an idle hour with `task core=0 limit=1100us` takes 19.440 J, and with that task on core 3 it takes 12.960 J. Only the last core to choose earns enough of the cluster's saving to stay in `retain`, which leaves room in the limit for the cluster's `off`. Neither run shows a gap or a mistake.
+
 ## The files
 `#` begins a comment, and fields come in any order. Times are in `us`, `ms` or `s`, powers in `uW`, `mW` or `W`, and energies in `pJ`, `nJ`, `uJ`, `mJ` or `J`. A decimal such as `1.5ms` has to be a whole number of the smallest unit. A chip has up to 1,024 cores, no time is over 365 days, and a line has up to 4,096 bytes before its newline, comments included. Lines end in a line feed, and a carriage return that's followed on its line by anything but more of them is a mistake, even in a comment.
 

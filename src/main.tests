@@ -1378,3 +1378,14 @@ test "a pin counts in other cores' verdicts, unless they're pinned to the same s
       == CommandResult { stdout: "{expected}\n" }
   })
 }
+
+// README.md gives this limit, and these figures.
+test "a sleeping core doesn't choose again when the others fall asleep" with scenarios {
+  with_tool(() => {
+    write_file("chip", wearable_chip.replace("cores 1", "cores 4"))
+    (core, energy) = each((0, "19.440 J"), (3, "12.960 J"))
+    report = run_command("chip -", input: "run 3600s\ntask core={core} limit=1100us").stdout
+    expect report.contains("Energy          {energy},")
+    expect report.contains("Gap             0 pJ (0.0%)\n")
+  })
+}
