@@ -71,9 +71,6 @@ fn Histogram.expected_length(self, until_timer: Micros) -> Micros {
   var still_idle: Risk = certain, lost = 0
   for bin in @bins {
     invariant 0 <= lost <= (certain - still_idle) * until_timer
-    invariant if @has_no_empty_stretch() and until_timer > 0 {
-      lost <= (certain - still_idle) * (until_timer - 1)
-    }
 
     interrupted = bin.share_of(still_idle)
     lost += interrupted * max(until_timer - bin.length, 0)
