@@ -34,10 +34,8 @@ pub fn read_pins(given: [Text], core_states: Ladder, core_count: Size) -> Pins {
   pins
 }
 
-// Returns the lightest depth that another core is pinned to. Cores that are pinned to the same
-// state ignore each other's pins, or a pin on them all could never be judged too light for the
-// cluster.
-pub fn lightest_other_pin(pins: Pins, core: Size) -> Size? {
-  own = pins.get(core)
-  pins.values().filter(depth => depth != own).min()
+// Returns the lightest of the pinned depths, apart from a core's own. So cores with the same pin
+// ignore each other's, or a pin on them all could never be judged too light for the cluster.
+pub fn lightest_other_pin(depths: Set<Size>, own: Size?) -> Size? {
+  depths.keys().filter(depth => depth != own).min()
 }

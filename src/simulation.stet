@@ -160,13 +160,18 @@ fn start_cores(
 
   claim tally.wakeups() == (old tally).wakeups()
 
+  pinned_depths = Set.of(pins.values())
   var cores = List<Core>()
   for index, load in workload.loads {
-    // A core earns no share of a state that another's pin rules out, even while that pin gives way.
-    shared_states = lightest_other_pin(pins, index)
-        .map(depth => chip.cluster_states.reachable(depth))
-      else chip.cluster_states
     pin = pins.get(index)
+
+    // A core earns no share of a state that another's pin rules out, even while that pin gives way.
+    shared_states = if lightest_other_pin(pinned_depths, pin) is some(depth) {
+      chip.cluster_states.reachable(depth)
+    } else {
+      chip.cluster_states
+    }
+
     cores.push(
       Core(chip.core_states, shared_states, policy, load, workload.length, edit tally, pin)
     )
