@@ -16,7 +16,7 @@ None.
 10. A name changes no choice, and every rule here holds with any source left out.
 11. Pins never change the `With foresight` figure, and without `--pin` no choice is pinned.
 12. Every choice by the predictive governor or foresight has the lowest allowed price over its `predicted`.
-13. If the predictive governor takes a state that hasn't the lowest price until the next timer, it chooses again within four times `predicted`, or by when its first kind of timer, below, would fall.
+13. If the predictive governor takes a state that hasn't the lowest price until the next timer, it chooses again within four times `predicted`, or by when its timer for a light sleep, as given below, would fall.
 14. If a pinned core ever takes another state, the report says so.
 
 ## Other rules

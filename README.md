@@ -98,7 +98,7 @@ The predictive governor and foresight take the allowed state with the lowest *pr
 - The share is the saving divided by the number of cores that aren't sleepers, this one included, rounded down to a picojoule. It's never less than it would be with no sleepers, and staying awake earns none.
 - A share leaves out each cluster state that another core's pin rules out, even while that pin gives way: all of them if the pin is `awake`, and otherwise those that need a deeper state. Cores that are pinned to the same state ignore each other's pins, so `--pin all=retain` can still be too light for the cluster's sake.
 
-If the predictive governor expects an interrupt, and takes a state that would be the wrong one for a silence, it sets a timer of its own to choose again. So the end of a burst doesn't leave a core or the cluster in a light sleep. NOTES.md says when that timer falls.
+If the predictive governor expects an interrupt, and takes a state that would be the wrong one for a silence, it sets a timer of its own to choose again. So the end of a burst doesn't leave a core or the cluster in the wrong state for long. NOTES.md says when that timer falls.
 
 Under any governor, a choice is *too deep* or *too light* if another allowed state had a lower price over the stretch's real length, with the sleepers as they were at the choice. *Wasted* is the difference. The energies count only what was really spent, and never a share. The *gap* comes from a second whole run, so it also counts knock-on effects, such as a late exit that shortens the next stretch.
 
@@ -156,7 +156,7 @@ Only foresight sees an interrupt before it comes. That's proved of each step bel
 Of each choice:
 - If a pin's state is allowed, it's taken, with no timer of the governor's own and with the time to the next timer as its prediction. Otherwise the choice is the one that the governor would make with no pin, from the same history.
 - Any other choice by the predictive governor or foresight has the lowest price over its `predicted`, of the states that are allowed under that stretch's timer, which may be the governor's own.
-- If the predictive governor takes a state that hasn't the lowest price until the next timer, the stretch ends within four times `predicted`, or within four times the length from which the best state for a silence, by energy alone, beats all lighter ones. This claim and the last use the program's own prices and that length, which are only tested.
+- If the predictive governor takes a state that hasn't the lowest price until the next timer, the stretch ends within four times `predicted`, or within four times the length from which the best state for a silence, by energy alone, beats all lighter ones. This claim and the one before use the program's own prices and that length, which are only tested.
 - Once the limit, the next timer and the other cores' plans have been looked up, choosing a state always ends and can't crash. It takes at most two predictions, and the length that it expects never lies beyond the next timer.
 
 The predictor sorts stretches by length into 16 *bins*. Each bin remembers its *risk* of an interrupt, and the mean length of the stretches that were interrupted there.
@@ -176,6 +176,6 @@ The predictor sorts stretches by length into 16 *bins*. Each bin remembers its *
 All of that is compared with a plain model, on random chips and workloads of up to three cores, for each governor, with and without some sources, and with and without pins. The model ticks each microsecond in runs of up to 500 us, and skips the quiet ticks in runs of up to months. Every stretch and its cause, and every number that the report and the timeline print, has to match. It shares the library's random numbers with the program, for jitter. Refused files, overlong lines, line endings, long silences after bursts and the largest amounts have tests of their own. test/large.sh audits the built program on a large trace, and test/sources.sh does with 1,000 sources.
 
 ## Speed
-With four cores, it makes about 2 million choices a second, alongside the foresight run. Repeating events take no extra memory in a longer run, and a trace of 5 million lines takes about 7 seconds and 400 MB. Each choice and each wakeup looks at every core, so 1,024 cores are about 20 times slower. Pricing tries each state of the core with each of the cluster.
+With four cores, it makes about 2 million choices a second, alongside the foresight run, or about 1.3 million if the governor keeps having to check its choice against a silence. Repeating events take no extra memory in a longer run, and a trace of 5 million lines takes about 7 seconds and 400 MB. Each choice and each wakeup looks at every core, so 1,024 cores are about 20 times slower. Pricing tries each state of the core with each of the cluster.
 
 The table of sources takes one more run for each source, on all of the machine's processors, and each run in progress has its own copy of the trace. On four processors, those 5 million lines as 10 sources take about 30 seconds and 1.1 GB, and 100,000 lines as 1,000 sources take about 45 seconds.
