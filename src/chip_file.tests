@@ -1,4 +1,4 @@
-import ./samples { chip_text, cluster_ladder, core_ladder }
+import ./samples { chip_text, sample_chip }
 
 fn parse(text: Str) -> (Chip, Size) {
   var reader = Reader()
@@ -11,10 +11,7 @@ fn refusal(text: Str) -> Text {
   "accepted"
 }
 
-test "a chip is read" {
-  chip = Chip { busy_power: 200, core_states: core_ladder(), cluster_states: cluster_ladder() }
-  expect parse(chip_text) == (chip, 2)
-}
+test "a chip is read" { expect parse(chip_text) == (sample_chip(), 2) }
 
 test "a chip that's incomplete, malformed or out of order is refused" {
   expect refusal("") == "there's no 'cores' line"

@@ -1,5 +1,4 @@
-import ./events { Event }
-import ./samples { core_ladder, nap, off }
+import ./samples { core_ladder, nap, off, once }
 
 // Returns the depth, start and end of each idle stretch.
 fn Core.finish(edit self) -> List<(Int, Int, Int)> {
@@ -17,8 +16,6 @@ fn core_with(load: Load) -> Core {
   var tally = Tally()
   Core(core_ladder(), Ladder(0), :predictive, load, 1000, edit tally)
 }
-
-fn once(at: Micros, work: Micros) -> Schedule { Schedule { singles: [Event { at, work }] } }
 
 test "a timer's work starts on time, and an interrupt's waits for the exit" {
   var core = core_with(Load { timers: once(300, 10), interrupts: once(500, 10) })

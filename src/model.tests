@@ -572,6 +572,8 @@ pub fn Trial.pins(self) -> Pins {
   depths
 }
 
+pub fn Trial.workload(self) -> Workload { Workload { length: @end, loads: @loads } }
+
 pub fn Trial.chip(self) -> Chip {
   Chip {
     busy_power,
@@ -638,10 +640,9 @@ pub fn counts_of(modeled: [Unit], name: Str) -> Counts {
 fn compare(trial: Trial, policy: Policy) {
   modeled = trial.run(policy)
   cause_names: List<Text> = ["(end)", "(governor)"] + names
-  workload = Workload { length: trial.end, loads: trial.loads }
   var stretches = List.filled(modeled.size, List<Stretch>())
   var causes = List.filled(modeled.size, List<Text>())
-  outcome = simulation.run(trial.chip(), workload, policy, (place, stretch, cause) => {
+  outcome = simulation.run(trial.chip(), trial.workload(), policy, (place, stretch, cause) => {
     row = if place is :core(index) { index } else { trial.cores.size }
     stretches[row].push(stretch)
     causes[row].push(cause_names[cause])

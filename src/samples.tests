@@ -1,5 +1,8 @@
 // A small chip for the tests, with numbers that are easy to work by hand.
+import ./events { Event, Schedule }
+import ./simulation { Chip }
 import ./states { Costs, Ladder }
+import ./units { Micros }
 
 pub const nap = 1
 pub const off = 2
@@ -22,6 +25,10 @@ pub fn cluster_ladder() -> Ladder {
   ladder
 }
 
+pub fn sample_chip() -> Chip {
+  Chip { busy_power: 200, core_states: core_ladder(), cluster_states: cluster_ladder() }
+}
+
 // The same chip as a file.
 pub const chip_text = """
   cores 2 busy=200uW awake=100uW
@@ -32,3 +39,5 @@ pub const chip_text = """
   cluster-state retain power=30uW entry=5us exit=5us transition=600pJ
   cluster-state down power=0 entry=40us exit=60us transition=12nJ needs=off
   """
+
+pub fn once(at: Micros, work: Micros) -> Schedule { Schedule { singles: [Event { at, work }] } }

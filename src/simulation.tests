@@ -5,19 +5,35 @@ import ./limits { Task }
 import ./model { Pin, Rung, Trial }
 import ./sources { Source, first_source, max_sources }
 import ./states { Costs }
-import ./samples { cluster_ladder, core_ladder, down, nap, off, retain }
+import ./samples { cluster_ladder, core_ladder, down, nap, off, once, retain, sample_chip }
 
-fn visits(place: Place, loads: List<Load>, length: Micros = 2000) -> List<Visit> {
-  chip = Chip { busy_power: 200, core_states: core_ladder(), cluster_states: cluster_ladder() }
-  var found = List<Visit>()
-  _ = run(chip, Workload { length, loads }, :predictive, (seen, stretch, _) => {
-    if seen == place { found.push(stretch.visit) }
-  })
-
-  found
+// Returns a run's stretches, in the order of the wakeups that end them.
+fn stretches_of(
+  chip: Chip,
+  workload: Workload,
+  policy: Policy,
+  pins: Pins = Map(),
+) -> List<(Place, Stretch)> {
+  var stretches = List<(Place, Stretch)>()
+  _ = run(chip, workload, policy, (place, stretch, _) => stretches.push((place, stretch)), pins)
+  stretches
 }
 
-fn once(at: Micros, work: Micros) -> Schedule { Schedule { singles: [Event { at, work }] } }
+fn Trial.stretches(self, policy: Policy) -> List<(Place, Stretch)> {
+  stretches_of(@chip(), @workload(), policy, @pins())
+}
+
+// Returns the visits of one core of the sample chip, or of its cluster.
+fn visits(
+  place: Place,
+  loads: List<Load>,
+  length: Micros = 2000,
+  policy: Policy = :predictive,
+  pins: Pins = Map(),
+) -> List<Visit> {
+  stretches_of(sample_chip(), Workload { length, loads }, policy, pins)
+    .filter_map(((seen, stretch)) => if seen == place { stretch.visit } else { none })
+}
 
 test "the cluster follows the last core down, and is back before the first one's alarm" {
   expect visits(:cluster, [Load { timers: once(0, 100) }, Load { timers: once(1000, 1000) }])
@@ -82,8 +98,7 @@ test "where cores tie, the cluster is charged to the first in byte order, on whi
     if is_timer { Load { timers: schedule } } else { Load { interrupts: schedule } }
   })
 
-  chip = Chip { busy_power: 200, core_states: core_ladder(), cluster_states: cluster_ladder() }
-  tally = run(chip, Workload { length: 2000, loads }, :deepest, (_, _, _) => {}).tally
+  tally = run(sample_chip(), Workload { length: 2000, loads }, :deepest, (_, _, _) => {}).tally
   expect tally.by_cause[first_source..first_source + 3].map(
     counts => (counts.core_wakeups, counts.cluster_wakeups)
   ) == [(1, 1), (1, 0), (1, 0)]
@@ -97,9 +112,8 @@ test "each interrupt that finds its core asleep waits, and one that's queued beh
     Event { at: times[index], work: 50, source: first_source + index }
   })
 
-  chip = Chip { busy_power: 200, core_states: core_ladder(), cluster_states: cluster_ladder() }
   workload = Workload { length: 2000, loads: [Load { interrupts: Schedule { singles } }] }
-  tally = run(chip, workload, :deepest, (_, _, _) => {}).tally
+  tally = run(sample_chip(), workload, :deepest, (_, _, _) => {}).tally
   expect singles
       .map(event => tally.by_cause[event.source])
       .map(counts => (counts.events, counts.core_wakeups, Int(counts.longest_wait)))
@@ -119,22 +133,14 @@ test "a core is a sleeper from its choice until its interrupt or its exit comes"
 }
 
 // Returns each choice that was made before `cutoff`, as its place, time, depth and prediction.
-fn choices_before(cutoff: Int, trial: Trial, policy: Policy) -> Set<(Place, Int, Int, Int)> {
-  var choices = Set<(Place, Int, Int, Int)>()
-  _ = run(
-    trial.chip(),
-    Workload { length: trial.end, loads: trial.loads },
-    policy,
-    (place, stretch, _) => {
-      visit = stretch.visit
-      if visit.start < cutoff {
-        choices.add((place, visit.start, visit.depth, stretch.predicted))
-      }
-    },
-    trial.pins(),
+fn choices_before(cutoff: Int, trial: Trial, policy: Policy) -> Set<(Place, Micros, Size, Micros)> {
+  Set.of(
+    trial.stretches(policy)
+      .filter(((_, stretch)) => stretch.visit.start < cutoff)
+      .map(
+        ((place, stretch)) => (place, stretch.visit.start, stretch.visit.depth, stretch.predicted)
+      )
   )
-
-  choices
 }
 
 test "an added interrupt changes no choice that was made before it came" (seed: u64, percent: u8) {
@@ -147,19 +153,6 @@ test "an added interrupt changes no choice that was made before it came" (seed: 
   for policy in Policy.all.filter(policy => policy != :foresight) {
     expect choices_before(at, disturbed, policy) == choices_before(at, trial, policy)
   }
-}
-
-fn stretches_of(trial: Trial, policy: Policy) -> List<(Place, Stretch)> {
-  var stretches = List<(Place, Stretch)>()
-  workload = Workload { length: trial.end, loads: trial.loads }
-  _ = run(
-    trial.chip(),
-    workload,
-    policy,
-    (place, stretch, _) => stretches.push((place, stretch)),
-    trial.pins(),
-  )
-  stretches
 }
 
 fn rename_events(edit schedule: Schedule, draw: fn() -> Source) {
@@ -177,7 +170,7 @@ test "giving every line a new name changes no stretch" (seed: u64, policy: Polic
     rename_events(edit load.interrupts, () => first_source + rng.below(max_sources))
   }
 
-  expect stretches_of(renamed, policy) == stretches_of(trial, policy)
+  expect renamed.stretches(policy) == trial.stretches(policy)
 }
 
 fn idle_energy(account: Ledger, ladder: Ladder) -> i128 {
@@ -227,16 +220,15 @@ test "foresight makes no mistakes, on any number of cores" (seed: u64) {
 // that only began in that microsecond may follow the wakeup of a core that went straight back down.
 fn expect_order_of_wakeups(seed: u64, policy: Policy) {
   trial = Trial.draw(seed, 1)
-  workload = Workload { length: trial.end, loads: trial.loads }
   var times = List<Int>(), ranked = List<(Int, Int)>()
-  _ = run(trial.chip(), workload, policy, (place, stretch, _) => {
+  for (place, stretch) in trial.stretches(policy) {
     asked_at = min(stretch.visit.leave_at, stretch.visit.start + stretch.length)
     times.push(asked_at)
     match place {
       :core(index) => ranked.push((asked_at, index))
       :cluster => if stretch.visit.start < asked_at { ranked.push((asked_at, -1)) }
     }
-  })
+  }
 
   expect times.is_sorted() and ranked.is_sorted()
 }
@@ -252,20 +244,8 @@ test "a core wakes and sleeps, and the cluster enters and leaves, all in one mic
 
 // Returns the depth, start and end of each stretch of a lone core that's pinned.
 fn pinned_visits(pin: Size, policy: Policy, load: Load, length: Micros) -> List<(Int, Int, Int)> {
-  chip = Chip { busy_power: 200, core_states: core_ladder(), cluster_states: cluster_ladder() }
-  var found = List<(Int, Int, Int)>()
-  _ = run(
-    chip,
-    Workload { length, loads: [load] },
-    policy,
-    (place, stretch, _) => {
-      visit = stretch.visit
-      if place != :cluster { found.push((visit.depth, visit.start, visit.ready_at)) }
-    },
-    Map.of_pairs([(0, pin)]),
-  )
-
-  found
+  visits(:core(0), [load], length, policy, pins: Map.of_pairs([(0, pin)]))
+    .map(visit => (Int(visit.depth), Int(visit.start), Int(visit.ready_at)))
 }
 
 test "a pin gives way to the governor just while a task's limit rules it out" {
@@ -310,7 +290,7 @@ test "a state that the cluster can't reach changes nothing for the unpinned core
     needs: if pin == awake { awake } else { pin + 1 },
   })
 
-  (with_state, without_state) = (stretches_of(tempting, policy), stretches_of(plain, policy))
+  (with_state, without_state) = (tempting.stretches(policy), plain.stretches(policy))
 
   // A pin that gives way to a deeper and quicker state does let the cluster in.
   if with_state.any(((place, stretch)) => place == :core(0) and stretch.visit.depth > pin) {
