@@ -2,7 +2,7 @@
 import random
 import server/scenarios { CommandResult, run_command, start_command, write_file }
 import ./model { Pin, Trial }
-import ./samples { chip_text }
+import ./samples { chip_text, hungry_chip, small_chip, wearable_chip }
 import ./transcript
 import ./units { max_time }
 
@@ -12,17 +12,10 @@ const load_text = """
   interrupt core=1 at=200us work=10us
   """
 
-fn with_tool(scene: fn()) {
-  scenarios.run(main, autostart: false, files: [("chip", chip_text), ("load", load_text)], scene)
+// Runs the scene with these two texts in the files `chip` and `load`.
+fn with_tool(chip: Str = chip_text, load: Str = load_text, scene: fn()) {
+  scenarios.run(main, autostart: false, files: [("chip", chip), ("load", load)], scene)
 }
-
-const small_chip = """
-  cores 1 busy=120mW awake=45mW
-  core-state gate power=12mW entry=1us exit=1us transition=90nJ
-  core-state retain power=3mW entry=20us exit=40us transition=5uJ
-  cluster awake=20mW
-  cluster-state retain power=5mW entry=30us exit=50us transition=3uJ
-  """
 
 // Returns the rows under the timeline's heading, with spaces for tabs.
 fn timeline_rows(command: Str, input: Str) -> List<Text> {
@@ -107,15 +100,12 @@ test "a failure says where it is, and has its own exit code" with scenarios {
 }
 
 test "a bad name is a mistake at its line" with scenarios {
-  with_tool(() => {
-    write_file(
-      "load",
-      """
-        run 10ms
-        interrupt core=0 at=1ms work=40us name=irq_7-rx
-        timer core=0 at=2ms work=40us name=(end)
-        """,
-    )
+  load = """
+    run 10ms
+    interrupt core=0 at=1ms work=40us name=irq_7-rx
+    timer core=0 at=2ms work=40us name=(end)
+    """
+  with_tool(load: load, () => {
     reason = "name= should be a letter and then up to 31 letters, digits, - or _, not '(end)'"
     expect run_command("chip load")
       == CommandResult { exit_code: 1, stderr: "doze: load:3: {reason}\n" }
@@ -123,12 +113,12 @@ test "a bad name is a mistake at its line" with scenarios {
 }
 
 test "a line may have 4,096 bytes before its newline, and no more" with scenarios {
-  with_tool(() => {
-    write_file("load", "run 1ms\n{"#".repeat(4097)}\n")
+  load = "run 1ms\n{"#".repeat(4097)}\n"
+  with_tool(load: load, () => {
     expect run_command("chip load")
       == CommandResult { exit_code: 1, stderr: "doze: load:2: the line is over 4,096 bytes\n" }
 
-    write_file("chip", small_chip)
+    write_file("chip", small_chip(cores: 1))
     expect timeline_rows("chip - --timeline", input: "run 1ms\n{"#".repeat(4096)}\n") == [
       "cluster retain 20 50 910 960 940 940 right",
       "core 0 retain 0 20 960 1000 1000 1000 right",
@@ -175,8 +165,8 @@ test "a line that never ends is refused without waiting for more" with scenarios
 }
 
 test "a file whose lines end in bare carriage returns is refused" with scenarios {
-  with_tool(() => {
-    write_file("load", "run 10s # ten\rtimer core=0 every=1ms work=100us\r")
+  load = "run 10s # ten\rtimer core=0 every=1ms work=100us\r"
+  with_tool(load: load, () => {
     complaint = "doze: load:1: a carriage return may only come at the end of a line\n"
     expect run_command("chip load") == CommandResult { exit_code: 1, stderr: complaint }
   })
@@ -369,35 +359,21 @@ test "pins never change the figure with foresight" (seed: u64, policy: Policy) w
 // Foresight goes down again between the two interrupts, and takes 50 + 50 + 10 pJ. The lightest
 // governor's slow exit happens to serve both with one wakeup, and it takes 51 + 10 pJ.
 test "a lucky late wakeup makes the gap negative" with scenarios {
-  with_tool(() => {
-    write_file(
-      "chip",
-      """
-        cores 1 busy=0 awake=10uW
-        core-state slow power=1uW entry=0 exit=10us transition=51pJ
-        core-state quick power=0 entry=0 exit=0 transition=50pJ
-        cluster awake=0
-        """,
-    )
+  chip = """
+    cores 1 busy=0 awake=10uW
+    core-state slow power=1uW entry=0 exit=10us transition=51pJ
+    core-state quick power=0 entry=0 exit=0 transition=50pJ
+    cluster awake=0
+    """
+  with_tool(chip, () => {
     load = "run 20us\ninterrupt core=0 at=10us work=0\ninterrupt core=0 at=19us work=0"
     expect run_command("chip - -g lightest", input: load).stdout.contains(" -49 pJ (-44.5%)\n")
   })
 }
 
-// Its cluster draws more than a busy core, and can sleep only if the cores are off.
-const hungry_chip = """
-  cores 1 busy=120mW awake=45mW
-  core-state gate power=12mW entry=1us exit=1us transition=90nJ
-  core-state retain power=3mW entry=20us exit=40us transition=5uJ
-  core-state off power=100uW entry=150us exit=250us transition=45uJ
-  cluster awake=200mW
-  cluster-state off power=300uW entry=40us exit=60us transition=25uJ needs=off
-  """
-
 test "a core goes deeper so that the cluster can sleep" with scenarios {
-  with_tool(() => {
-    write_file("chip", hungry_chip)
-    write_file("load", "run 30ms\ntimer core=0 every=10ms work=100us")
+  load = "run 30ms\ntimer core=0 every=10ms work=100us"
+  with_tool(hungry_chip(cores: 1), load, () => {
     expected = """
       Governor        predictive
       Run             30.000 ms
@@ -425,9 +401,8 @@ test "a core goes deeper so that the cluster can sleep" with scenarios {
 }
 
 test "a core stays lighter to leave the cluster some of a limit" with scenarios {
-  with_tool(() => {
-    write_file("chip", small_chip)
-    write_file("load", "run 20ms\ntask core=0 limit=100us\ninterrupt core=0 at=10ms work=100us")
+  load = "run 20ms\ntask core=0 limit=100us\ninterrupt core=0 at=10ms work=100us"
+  with_tool(small_chip(cores: 1), load, () => {
     expected = """
       Governor        predictive
       Run             20.000 ms
@@ -454,9 +429,8 @@ test "a core stays lighter to leave the cluster some of a limit" with scenarios 
 }
 
 test "keeping the cluster up is a mistake under any governor" with scenarios {
-  with_tool(() => {
-    write_file("chip", hungry_chip)
-    write_file("load", "run 10ms\ntimer core=0 at=0 work=100us")
+  load = "run 10ms\ntimer core=0 at=0 work=100us"
+  with_tool(hungry_chip(cores: 1), load, () => {
     expected = """
       Governor        lightest
       Run             10.000 ms
@@ -484,8 +458,7 @@ test "keeping the cluster up is a mistake under any governor" with scenarios {
 }
 
 test "two cores that work at different times both make way for the cluster" with scenarios {
-  with_tool(() => {
-    write_file("chip", hungry_chip.replace("cores 1", "cores 2"))
+  with_tool(hungry_chip(cores: 2), () => {
     load = """
       run 20ms
       timer core=0 every=10ms work=100us
@@ -506,8 +479,7 @@ test "two cores that work at different times both make way for the cluster" with
 }
 
 test "the last core to rest earns the cluster's whole saving" with scenarios {
-  with_tool(() => {
-    write_file("chip", small_chip.replace("cores 1", "cores 2"))
+  with_tool(small_chip(cores: 2), () => {
     load = """
       run 10ms
       task core=0 limit=100us
@@ -525,8 +497,7 @@ test "the last core to rest earns the cluster's whole saving" with scenarios {
 }
 
 test "a core doesn't wait for a light sleeper to go deeper first" with scenarios {
-  with_tool(() => {
-    write_file("chip", hungry_chip.replace("cores 1", "cores 2"))
+  with_tool(hungry_chip(cores: 2), () => {
     load = """
       run 8ms
       timer core=0 every=4ms work=100us
@@ -547,17 +518,14 @@ test "a core doesn't wait for a light sleeper to go deeper first" with scenarios
 
 // The core takes 50 nJ in nap and 60 nJ in off, but a nap would keep the cluster up for 1,000 nJ.
 test "foresight pays more for a core so that the cluster can sleep" with scenarios {
-  with_tool(() => {
-    write_file(
-      "chip",
-      """
-        cores 1 busy=0 awake=100uW
-        core-state nap power=50uW entry=0 exit=0 transition=0
-        core-state off power=0 entry=0 exit=0 transition=60nJ
-        cluster awake=1mW
-        cluster-state down power=0 entry=0 exit=0 transition=0 needs=off
-        """,
-    )
+  chip = """
+    cores 1 busy=0 awake=100uW
+    core-state nap power=50uW entry=0 exit=0 transition=0
+    core-state off power=0 entry=0 exit=0 transition=60nJ
+    cluster awake=1mW
+    cluster-state down power=0 entry=0 exit=0 transition=0 needs=off
+    """
+  with_tool(chip, () => {
     expect run_command("chip - -g {each("predictive", "deepest")}", input: "run 1ms").stdout
       .contains("With foresight  60.000 nJ\nGap             0 pJ (0.0%)\n")
   })
@@ -635,8 +603,7 @@ test "any mix of the largest and the smallest amounts is run" (seed: u64) with s
   for keyword in ["core-state", "cluster-state"] { chip.add(extreme_states(edit rng, keyword)) }
   var load = "run {max_time - extreme(edit rng, max_time - 1)}us"
   for _ in 0..rng.below(10) { load.add("\n{extreme_line(edit rng)}") }
-  with_tool(() => {
-    write_file("chip", chip)
+  with_tool(chip, () => {
     for policy in Policy.all {
       for option in ["", " --sources", " --pin all=s0 --pin 1=s1"] {
         ending = run_command("chip - -g {policy.name}{option}", input: load)
@@ -664,16 +631,6 @@ test "a damaged file is refused or run, and never crashes the tool" (
   })
 }
 
-const wearable_chip = """
-  cores 1 busy=120mW awake=45mW
-  core-state gate power=12mW entry=1us exit=1us transition=90nJ
-  core-state retain power=3mW entry=20us exit=40us transition=5uJ
-  core-state off power=100uW entry=150us exit=250us transition=45uJ
-  cluster awake=20mW
-  cluster-state retain power=5mW entry=30us exit=50us transition=3uJ
-  cluster-state off power=300uW entry=400us exit=600us transition=60uJ needs=retain
-  """
-
 const limited_load = """
   run 50ms
   task core=0 limit=50us name=usb
@@ -683,9 +640,7 @@ const limited_load = """
   """
 
 test "sources are left out, in foresight's run too" with scenarios {
-  with_tool(() => {
-    write_file("chip", wearable_chip)
-    write_file("load", limited_load)
+  with_tool(wearable_chip(cores: 1), limited_load, () => {
     expected = """
       Governor        predictive
       Run             50.000 ms
@@ -715,9 +670,8 @@ test "sources are left out, in foresight's run too" with scenarios {
 }
 
 test "a name that no line has is a wrong option" with scenarios {
-  with_tool(() => {
-    write_file("chip", wearable_chip)
-    write_file("load", "run 10ms\ninterrupt core=0 at=1ms work=40us name=radio\n")
+  load = "run 10ms\ninterrupt core=0 at=1ms work=40us name=radio\n"
+  with_tool(wearable_chip(cores: 1), load, () => {
     (name, shown) = each(("Radio", "Radio"), ("interrupt", "interrupt"), ("(end)", "\"(end)\""))
     expect run_command("chip load --without radio --without {name}")
       == CommandResult { exit_code: 2, stderr: "doze: --without: no line has the name {shown}\n" }
@@ -725,24 +679,20 @@ test "a name that no line has is a wrong option" with scenarios {
 }
 
 test "the timeline gives each stretch's cause, and a tie goes by byte order" with scenarios {
-  with_tool(() => {
-    write_file("chip", wearable_chip.replace("cores 1", "cores 2"))
-    write_file(
-      "load",
-      """
-          run 40ms
-          timer core=0 at=5ms work=100us name=poll
-          timer core=0 at=5ms work=100us name=clock
-          interrupt core=0 at=4750us work=10us name=button
-          interrupt core=1 at=9ms work=100us name=radio
-          interrupt core=0 at=9ms work=100us name=touch
-          timer core=1 at=15ms work=100us name=beacon
-          interrupt core=0 at=14500us work=100us name=touch
-          task core=1 limit=200us at=25ms until=30ms name=call
-          task core=1 limit=2ms at=25ms until=30ms name=backup
-          task core=0 limit=5ms until=40ms name=app
-          """,
-    )
+  load = """
+    run 40ms
+    timer core=0 at=5ms work=100us name=poll
+    timer core=0 at=5ms work=100us name=clock
+    interrupt core=0 at=4750us work=10us name=button
+    interrupt core=1 at=9ms work=100us name=radio
+    interrupt core=0 at=9ms work=100us name=touch
+    timer core=1 at=15ms work=100us name=beacon
+    interrupt core=0 at=14500us work=100us name=touch
+    task core=1 limit=200us at=25ms until=30ms name=call
+    task core=1 limit=2ms at=25ms until=30ms name=backup
+    task core=0 limit=5ms until=40ms name=app
+    """
+  with_tool(wearable_chip(cores: 2), load, () => {
     expected = """
       place|state|start|asleep|leave|ready|predicted|actual|verdict|cause
       cluster|off|150|550|4150|4750|4600|4600|too deep|clock
@@ -767,16 +717,12 @@ test "the timeline gives each stretch's cause, and a tie goes by byte order" wit
 }
 
 test "a series keeps its jitter when an earlier one is left out" with scenarios {
-  with_tool(() => {
-    write_file("chip", wearable_chip)
-    write_file(
-      "load",
-      """
-          run 100ms
-          timer core=0 every=3ms work=100us
-          interrupt core=0 every=500us jitter=200us at=1ms until=9ms work=40us name=radio
-          """,
-    )
+  load = """
+    run 100ms
+    timer core=0 every=3ms work=100us
+    interrupt core=0 every=500us jitter=200us at=1ms until=9ms work=40us name=radio
+    """
+  with_tool(wearable_chip(cores: 1), load, () => {
     expected = """
       place|state|start|asleep|leave|ready|predicted|actual|verdict|cause
       cluster|off|150|550|1000|1600|99600|850|too deep|radio
@@ -800,21 +746,17 @@ test "a series keeps its jitter when an earlier one is left out" with scenarios 
 }
 
 test "each source has a row, by what leaving it out would save" with scenarios {
-  with_tool(() => {
-    write_file("chip", wearable_chip.replace("cores 1", "cores 2"))
-    write_file(
-      "load",
-      """
-          run 100ms
-          timer core=0 every=20ms work=100us name=sensor
-          interrupt core=0 every=20ms at=400us work=200us name=sensor
-          interrupt core=1 every=500us at=70ms until=90ms work=40us name=radio
-          task core=1 limit=200us at=10ms until=60ms name=audio
-          interrupt name=audio core=1 every=10ms at=15ms until=60ms work=600us
-          timer core=0 at=55ms work=2ms
-          interrupt core=0 at=200ms work=2ms name=touch
-          """,
-    )
+  load = """
+    run 100ms
+    timer core=0 every=20ms work=100us name=sensor
+    interrupt core=0 every=20ms at=400us work=200us name=sensor
+    interrupt core=1 every=500us at=70ms until=90ms work=40us name=radio
+    task core=1 limit=200us at=10ms until=60ms name=audio
+    interrupt name=audio core=1 every=10ms at=15ms until=60ms work=600us
+    timer core=0 at=55ms work=2ms
+    interrupt core=0 at=200ms work=2ms name=touch
+    """
+  with_tool(wearable_chip(cores: 2), load, () => {
     expected = """
       Governor        predictive
       Run             100.000 ms
@@ -839,8 +781,7 @@ test "each source has a row, by what leaving it out would save" with scenarios {
 }
 
 test "one task's limit hides another's" with scenarios {
-  with_tool(() => {
-    write_file("chip", wearable_chip)
+  with_tool(wearable_chip(cores: 1), () => {
     expected = """
       Governor        predictive
       Run             50.000 ms
@@ -863,16 +804,12 @@ test "one task's limit hides another's" with scenarios {
 }
 
 test "a saving may be negative" with scenarios {
-  with_tool(() => {
-    write_file("chip", wearable_chip)
-    write_file(
-      "load",
-      """
-          run 20ms
-          interrupt core=0 every=500us work=40us name=radio
-          task core=0 limit=100us name=audio
-          """,
-    )
+  load = """
+    run 20ms
+    interrupt core=0 every=500us work=40us name=radio
+    task core=0 limit=100us name=audio
+    """
+  with_tool(wearable_chip(cores: 1), load, () => {
     expected = """
       Governor        deepest
       Run             20.000 ms
@@ -894,8 +831,8 @@ test "a saving may be negative" with scenarios {
 }
 
 test "with no energy, rows go by name and have no percentage" with scenarios {
-  with_tool(() => {
-    write_file("chip", "cores 1 busy=0 awake=0\ncluster awake=0")
+  chip = "cores 1 busy=0 awake=0\ncluster awake=0"
+  with_tool(chip, () => {
     load = "run 1ms\ntimer core=0 every=1us work=0\ntask core=0 limit=0 name=usb\ntask core=0 limit=0 name=USB"
     expect run_command("chip - --sources", input: load).stdout.lines()[9..] == [
       "Source      events  core wakeups  cluster wakeups  longest wait  saving  of total",
@@ -910,8 +847,8 @@ test "with no energy, rows go by name and have no percentage" with scenarios {
 
 // Both savings show as 1.000 mJ, but b's is 1 pJ more.
 test "rows go by the exact saving, and not by the one that's shown" with scenarios {
-  with_tool(() => {
-    write_file("chip", "cores 1 busy=1uW awake=0\ncluster awake=0")
+  chip = "cores 1 busy=1uW awake=0\ncluster awake=0"
+  with_tool(chip, () => {
     load =
       "run 3000s\ntimer core=0 at=0 work=1000s name=a\ntimer core=0 at=0 work=1000000001us name=b"
     expect run_command("chip - --sources", input: load).stdout.lines()[10..12] == [
@@ -921,15 +858,8 @@ test "rows go by the exact saving, and not by the one that's shown" with scenari
   })
 }
 
-const pin_chip = """
-  cores 2 busy=120mW awake=45mW
-  core-state gate power=12mW entry=1us exit=1us transition=90nJ
-  core-state retain power=3mW entry=20us exit=40us transition=5uJ
-  core-state off power=100uW entry=150us exit=250us transition=45uJ
-  cluster awake=20mW
-  cluster-state retain power=5mW entry=30us exit=50us transition=3uJ
-  cluster-state deep power=300uW entry=400us exit=600us transition=60uJ needs=retain
-  """
+// The cluster's deepest state has a name that no core state has.
+const pin_chip = wearable_chip(cores: 2, cluster_off: "deep")
 
 const pin_load = """
   run 20000us
@@ -937,12 +867,8 @@ const pin_load = """
   interrupt core=1 work=40us at=11000us every=500us until=14000us name=radio
   """
 
-fn with_pin_files(scene: fn()) {
-  scenarios.run(main, autostart: false, files: [("chip", pin_chip), ("load", pin_load)], scene)
-}
-
 test "every core is pinned, and the gap shows what that costs" with scenarios {
-  with_pin_files(() => {
+  with_tool(pin_chip, pin_load, () => {
     expected = """
       Governor        predictive
       Pinned          all=retain
@@ -979,7 +905,7 @@ test "every core is pinned, and the gap shows what that costs" with scenarios {
 }
 
 test "a pinned core predicts its next timer, and the cluster goes by its history" with scenarios {
-  with_pin_files(() => {
+  with_tool(pin_chip, pin_load, () => {
     expected = """
       place|state|start|asleep|leave|ready|predicted|actual|verdict|cause
       cluster|retain|120|150|4910|4960|4840|4840|right|sensor
@@ -1010,7 +936,7 @@ test "a pinned core predicts its next timer, and the cluster goes by its history
 }
 
 test "a later pin wins, and foresight is compared with its own run without pins" with scenarios {
-  with_pin_files(() => {
+  with_tool(pin_chip, pin_load, () => {
     expected = """
       Governor        foresight
       Pinned          1=awake all=off 0=gate
@@ -1048,7 +974,7 @@ test "a later pin wins, and foresight is compared with its own run without pins"
 }
 
 test "a core that's pinned awake keeps the cluster up" with scenarios {
-  with_pin_files(() => {
+  with_tool(pin_chip, pin_load, () => {
     expected = """
       place|state|start|asleep|leave|ready|predicted|actual|verdict
       core 0|off|100|250|4750|5000|4900|4900|too deep
@@ -1069,8 +995,8 @@ test "a core that's pinned awake keeps the cluster up" with scenarios {
 }
 
 test "a source's saving is worked out with the same pins" with scenarios {
-  with_pin_files(() => {
-    write_file("load", "{pin_load}\ninterrupt core=0 work=500us at=7000us name=touch")
+  load = "{pin_load}\ninterrupt core=0 work=500us at=7000us name=touch"
+  with_tool(pin_chip, load, () => {
     expected = """
       Governor        predictive
       Pinned          1=gate
@@ -1094,8 +1020,8 @@ test "a source's saving is worked out with the same pins" with scenarios {
 }
 
 test "a wrong pin is a wrong option, and the message gives it" with scenarios {
-  with_pin_files(() => {
-    write_file("load", "run 10ms\n")
+  load = "run 10ms\n"
+  with_tool(pin_chip, load, () => {
     (pins, message) = each(
       ("0=deep", "'0=deep' names a core state that the chip doesn't have"),
       ("2=off --pin all=gate", "'2=off' names a core that the chip doesn't have"),
@@ -1111,18 +1037,15 @@ const slow_or_quick_timeline: [u8] = embed "timelines/slow_or_quick.tsv"
 
 // Over 12 us, both of the cluster's states take 108 pJ. Over 10 us, slow takes 72 pJ and quick 90.
 test "the cluster's state fits its prediction, even if a deeper state is quicker" with scenarios {
-  with_tool(() => {
-    write_file(
-      "chip",
-      """
-        cores 1 busy=99uW awake=50uW
-        core-state gate power=0 entry=0 exit=0 transition=0
-        cluster awake=20uW
-        cluster-state slow power=18uW entry=9us exit=1us transition=72pJ
-        cluster-state quick power=9uW entry=0 exit=0 transition=0
-        """,
-    )
-    write_file("load", "run 200us\ninterrupt core=0 every=2us work=0")
+  chip = """
+    cores 1 busy=99uW awake=50uW
+    core-state gate power=0 entry=0 exit=0 transition=0
+    cluster awake=20uW
+    cluster-state slow power=18uW entry=9us exit=1us transition=72pJ
+    cluster-state quick power=9uW entry=0 exit=0 transition=0
+    """
+  load = "run 200us\ninterrupt core=0 every=2us work=0"
+  with_tool(chip, load, () => {
     timeline = run_command("chip load --timeline").stdout
     expect timeline.contains("cluster\tslow\t80\t89\t89\t90\t12\t2\ttoo light\n")
     expect timeline.contains("cluster\tslow\t90\t99\t99\t100\t10\t2\ttoo light\n")
@@ -1131,9 +1054,8 @@ test "the cluster's state fits its prediction, even if a deeper state is quicker
 }
 
 test "after a burst of frames, an hour of silence is spent in deep sleep" with scenarios {
-  with_tool(() => {
-    write_file("chip", wearable_chip.replace("cores 1", "cores 4"))
-    write_file("load", "run 3600s\ninterrupt core=0 every=16667us work=2ms until=10s")
+  load = "run 3600s\ninterrupt core=0 every=16667us work=2ms until=10s"
+  with_tool(wearable_chip(cores: 4), load, () => {
     expected = """
       Governor        predictive
       Run             3600.000 s
@@ -1186,9 +1108,8 @@ const frames_timeline: [u8] = embed "timelines/frames.tsv"
 
 // The core's own energy calls for off, and only its share tips it into retain.
 test "a core that sleeps lightly for its share wakes at four times its prediction" with scenarios {
-  with_tool(() => {
-    write_file("chip", hungry_chip.replace(" needs=off", ""))
-    write_file("load", "run 1s\ninterrupt core=0 every=16ms work=100us until=700ms name=frame")
+  load = "run 1s\ninterrupt core=0 every=16ms work=100us until=700ms name=frame"
+  with_tool(hungry_chip(cores: 1, needs_off: false), load, () => {
     timeline = run_command("chip load --timeline --sources").stdout
     expect timeline.replace("\t", "|").lines().last_items(3) == [
       "core 0|retain|688200|688220|755400|755440|16810|67240|too light|(governor)",
@@ -1201,12 +1122,8 @@ test "a core that sleeps lightly for its share wakes at four times its predictio
 
 // With this limit, off would keep the cluster from its own off, however long the silence.
 test "a light sleep that stays the cheapest isn't woken to choose again" with scenarios {
-  with_tool(() => {
-    write_file("chip", wearable_chip.replace("cores 1", "cores 4"))
-    write_file(
-      "load",
-      "run 600s\ntask core=3 limit=1100us\ninterrupt core=3 every=15ms work=100us until=5s",
-    )
+  load = "run 600s\ntask core=3 limit=1100us\ninterrupt core=3 every=15ms work=100us until=5s"
+  with_tool(wearable_chip(cores: 4), load, () => {
     expected = """
       Governor        predictive
       Run             600.000 s
@@ -1256,8 +1173,7 @@ test "a light sleep that stays the cheapest isn't woken to choose again" with sc
 }
 
 test "the report says how often pins gave way" with scenarios {
-  with_tool(() => {
-    write_file("chip", wearable_chip.replace("cores 1", "cores 4"))
+  with_tool(wearable_chip(cores: 4), () => {
     write_file(
       "load",
       "run 100ms # short\r\ntask core=0 limit=50us\r\r\ninterrupt core=0 every=1ms work=10us\r",
@@ -1291,9 +1207,8 @@ test "the report says how often pins gave way" with scenarios {
 }
 
 test "a core doesn't pay for a cluster's sleep that another's pin forbids" with scenarios {
-  with_tool(() => {
-    write_file("chip", hungry_chip.replace("cores 1", "cores 2"))
-    write_file("load", "run 100ms\ntimer core=0 every=2ms work=10us")
+  load = "run 100ms\ntimer core=0 every=2ms work=10us"
+  with_tool(hungry_chip(cores: 2), load, () => {
     expected = """
       Governor        predictive
       Pinned          1=awake
@@ -1331,12 +1246,8 @@ test "a core doesn't pay for a cluster's sleep that another's pin forbids" with 
 // Cores 0 and 1 are too light, since each ignores the other's pin. Core 2 is too deep for theirs.
 test "a pin counts in other cores' verdicts, unless they're pinned to the same state"
     with scenarios {
-  with_tool(() => {
-    write_file("chip", hungry_chip.replace("cores 1", "cores 3"))
-    write_file(
-      "load",
-      "run 100ms\ntimer core=0 every=2ms work=10us\ntimer core=2 every=2ms work=10us",
-    )
+  load = "run 100ms\ntimer core=0 every=2ms work=10us\ntimer core=2 every=2ms work=10us"
+  with_tool(hungry_chip(cores: 3), load, () => {
     expected = """
       Governor        predictive
       Pinned          all=retain 2=off
@@ -1381,8 +1292,7 @@ test "a pin counts in other cores' verdicts, unless they're pinned to the same s
 
 // README.md gives this limit, and these figures.
 test "a sleeping core doesn't choose again when the others fall asleep" with scenarios {
-  with_tool(() => {
-    write_file("chip", wearable_chip.replace("cores 1", "cores 4"))
+  with_tool(wearable_chip(cores: 4), () => {
     (core, energy) = each((0, "19.440 J"), (3, "12.960 J"))
     report = run_command("chip -", input: "run 3600s\ntask core={core} limit=1100us").stdout
     expect report.contains("Energy          {energy},")

@@ -1,4 +1,5 @@
-// A small chip for the tests, with numbers that are easy to work by hand.
+// Chips for the tests. The first has numbers that are easy to work by hand, and the others have the
+// cores of examples/wearable.chip.
 import ./events { Event, Schedule }
 import ./simulation { Chip }
 import ./states { Costs, Ladder }
@@ -41,3 +42,39 @@ pub const chip_text = """
   """
 
 pub fn once(at: Micros, work: Micros) -> Schedule { Schedule { singles: [Event { at, work }] } }
+
+const gate_and_retain = """
+  core-state gate power=12mW entry=1us exit=1us transition=90nJ
+  core-state retain power=3mW entry=20us exit=40us transition=5uJ
+  """
+const core_off = "core-state off power=100uW entry=150us exit=250us transition=45uJ"
+const retaining_cluster = """
+  cluster awake=20mW
+  cluster-state retain power=5mW entry=30us exit=50us transition=3uJ
+  """
+
+fn watch_cores(count: Int) -> Text { "cores {count} busy=120mW awake=45mW\n{gate_and_retain}" }
+
+// The example chip, whose cluster's deepest state may have another name.
+pub fn wearable_chip(cores: Int, cluster_off: Str = "off") -> Text {
+  """
+    {watch_cores(cores)}
+    {core_off}
+    {retaining_cluster}
+    cluster-state {cluster_off} power=300uW entry=400us exit=600us transition=60uJ needs=retain
+    """
+}
+
+// Nothing goes deeper than retain.
+pub fn small_chip(cores: Int) -> Text { "{watch_cores(cores)}\n{retaining_cluster}" }
+
+// Its cluster draws more than a busy core, and by default can sleep only if the cores are off.
+pub fn hungry_chip(cores: Int, needs_off: Bool = true) -> Text {
+  needs = if needs_off { " needs=off" } else { "" }
+  """
+    {watch_cores(cores)}
+    {core_off}
+    cluster awake=200mW
+    cluster-state off power=300uW entry=40us exit=60us transition=25uJ{needs}
+    """
+}
