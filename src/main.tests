@@ -17,11 +17,12 @@ fn with_tool(chip: Str = chip_text, load: Str = load_text, scene: fn()) {
   scenarios.run(main, autostart: false, files: [("chip", chip), ("load", load)], scene)
 }
 
-// Returns the rows under the timeline's heading, with spaces for tabs.
-fn timeline_rows(command: Str, input: Str) -> List<Text> {
+// Returns the timeline that a command prints, with | for each tab and without its last newline.
+fn timeline_of(command: Str, input: Str = "") -> Text {
   ending = run_command(command, input: input)
   expect ending.exit_code == 0 and ending.stderr == ""
-  ending.stdout.lines()[1..].map(row => row.replace("\t", " "))
+  expect ending.stdout.ends_with("\n") and not ending.stdout.has('|')
+  ending.stdout[..ending.stdout.size - 1].replace("\t", "|")
 }
 
 // Worked by hand, in picojoules. Core 0 takes 20,000 + 9,500 + 18,500 under either governor.
@@ -119,10 +120,11 @@ test "a line may have 4,096 bytes before its newline, and no more" with scenario
       == CommandResult { exit_code: 1, stderr: "doze: load:2: the line is over 4,096 bytes\n" }
 
     write_file("chip", small_chip(cores: 1))
-    expect timeline_rows("chip - --timeline", input: "run 1ms\n{"#".repeat(4096)}\n") == [
-      "cluster retain 20 50 910 960 940 940 right",
-      "core 0 retain 0 20 960 1000 1000 1000 right",
-    ]
+    expect timeline_of("chip - --timeline", input: "run 1ms\n{"#".repeat(4096)}\n") == """
+      place|state|start|asleep|leave|ready|predicted|actual|verdict
+      cluster|retain|20|50|910|960|940|940|right
+      core 0|retain|0|20|960|1000|1000|1000|right
+      """
   })
 }
 
@@ -210,14 +212,14 @@ test "only a line's length is checked before its carriage returns" with scenario
 
 test "the timeline lists every idle stretch" with scenarios {
   with_tool(() => {
-    expect run_command("chip load --timeline").stdout.replace("\t", "|").lines() == [
-      "place|state|start|asleep|leave|ready|predicted|actual|verdict",
-      "cluster|down|120|160|200|260|1850|80|too deep",
-      "core 1|off|0|20|260|290|2000|200|too deep",
-      "cluster|down|320|360|1910|1970|1650|1650|right",
-      "core 0|off|100|120|1970|2000|1900|1900|right",
-      "core 1|off|300|320|1970|2000|1700|1700|right",
-    ]
+    expect timeline_of("chip load --timeline") == """
+      place|state|start|asleep|leave|ready|predicted|actual|verdict
+      cluster|down|120|160|200|260|1850|80|too deep
+      core 1|off|0|20|260|290|2000|200|too deep
+      cluster|down|320|360|1910|1970|1650|1650|right
+      core 0|off|100|120|1970|2000|1900|1900|right
+      core 1|off|300|320|1970|2000|1700|1700|right
+      """
   })
 }
 
@@ -464,17 +466,18 @@ test "two cores that work at different times both make way for the cluster" with
       timer core=0 every=10ms work=100us
       timer core=1 every=10ms at=5ms work=200us
       """
-    expect timeline_rows("chip - --timeline", input: load) == [
-      "cluster off 250 290 4690 4750 4500 4500 right",
-      "core 1 off 0 150 4750 5000 5000 5000 right",
-      "cluster off 5350 5390 9690 9750 4400 4400 right",
-      "core 0 off 100 250 9750 10000 9900 9900 right",
-      "cluster off 10250 10290 14690 14750 4500 4500 right",
-      "core 1 off 5200 5350 14750 15000 9800 9800 right",
-      "cluster off 15350 15390 19690 19750 4400 4400 right",
-      "core 0 off 10100 10250 19750 20000 9900 9900 right",
-      "core 1 off 15200 15350 19750 20000 4800 4800 right",
-    ]
+    expect timeline_of("chip - --timeline", input: load) == """
+      place|state|start|asleep|leave|ready|predicted|actual|verdict
+      cluster|off|250|290|4690|4750|4500|4500|right
+      core 1|off|0|150|4750|5000|5000|5000|right
+      cluster|off|5350|5390|9690|9750|4400|4400|right
+      core 0|off|100|250|9750|10000|9900|9900|right
+      cluster|off|10250|10290|14690|14750|4500|4500|right
+      core 1|off|5200|5350|14750|15000|9800|9800|right
+      cluster|off|15350|15390|19690|19750|4400|4400|right
+      core 0|off|10100|10250|19750|20000|9900|9900|right
+      core 1|off|15200|15350|19750|20000|4800|4800|right
+      """
   })
 }
 
@@ -486,13 +489,14 @@ test "the last core to rest earns the cluster's whole saving" with scenarios {
       timer core=0 every=5ms work=100us
       timer core=1 at=0 work=200us
       """
-    expect timeline_rows("chip - -g foresight --timeline", input: load) == [
-      "cluster awake 220 220 4960 4960 4740 4740 right",
-      "core 0 retain 100 120 4960 5000 4900 4900 right",
-      "cluster retain 5101 5131 9910 9960 4859 4859 right",
-      "core 1 retain 200 220 9960 10000 9800 9800 right",
-      "core 0 gate 5100 5101 9999 10000 4900 4900 right",
-    ]
+    expect timeline_of("chip - -g foresight --timeline", input: load) == """
+      place|state|start|asleep|leave|ready|predicted|actual|verdict
+      cluster|awake|220|220|4960|4960|4740|4740|right
+      core 0|retain|100|120|4960|5000|4900|4900|right
+      cluster|retain|5101|5131|9910|9960|4859|4859|right
+      core 1|retain|200|220|9960|10000|9800|9800|right
+      core 0|gate|5100|5101|9999|10000|4900|4900|right
+      """
   })
 }
 
@@ -503,16 +507,17 @@ test "a core doesn't wait for a light sleeper to go deeper first" with scenarios
       timer core=0 every=4ms work=100us
       timer core=1 every=4ms at=400us work=100us
       """
-    expect timeline_rows("chip - --timeline", input: load) == [
-      "cluster awake 250 250 399 399 149 149 right",
-      "core 1 gate 0 1 399 400 400 400 right",
-      "cluster off 650 690 3690 3750 3100 3100 right",
-      "core 0 off 100 250 3750 4000 3900 3900 right",
-      "core 1 off 500 650 4150 4400 3900 3900 right",
-      "cluster off 4650 4690 7690 7750 3100 3100 right",
-      "core 0 off 4100 4250 7750 8000 3900 3900 right",
-      "core 1 off 4500 4650 7750 8000 3500 3500 right",
-    ]
+    expect timeline_of("chip - --timeline", input: load) == """
+      place|state|start|asleep|leave|ready|predicted|actual|verdict
+      cluster|awake|250|250|399|399|149|149|right
+      core 1|gate|0|1|399|400|400|400|right
+      cluster|off|650|690|3690|3750|3100|3100|right
+      core 0|off|100|250|3750|4000|3900|3900|right
+      core 1|off|500|650|4150|4400|3900|3900|right
+      cluster|off|4650|4690|7690|7750|3100|3100|right
+      core 0|off|4100|4250|7750|8000|3900|3900|right
+      core 1|off|4500|4650|7750|8000|3500|3500|right
+      """
   })
 }
 
@@ -540,9 +545,9 @@ test "the governor follows stretches that get a little shorter" with scenarios {
       interrupt core=0 every=20us until=1ms work=10us
       interrupt core=0 every=20us at=1ms work=18us
       """
-    rows = run_command("chip - --timeline", input: load).stdout.lines().map(row => "{row}")
+    rows = timeline_of("chip - --timeline", input: load).lines().map(row => "{row}")
     last_rows = rows.filter(row => row.starts_with("core 0")).last_items(800).map(row => "{row}")
-    expect last_rows.count(row => row.ends_with("\tright")) == 800
+    expect last_rows.count(row => row.ends_with("|right")) == 800
   })
 }
 
@@ -693,7 +698,7 @@ test "the timeline gives each stretch's cause, and a tie goes by byte order" wit
     task core=0 limit=5ms until=40ms name=app
     """
   with_tool(wearable_chip(cores: 2), load, () => {
-    expected = """
+    expect timeline_of("chip load --sources --timeline -g deepest") == """
       place|state|start|asleep|leave|ready|predicted|actual|verdict|cause
       cluster|off|150|550|4150|4750|4600|4600|too deep|clock
       core 0|off|0|150|4750|5000|5000|4750|too deep|clock
@@ -711,8 +716,6 @@ test "the timeline gives each stretch's cause, and a tie goes by byte order" wit
       core 0|off|15100|15250|39750|40000|24900|24900|right|(end)
       core 1|off|30000|30150|39750|40000|10000|10000|too deep|(end)
       """
-    expect run_command("chip load --sources --timeline -g deepest")
-      == CommandResult { stdout: "{expected.replace("|", "\t")}\n" }
   })
 }
 
@@ -723,7 +726,7 @@ test "a series keeps its jitter when an earlier one is left out" with scenarios 
     interrupt core=0 every=500us jitter=200us at=1ms until=9ms work=40us name=radio
     """
   with_tool(wearable_chip(cores: 1), load, () => {
-    expected = """
+    expect timeline_of("chip load --without timer --timeline --sources") == """
       place|state|start|asleep|leave|ready|predicted|actual|verdict|cause
       cluster|off|150|550|1000|1600|99600|850|too deep|radio
       core 0|off|0|150|1600|1850|100000|1000|too deep|radio
@@ -740,8 +743,6 @@ test "a series keeps its jitter when an earlier one is left out" with scenarios 
       cluster|off|9000|9400|99150|99750|57627|90750|right|(end)
       core 0|off|8850|9000|99750|100000|44919|91150|right|(end)
       """
-    expect run_command("chip load --without timer --timeline --sources")
-      == CommandResult { stdout: "{expected.replace("|", "\t")}\n" }
   })
 }
 
@@ -906,7 +907,7 @@ test "every core is pinned, and the gap shows what that costs" with scenarios {
 
 test "a pinned core predicts its next timer, and the cluster goes by its history" with scenarios {
   with_tool(pin_chip, pin_load, () => {
-    expected = """
+    expect timeline_of("chip load --pin 1=retain --timeline --sources") == """
       place|state|start|asleep|leave|ready|predicted|actual|verdict|cause
       cluster|retain|120|150|4910|4960|4840|4840|right|sensor
       core 0|retain|100|120|4960|5000|4900|4900|right|sensor
@@ -930,8 +931,6 @@ test "a pinned core predicts its next timer, and the cluster goes by its history
       core 0|retain|15100|15120|19960|20000|4900|4900|right|(end)
       core 1|retain|13630|13650|19960|20000|6370|6370|right|(end)
       """
-    expect run_command("chip load --pin 1=retain --timeline --sources")
-      == CommandResult { stdout: "{expected.replace("|", "\t")}\n" }
   })
 }
 
@@ -975,7 +974,7 @@ test "a later pin wins, and foresight is compared with its own run without pins"
 
 test "a core that's pinned awake keeps the cluster up" with scenarios {
   with_tool(pin_chip, pin_load, () => {
-    expected = """
+    expect timeline_of("chip load -g deepest --pin 1=awake --timeline") == """
       place|state|start|asleep|leave|ready|predicted|actual|verdict
       core 0|off|100|250|4750|5000|4900|4900|too deep
       core 0|off|5100|5250|9750|10000|4900|4900|too deep
@@ -989,8 +988,6 @@ test "a core that's pinned awake keeps the cluster up" with scenarios {
       core 0|off|15100|15250|19750|20000|4900|4900|too deep
       core 1|awake|13540|13540|20000|20000|6460|6460|too light
       """
-    expect run_command("chip load -g deepest --pin 1=awake --timeline")
-      == CommandResult { stdout: "{expected.replace("|", "\t")}\n" }
   })
 }
 
@@ -1033,7 +1030,7 @@ test "a wrong pin is a wrong option, and the message gives it" with scenarios {
   })
 }
 
-const slow_or_quick_timeline: [u8] = embed "timelines/slow_or_quick.tsv"
+const slow_or_quick_timeline: [u8] = embed "timelines/slow_or_quick.txt"
 
 // Over 12 us, both of the cluster's states take 108 pJ. Over 10 us, slow takes 72 pJ and quick 90.
 test "the cluster's state fits its prediction, even if a deeper state is quicker" with scenarios {
@@ -1046,10 +1043,10 @@ test "the cluster's state fits its prediction, even if a deeper state is quicker
     """
   load = "run 200us\ninterrupt core=0 every=2us work=0"
   with_tool(chip, load, () => {
-    timeline = run_command("chip load --timeline").stdout
-    expect timeline.contains("cluster\tslow\t80\t89\t89\t90\t12\t2\ttoo light\n")
-    expect timeline.contains("cluster\tslow\t90\t99\t99\t100\t10\t2\ttoo light\n")
-    expect timeline == slow_or_quick_timeline.utf8()
+    timeline = timeline_of("chip load --timeline")
+    expect timeline.contains("cluster|slow|80|89|89|90|12|2|too light\n")
+    expect timeline.contains("cluster|slow|90|99|99|100|10|2|too light\n")
+    expect "{timeline}\n" == slow_or_quick_timeline.utf8()
   })
 }
 
@@ -1104,19 +1101,19 @@ test "after a burst of frames, an hour of silence is spent in deep sleep" with s
   })
 }
 
-const frames_timeline: [u8] = embed "timelines/frames.tsv"
+const frames_timeline: [u8] = embed "timelines/frames.txt"
 
 // The core's own energy calls for off, and only its share tips it into retain.
 test "a core that sleeps lightly for its share wakes at four times its prediction" with scenarios {
   load = "run 1s\ninterrupt core=0 every=16ms work=100us until=700ms name=frame"
   with_tool(hungry_chip(cores: 1, needs_off: false), load, () => {
-    timeline = run_command("chip load --timeline --sources").stdout
-    expect timeline.replace("\t", "|").lines().last_items(3) == [
-      "core 0|retain|688200|688220|755400|755440|16810|67240|too light|(governor)",
-      "cluster|off|755590|755630|999690|999750|215609|244160|right|(end)",
-      "core 0|off|755440|755590|999750|1000000|215978|244560|right|(end)",
-    ]
-    expect timeline == frames_timeline.utf8()
+    timeline = timeline_of("chip load --timeline --sources")
+    expect timeline.lines().last_items(3).join("\n") == """
+      core 0|retain|688200|688220|755400|755440|16810|67240|too light|(governor)
+      cluster|off|755590|755630|999690|999750|215609|244160|right|(end)
+      core 0|off|755440|755590|999750|1000000|215978|244560|right|(end)
+      """
+    expect "{timeline}\n" == frames_timeline.utf8()
   })
 }
 
