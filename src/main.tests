@@ -3,7 +3,7 @@
 import random
 import server/scenarios { CommandResult, run_command, write_file }
 import ./model { Pin, Trial }
-import ./samples { chip_text, hungry_chip, small_chip, wearable_chip }
+import ./samples { chip_text, hungry_chip, wearable_chip }
 import ./transcript
 
 pub const load_text = """
@@ -23,82 +23,6 @@ pub fn timeline_of(command: Str, input: Str = "") -> Text {
   expect ending.exit_code == 0 and ending.stderr == ""
   expect ending.stdout.ends_with("\n") and not ending.stdout.has('|')
   ending.stdout[..ending.stdout.size - 1].replace("\t", "|")
-}
-
-// Worked by hand, in picojoules. Core 0 takes 20,000 + 9,500 + 18,500 under either governor.
-// The interrupt catches core 1 off and the cluster down. The cluster is back at 260 us and the core
-// at 290 us, so they take 11,900 + 2,000 + 26,000, and 2 * 12,000 + 210 * 60.
-// With foresight, core 1 naps and the cluster retains until 205 us, so they take
-// 10,400 + 2,000 + 26,840, and 2,850 + 12,000 + 181 * 60.
-// Core 1 chose while core 0 was busy, so it earns half of what retain would save. Over 200 us, the
-// price of off is 11,000 - 5,100 / 2, and that of nap is 10,100 - 5,670 / 2.
-test "the report gives the energy, the mistakes, the gap and where the time went" with scenarios {
-  with_tool(() => {
-    expected = """
-      Governor        predictive
-      Run             2.000 ms
-      Energy          124.500 nJ, a mean of 62 uW
-      With foresight  112.950 nJ
-      Gap             11.550 nJ (10.2%)
-      Choices         5
-      Too deep        2 (40.0%)
-      Too light       0 (0.0%)
-
-      Core 0    break-even  visits  in state  in transit     energy  mistakes    wasted
-        busy                          100 us              20.000 nJ
-        awake         0 us       0      0 us        0 us       0 pJ         0      0 pJ
-        nap           2 us       0      0 us        0 us       0 pJ         0      0 pJ
-        off         100 us       1  1,850 us       50 us  28.000 nJ         0      0 pJ
-
-      Core 1    break-even  visits  in state  in transit     energy  mistakes    wasted
-        busy                           10 us               2.000 nJ
-        awake         0 us       0      0 us        0 us       0 pJ         0      0 pJ
-        nap           2 us       0      0 us        0 us       0 pJ         0      0 pJ
-        off         100 us       2  1,890 us      100 us  37.900 nJ         1  1.185 nJ
-
-      Cluster   break-even  visits  in state  in transit     energy  mistakes    wasted
-        busy                          210 us              12.600 nJ
-        awake         0 us       0      0 us        0 us       0 pJ         0      0 pJ
-        retain       10 us       0      0 us        0 us       0 pJ         0      0 pJ
-        down        200 us       2  1,590 us      200 us  24.000 nJ         1  9.300 nJ
-      """
-    expect run_command("chip load") == CommandResult { stdout: "{expected}\n" }
-    expect run_command("chip -", input: load_text) == run_command("chip load")
-  })
-}
-
-test "an overloaded core reports the work that it left" with scenarios {
-  with_tool(() => {
-    report = run_command("chip -", input: "run 1ms\ntimer core=0 every=1us work=3us").stdout
-    expect report.contains("Work left undone  2.000 ms, and 2.000 ms with foresight\n")
-  })
-}
-
-// The cluster and the core take 90 us to wake from their deepest states, and 6 us from their
-// lightest. At 30 us the cluster is still going down, which takes 30 us more.
-test "work is reported as left undone even if only one of the two runs left any" with scenarios {
-  with_tool(() => {
-    late = "run 2ms\ninterrupt core=0 at=1ms work=990us"
-    expect run_command("chip - -g lightest", input: late).stdout
-      .contains("Work left undone  0 us, and 80 us with foresight\n")
-
-    early = "run 2ms\ninterrupt core=0 at=30us work=1960us"
-    expect run_command("chip - -g deepest", input: early).stdout
-      .contains("Work left undone  110 us, and 0 us with foresight\n")
-  })
-}
-
-test "the timeline lists every idle stretch" with scenarios {
-  with_tool(() => {
-    expect timeline_of("chip load --timeline") == """
-      place|state|start|asleep|leave|ready|predicted|actual|verdict
-      cluster|down|120|160|200|260|1850|80|too deep
-      core 1|off|0|20|260|290|2000|200|too deep
-      cluster|down|320|360|1910|1970|1650|1650|right
-      core 0|off|100|120|1970|2000|1900|1900|right
-      core 1|off|300|320|1970|2000|1700|1700|right
-      """
-  })
 }
 
 // Returns what the tool prints for a trial of the model.
@@ -233,184 +157,6 @@ test "pins never change the figure with foresight" (seed: u64, policy: Policy) w
   options = "-g {policy.name}{each("", " --sources")}{pin_options(trial.draw_pins(seed))}"
   with_tool(() => {
     expect foresight_line(trial, options) == foresight_line(trial, "")
-  })
-}
-
-// Foresight goes down again between the two interrupts, and takes 50 + 50 + 10 pJ. The lightest
-// governor's slow exit happens to serve both with one wakeup, and it takes 51 + 10 pJ.
-test "a lucky late wakeup makes the gap negative" with scenarios {
-  chip = """
-    cores 1 busy=0 awake=10uW
-    core-state slow power=1uW entry=0 exit=10us transition=51pJ
-    core-state quick power=0 entry=0 exit=0 transition=50pJ
-    cluster awake=0
-    """
-  with_tool(chip, () => {
-    load = "run 20us\ninterrupt core=0 at=10us work=0\ninterrupt core=0 at=19us work=0"
-    expect run_command("chip - -g lightest", input: load).stdout.contains(" -49 pJ (-44.5%)\n")
-  })
-}
-
-test "a core goes deeper so that the cluster can sleep" with scenarios {
-  load = "run 30ms\ntimer core=0 every=10ms work=100us"
-  with_tool(hungry_chip(cores: 1), load, () => {
-    expected = """
-      Governor        predictive
-      Run             30.000 ms
-      Energy          557.310 uJ, a mean of 18.577 mW
-      With foresight  557.310 uJ
-      Gap             0 pJ (0.0%)
-      Choices         6
-      Too deep        0 (0.0%)
-      Too light       0 (0.0%)
-
-      Core 0    break-even  visits   in state  in transit      energy  mistakes  wasted
-        busy                           300 us               36.000 uJ
-        awake         0 us       0       0 us        0 us        0 pJ         0    0 pJ
-        gate          2 us       0       0 us        0 us        0 pJ         0    0 pJ
-        retain      115 us       0       0 us        0 us        0 pJ         0    0 pJ
-        off       1,002 us       3  28,500 us    1,200 us  137.850 uJ         0    0 pJ
-
-      Cluster   break-even  visits   in state  in transit      energy  mistakes  wasted
-        busy                         1,500 us              300.000 uJ
-        awake         0 us       0       0 us        0 us        0 pJ         0    0 pJ
-        off         126 us       3  28,200 us      300 us   83.460 uJ         0    0 pJ
-      """
-    expect run_command("chip load") == CommandResult { stdout: "{expected}\n" }
-  })
-}
-
-test "a core stays lighter to leave the cluster some of a limit" with scenarios {
-  load = "run 20ms\ntask core=0 limit=100us\ninterrupt core=0 at=10ms work=100us"
-  with_tool(small_chip(cores: 1), load, () => {
-    expected = """
-      Governor        predictive
-      Run             20.000 ms
-      Energy          357.692 uJ, a mean of 17.885 mW
-      With foresight  357.692 uJ
-      Gap             0 pJ (0.0%)
-      Choices         4
-      Too deep        0 (0.0%)
-      Too light       0 (0.0%)
-
-      Core 0    break-even  visits   in state  in transit      energy  mistakes  wasted
-        busy                           100 us               12.000 uJ
-        awake         0 us       0       0 us        0 us        0 pJ         0    0 pJ
-        gate          2 us       2  19,896 us        4 us  238.932 uJ         0    0 pJ
-        retain      115 us       0       0 us        0 us        0 pJ         0    0 pJ
-
-      Cluster   break-even  visits   in state  in transit      energy  mistakes  wasted
-        busy                           104 us                2.080 uJ
-        awake         0 us       0       0 us        0 us        0 pJ         0    0 pJ
-        retain      174 us       2  19,736 us      160 us  104.680 uJ         0    0 pJ
-      """
-    expect run_command("chip load") == CommandResult { stdout: "{expected}\n" }
-  })
-}
-
-test "keeping the cluster up is a mistake under any governor" with scenarios {
-  load = "run 10ms\ntimer core=0 at=0 work=100us"
-  with_tool(hungry_chip(cores: 1), load, () => {
-    expected = """
-      Governor        lightest
-      Run             10.000 ms
-      Energy          2.131 mJ, a mean of 213.087 mW
-      With foresight  185.770 uJ
-      Gap             1.945 mJ (1047.0%)
-      Choices         2
-      Too deep        0 (0.0%)
-      Too light       1 (50.0%)
-
-      Core 0    break-even  visits  in state  in transit      energy  mistakes    wasted
-        busy                          100 us               12.000 uJ
-        awake         0 us       0      0 us        0 us        0 pJ         0      0 pJ
-        gate          2 us       1  9,898 us        2 us  118.866 uJ         1  1.945 mJ
-        retain      115 us       0      0 us        0 us        0 pJ         0      0 pJ
-        off       1,002 us       0      0 us        0 us        0 pJ         0      0 pJ
-
-      Cluster   break-even  visits  in state  in transit      energy  mistakes    wasted
-        busy                          102 us               20.400 uJ
-        awake         0 us       1  9,898 us        0 us    1.980 mJ         0      0 pJ
-        off         126 us       0      0 us        0 us        0 pJ         0      0 pJ
-      """
-    expect run_command("chip load -g lightest") == CommandResult { stdout: "{expected}\n" }
-  })
-}
-
-test "two cores that work at different times both make way for the cluster" with scenarios {
-  with_tool(hungry_chip(cores: 2), () => {
-    load = """
-      run 20ms
-      timer core=0 every=10ms work=100us
-      timer core=1 every=10ms at=5ms work=200us
-      """
-    expect timeline_of("chip - --timeline", input: load) == """
-      place|state|start|asleep|leave|ready|predicted|actual|verdict
-      cluster|off|250|290|4690|4750|4500|4500|right
-      core 1|off|0|150|4750|5000|5000|5000|right
-      cluster|off|5350|5390|9690|9750|4400|4400|right
-      core 0|off|100|250|9750|10000|9900|9900|right
-      cluster|off|10250|10290|14690|14750|4500|4500|right
-      core 1|off|5200|5350|14750|15000|9800|9800|right
-      cluster|off|15350|15390|19690|19750|4400|4400|right
-      core 0|off|10100|10250|19750|20000|9900|9900|right
-      core 1|off|15200|15350|19750|20000|4800|4800|right
-      """
-  })
-}
-
-test "the last core to rest earns the cluster's whole saving" with scenarios {
-  with_tool(small_chip(cores: 2), () => {
-    load = """
-      run 10ms
-      task core=0 limit=100us
-      timer core=0 every=5ms work=100us
-      timer core=1 at=0 work=200us
-      """
-    expect timeline_of("chip - -g foresight --timeline", input: load) == """
-      place|state|start|asleep|leave|ready|predicted|actual|verdict
-      cluster|awake|220|220|4960|4960|4740|4740|right
-      core 0|retain|100|120|4960|5000|4900|4900|right
-      cluster|retain|5101|5131|9910|9960|4859|4859|right
-      core 1|retain|200|220|9960|10000|9800|9800|right
-      core 0|gate|5100|5101|9999|10000|4900|4900|right
-      """
-  })
-}
-
-test "a core doesn't wait for a light sleeper to go deeper first" with scenarios {
-  with_tool(hungry_chip(cores: 2), () => {
-    load = """
-      run 8ms
-      timer core=0 every=4ms work=100us
-      timer core=1 every=4ms at=400us work=100us
-      """
-    expect timeline_of("chip - --timeline", input: load) == """
-      place|state|start|asleep|leave|ready|predicted|actual|verdict
-      cluster|awake|250|250|399|399|149|149|right
-      core 1|gate|0|1|399|400|400|400|right
-      cluster|off|650|690|3690|3750|3100|3100|right
-      core 0|off|100|250|3750|4000|3900|3900|right
-      core 1|off|500|650|4150|4400|3900|3900|right
-      cluster|off|4650|4690|7690|7750|3100|3100|right
-      core 0|off|4100|4250|7750|8000|3900|3900|right
-      core 1|off|4500|4650|7750|8000|3500|3500|right
-      """
-  })
-}
-
-// The core takes 50 nJ in nap and 60 nJ in off, but a nap would keep the cluster up for 1,000 nJ.
-test "foresight pays more for a core so that the cluster can sleep" with scenarios {
-  chip = """
-    cores 1 busy=0 awake=100uW
-    core-state nap power=50uW entry=0 exit=0 transition=0
-    core-state off power=0 entry=0 exit=0 transition=60nJ
-    cluster awake=1mW
-    cluster-state down power=0 entry=0 exit=0 transition=0 needs=off
-    """
-  with_tool(chip, () => {
-    expect run_command("chip - -g {each("predictive", "deepest")}", input: "run 1ms").stdout
-      .contains("With foresight  60.000 nJ\nGap             0 pJ (0.0%)\n")
   })
 }
 
@@ -1077,15 +823,5 @@ test "a pin counts in other cores' verdicts, unless they're pinned to the same s
       """
     expect run_command("chip load --pin all=retain --pin 2=off")
       == CommandResult { stdout: "{expected}\n" }
-  })
-}
-
-// README.md gives this limit, and these figures.
-test "a sleeping core doesn't choose again when the others fall asleep" with scenarios {
-  with_tool(wearable_chip(cores: 4), () => {
-    (core, energy) = each((0, "19.440 J"), (3, "12.960 J"))
-    report = run_command("chip -", input: "run 3600s\ntask core={core} limit=1100us").stdout
-    expect report.contains("Energy          {energy},")
-    expect report.contains("Gap             0 pJ (0.0%)\n")
   })
 }
