@@ -4,7 +4,6 @@ import ../main { timeline_of, with_tool }
 import ../samples { hungry_chip, wearable_chip }
 
 const slow_or_quick_timeline: [u8] = embed "timelines/slow_or_quick.txt"
-
 const frames_timeline: [u8] = embed "timelines/frames.txt"
 
 // nap is worth it for the first stretches, of 9 us, but not for the later ones of 1 or 2 us.

@@ -2,7 +2,42 @@
 import random
 import server/scenarios { CommandResult, run_command, start_command, write_file }
 import ../main { load_text, timeline_of, with_tool }
-import ../samples { chip_text, small_chip }
+import ../samples { chip_text, small_chip, wearable_chip }
+
+test "a file may have a byte-order mark, CR LF, tabs, decimals and fields in any order"
+    with scenarios {
+  chip = [
+    "\u{feff}cluster\tawake=0.02W # cache",
+    "cores 1 awake=45mW busy=0.12W",
+    "",
+    "core-state off transition=0.045mJ exit=0.25ms entry=150us power=0.1mW",
+    "cluster-state off needs=off power=300uW entry=0.4ms exit=0.0006s transition=60000nJ",
+  ].join("\r\n")
+  load = "timer work=1.5s every=86400s core=0\nrun 31536000s\n"
+  with_tool(chip, load, () => {
+    expected = """
+      Governor        predictive
+      Run             31536000.000 s
+      Energy          12690.872 J, a mean of 402 uW
+      With foresight  12690.872 J
+      Gap             0 pJ (0.0%)
+      Choices         730
+      Too deep        0 (0.0%)
+      Too light       0 (0.0%)
+
+      Core 0   break-even  visits               in state  in transit      energy  mistakes  wasted
+        busy                              547,500,000 us                65.700 J
+        awake        0 us       0                   0 us        0 us        0 pJ         0    0 pJ
+        off      1,002 us     365  31,535,452,354,000 us  146,000 us  3153.562 J         0    0 pJ
+
+      Cluster  break-even  visits               in state  in transit      energy  mistakes  wasted
+        busy                              547,646,000 us                10.953 J
+        awake        0 us       0                   0 us        0 us        0 pJ         0    0 pJ
+        off      3,031 us     365  31,535,451,989,000 us  365,000 us  9460.657 J         0    0 pJ
+      """
+    expect run_command("chip load") == CommandResult { stdout: "{expected}\n" }
+  })
+}
 
 test "a failure says where it is, and has its own exit code" with scenarios {
   with_tool(() => {
@@ -63,6 +98,14 @@ test "any line of any input is refused just if it's too long" (seed: u64) with s
     complaint = "doze: {name}:{index + 1}: the line is over 4,096 bytes\n"
     expect run_command(if name == "-" { "chip -" } else { "chip load" }, input: text)
       == if size > 4096 { CommandResult { exit_code: 1, stderr: complaint } } else { unpadded }
+  })
+}
+
+test "a byte-order mark counts toward the first line's length" with scenarios {
+  load = "\u{feff}{"run 1ms".pad_end(4094)}\n"
+  with_tool(wearable_chip(cores: 1), load, () => {
+    expect run_command("chip load")
+      == CommandResult { exit_code: 1, stderr: "doze: load:1: the line is over 4,096 bytes\n" }
   })
 }
 
@@ -141,5 +184,13 @@ test "a damaged file is refused or run, and never crashes the tool" (
     expect ending.exit_code is 0 | 1
     expect ending.stdout.is_empty() == (ending.exit_code == 1)
     expect ending.stderr.is_empty() == (ending.exit_code == 0)
+  })
+}
+
+test "an unknown name in --without is reported ahead of a wrong pin" with scenarios {
+  load = "run 1ms\ntimer core=0 at=0 work=10us name=tick\n"
+  with_tool(wearable_chip(cores: 1), load, () => {
+    expect run_command("chip load --pin 9=off --without radio")
+      == CommandResult { exit_code: 2, stderr: "doze: --without: no line has the name radio\n" }
   })
 }

@@ -160,6 +160,26 @@ test "a source's saving is worked out with the same pins" with scenarios {
   })
 }
 
+test "a pin is taken at its break-even time, and gives way a microsecond short of it"
+    with scenarios {
+  load = """
+    run 4ms
+    timer core=0 at=1002us work=0 name=even
+    timer core=0 at=2003us work=0 name=short
+    """
+  with_tool(wearable_chip(cores: 1), load, () => {
+    expect timeline_of("chip load --pin 0=off -g lightest --timeline --sources") == """
+      place|state|start|asleep|leave|ready|predicted|actual|verdict|cause
+      cluster|retain|150|180|702|752|602|602|right|even
+      core 0|off|0|150|752|1002|1002|1002|too deep|even
+      cluster|retain|1003|1033|1952|2002|999|999|right|short
+      core 0|gate|1002|1003|2002|2003|1001|1001|too light|short
+      cluster|retain|2153|2183|3700|3750|1597|1597|right|(end)
+      core 0|off|2003|2153|3750|4000|1997|1997|too deep|(end)
+      """
+  })
+}
+
 test "the report says how often pins gave way" with scenarios {
   with_tool(wearable_chip(cores: 4), () => {
     write_file(
@@ -191,6 +211,51 @@ test "the report says how often pins gave way" with scenarios {
     write_file("load", "run 2s\ntask core=0 limit=50us\ninterrupt core=0 every=1ms work=10us")
     expect run_command("chip load --pin 0=off --pin 3=gate").stdout.lines()[1..3]
       == ["Pinned          0=off 3=gate", "Pins gave way   2,000 of 2,001"]
+  })
+}
+
+test "the report lists its pins, how often they gave way, and the work that's left" with scenarios {
+  load = """
+    run 10ms
+    timer core=0 every=800us until=4ms work=100us
+    interrupt core=1 at=9ms work=3ms
+    """
+  with_tool(wearable_chip(cores: 2), load, () => {
+    expected = """
+      Governor          predictive
+      Pinned            all=off 1=retain
+      Pins gave way     4 of 6
+      Run               10.000 ms
+      Energy            365.200 uJ, a mean of 36.520 mW
+      With foresight    342.540 uJ
+      Gap               22.660 uJ (6.6%)
+      Choices           11
+      Too deep          1 (9.1%)
+      Too light         0 (0.0%)
+      Work left undone  2.090 ms, and 2.090 ms with foresight
+
+      Core 0    break-even  visits  in state  in transit      energy  mistakes     wasted
+        busy                          500 us               60.000 uJ
+        awake         0 us       0      0 us        0 us        0 pJ         0       0 pJ
+        gate          2 us       0      0 us        0 us        0 pJ         0       0 pJ
+        retain      115 us       4  2,560 us      240 us   27.680 uJ         0       0 pJ
+        off       1,002 us       1  6,300 us      400 us   45.630 uJ         1  25.810 uJ
+
+      Core 1    break-even  visits  in state  in transit      energy  mistakes     wasted
+        busy                          910 us              109.200 uJ
+        awake         0 us       0      0 us        0 us        0 pJ         0       0 pJ
+        gate          2 us       0      0 us        0 us        0 pJ         0       0 pJ
+        retain      115 us       1  9,030 us       60 us   32.090 uJ         0       0 pJ
+        off       1,002 us       0      0 us        0 us        0 pJ         0       0 pJ
+
+      Cluster   break-even  visits  in state  in transit      energy  mistakes     wasted
+        busy                        1,840 us               36.800 uJ
+        awake         0 us       0      0 us        0 us        0 pJ         0       0 pJ
+        retain      174 us       5  7,760 us      400 us   53.800 uJ         0       0 pJ
+        off       3,031 us       0      0 us        0 us        0 pJ         0       0 pJ
+      """
+    expect run_command("chip load --pin all=off --pin 1=retain")
+      == CommandResult { stdout: "{expected}\n" }
   })
 }
 

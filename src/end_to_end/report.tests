@@ -87,8 +87,32 @@ test "a lucky late wakeup makes the gap negative" with scenarios {
     core-state quick power=0 entry=0 exit=0 transition=50pJ
     cluster awake=0
     """
-  with_tool(chip, () => {
-    load = "run 20us\ninterrupt core=0 at=10us work=0\ninterrupt core=0 at=19us work=0"
-    expect run_command("chip - -g lightest", input: load).stdout.contains(" -49 pJ (-44.5%)\n")
+  load = """
+    run 20us
+    interrupt core=0 at=10us work=0
+    interrupt core=0 at=19us work=0
+    """
+  with_tool(chip, load, () => {
+    expected = """
+      Governor        lightest
+      Run             20 us
+      Energy          61 pJ, a mean of 3 uW
+      With foresight  110 pJ
+      Gap             -49 pJ (-44.5%)
+      Choices         2
+      Too deep        0 (0.0%)
+      Too light       1 (50.0%)
+
+      Core 0   break-even  visits  in state  in transit  energy  mistakes  wasted
+        busy                           0 us                0 pJ
+        awake        0 us       0      0 us        0 us    0 pJ         0    0 pJ
+        slow        10 us       1     10 us       10 us   61 pJ         1    1 pJ
+        quick        5 us       0      0 us        0 us    0 pJ         0    0 pJ
+
+      Cluster  break-even  visits  in state  in transit  energy  mistakes  wasted
+        busy                          10 us                0 pJ
+        awake        0 us       1     10 us        0 us    0 pJ         0    0 pJ
+      """
+    expect run_command("chip load -g lightest") == CommandResult { stdout: "{expected}\n" }
   })
 }

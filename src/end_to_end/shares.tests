@@ -175,3 +175,39 @@ test "a sleeping core doesn't choose again when the others fall asleep" with sce
     expect report.contains("Gap             0 pJ (0.0%)\n")
   })
 }
+
+test "tasks that come and go on two cores narrow what's left for the cluster" with scenarios {
+  load = """
+    run 40ms
+    task core=0 limit=1100us at=10ms until=20ms name=sync
+    task core=1 limit=50us at=20ms until=30ms name=usb
+    timer core=2 every=10ms at=5ms work=300us name=tick
+    interrupt core=1 at=35400us work=20us name=key
+    """
+  with_tool(wearable_chip(cores: 3), load, () => {
+    expect timeline_of("chip load --timeline --sources") == """
+      place|state|start|asleep|leave|ready|predicted|actual|verdict|cause
+      cluster|retain|150|180|4910|4960|4810|4810|right|tick
+      core 2|retain|0|20|4960|5000|5000|5000|right|tick
+      cluster|retain|5320|5350|9910|9960|4640|4640|right|sync
+      core 0|retain|0|20|9960|10000|10000|10000|right|sync
+      cluster|retain|10020|10050|14910|14960|4940|4940|right|tick
+      core 2|retain|5300|5320|14960|15000|9700|9700|right|tick
+      cluster|retain|15320|15350|19700|19750|4430|4430|right|usb
+      core 1|off|0|150|19750|20000|20000|20000|right|usb
+      core 0|retain|10000|10020|19960|20000|10000|10000|right|sync
+      cluster|awake|20150|20150|24960|24960|4810|4810|right|tick
+      core 2|retain|15300|15320|24960|25000|9700|9700|right|tick
+      cluster|awake|25320|25320|29999|29999|4679|4679|right|usb
+      core 1|gate|20000|20001|29999|30000|10000|10000|right|usb
+      cluster|retain|30020|30050|34910|34960|4940|4940|right|tick
+      core 2|retain|25300|25320|34960|35000|9700|9700|right|tick
+      cluster|retain|35320|35350|35400|35450|4430|80|too deep|key
+      core 1|retain|30000|30020|35450|35490|10000|5400|right|key
+      cluster|retain|35530|35560|39700|39750|4220|4220|right|(end)
+      core 0|off|20000|20150|39750|40000|20000|20000|right|(end)
+      core 1|retain|35510|35530|39960|40000|4490|4490|right|(end)
+      core 2|retain|35300|35320|39960|40000|4700|4700|right|(end)
+      """
+  })
+}

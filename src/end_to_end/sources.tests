@@ -97,17 +97,35 @@ test "a saving may be negative" with scenarios {
 }
 
 test "with no energy, rows go by name and have no percentage" with scenarios {
-  chip = "cores 1 busy=0 awake=0\ncluster awake=0"
-  with_tool(chip, () => {
-    load = "run 1ms\ntimer core=0 every=1us work=0\ntask core=0 limit=0 name=usb\ntask core=0 limit=0 name=USB"
-    expect run_command("chip - --sources", input: load).stdout.lines()[9..] == [
-      "Source      events  core wakeups  cluster wakeups  longest wait  saving  of total",
-      "USB              0             0                0          0 us    0 pJ",
-      "timer        1,000             0                0          0 us    0 pJ",
-      "usb              0             0                0          0 us    0 pJ",
-      "(governor)                     0                0",
-      "(end)                          0                0",
-    ]
+  chip = """
+    cores 1 busy=0 awake=0
+    cluster awake=0
+    """
+  load = """
+    run 1ms
+    timer core=0 every=1us work=0
+    task core=0 limit=0 name=usb
+    task core=0 limit=0 name=USB
+    """
+  with_tool(chip, load, () => {
+    expected = """
+      Governor        predictive
+      Run             1.000 ms
+      Energy          0 pJ, a mean of 0 uW
+      With foresight  0 pJ
+      Gap             0 pJ
+      Choices         1,000
+      Too deep        0 (0.0%)
+      Too light       0 (0.0%)
+
+      Source      events  core wakeups  cluster wakeups  longest wait  saving  of total
+      USB              0             0                0          0 us    0 pJ
+      timer        1,000             0                0          0 us    0 pJ
+      usb              0             0                0          0 us    0 pJ
+      (governor)                     0                0
+      (end)                          0                0
+      """
+    expect run_command("chip load --sources") == CommandResult { stdout: "{expected}\n" }
   })
 }
 
