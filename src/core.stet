@@ -1,12 +1,11 @@
 // One core, which works off what its timers and interrupts bring, and idles in between.
 import ./domain { Domain, Plan, Policy, Stretch, plan_is_blind }
 import ./events { Feed, Schedule }
-import ./governor { Bounds }
 import ./ledger { Visit }
 import ./limits { Limits, Task, Window }
 import ./sharing { Neighbors }
 import ./sources { Cause, Source, own_timer, run_end }
-import ./states { Ladder, awake }
+import ./states { Bounds, Ladder, awake }
 import ./tally { Tally }
 import ./units { Micros }
 

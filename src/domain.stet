@@ -1,9 +1,9 @@
 // A power domain is a core or the cluster. It plans each idle stretch, wakes from it, and learns.
-import ./governor { Bounds, Choice, Verdict, has_lowest_price }
+import ./governor { Choice, Verdict, has_lowest_price }
 import ./ledger { Ledger, Visit }
 import ./predictor { Predictor }
 import ./sharing { Neighbors, Outlook }
-import ./states { Ladder, awake }
+import ./states { Bounds, Ladder, awake }
 import ./units { Micros }
 
 pub type Policy =

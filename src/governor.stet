@@ -2,21 +2,8 @@
 // outlook on what its choice would let the cluster save.
 import ./predictor { Predictor }
 import ./sharing { Outlook }
-import ./states { Ladder, State, awake }
+import ./states { Bounds, Ladder, awake }
 import ./units { Micros }
-
-// What's known for certain as an idle stretch begins.
-pub data Bounds {
-  until_timer: Micros,
-  limit: Micros,            // on the wakeup delay
-  lightest_core: Size = 0,  // for the cluster, the least depth among its cores
-}
-
-pub fn Bounds.allows(self, state: State) -> Bool {
-  state.costs.delay() <= @limit
-    and state.break_even <= @until_timer
-    and state.needs <= @lightest_core
-}
 
 // The energy that an allowed state takes over a stretch, less any share of the cluster's saving.
 fn price(ladder: Ladder, bounds: Bounds, depth: Size, length: Micros, outlook: Outlook?) -> i128 {

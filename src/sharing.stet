@@ -1,6 +1,5 @@
 // Works out a core's share of what its sleep would let the cluster save.
-import ./governor { Bounds }
-import ./states { Costs, Ladder, awake }
+import ./states { Bounds, Costs, Ladder, awake }
 import ./units { Micros, max_time }
 
 // What some cores' plans leave for the cluster, with times counted from now.

@@ -6,12 +6,11 @@
 // cluster.
 import ./core { Core, Load, no_turn }
 import ./domain { Domain, Plan, Policy, Stretch, plan_is_blind }
-import ./governor { Bounds }
 import ./ledger { Ledger, Visit }
 import ./pins { Pins, lightest_other_pin }
 import ./sharing { Neighbors, Room }
 import ./sources { Cause, Source, cause_count, own_timer }
-import ./states { Ladder, awake }
+import ./states { Bounds, Ladder, awake }
 import ./tally { Tally }
 import ./units { Micros, Microwatts, max_time }
 

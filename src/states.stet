@@ -1,4 +1,5 @@
-// The sleep states of a core or a cluster, and what it costs to spend an idle stretch in each.
+// The sleep states of a core or a cluster, what it costs to spend an idle stretch in each, and when
+// each is allowed.
 import ./units { Micros, Microwatts, Picojoules }
 
 // The depth of the state in which a core or a cluster idles without sleeping.
@@ -45,6 +46,19 @@ pub data State {
   break_even: Int,
   beats_lighter: Micros = 1,  // Over any longer stretch, it's cheaper than every lighter state.
   needs: Size = 0,  // for a cluster's state, the depth that every core has to have reached
+}
+
+// What's known for certain as an idle stretch begins.
+pub data Bounds {
+  until_timer: Micros,
+  limit: Micros,            // on the wakeup delay
+  lightest_core: Size = 0,  // for the cluster, the least depth among its cores
+}
+
+pub fn Bounds.allows(self, state: State) -> Bool {
+  state.costs.delay() <= @limit
+    and state.break_even <= @until_timer
+    and state.needs <= @lightest_core
 }
 
 // The states from lightest to deepest. A state's position is its depth.
