@@ -2,6 +2,7 @@
 import ./governor { Choice, Verdict, has_lowest_price }
 import ./ledger { Ledger, Visit }
 import ./predictor { Predictor }
+import ./room { Room }
 import ./sharing { Neighbors, Outlook }
 import ./states { Bounds, Ladder, awake }
 import ./units { Micros }
@@ -26,6 +27,11 @@ pub data Plan {
 
 pub fn Plan.timer(self) -> Int { @start + @bounds.until_timer }
 pub fn Plan.exit(self) -> Int { @timer() - @alarm }
+
+// What a core's plan leaves for the cluster.
+pub fn Plan.room(self) -> Room {
+  Room { start: @asleep_at, alarm: @alarm, limit: @bounds.limit - @exit(), lightest_core: @depth }
+}
 
 // An interrupt is a stretch's cause only if it comes before the planned exit would begin.
 pub fn Plan.is_cut_short_by(self, interrupt: Micros) -> Bool { interrupt < @alarm }

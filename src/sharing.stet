@@ -1,29 +1,13 @@
 // Works out a core's share of what its sleep would let the cluster save.
+import ./room { Room }
 import ./states { Bounds, Costs, Ladder, awake }
-import ./units { Micros, max_time }
-
-// What some cores' plans leave for the cluster, with times counted from now.
-pub data Room {
-  start: Micros = 0,         // when the last entry ends
-  alarm: Micros = max_time,  // when the first planned exit begins
-  limit: Micros = max_time,  // what's left of the cores' limits after their own exits
-  lightest_core: Size = 1 << 56,
-}
-
-pub fn Room.within(self, other: Room) -> Room {
-  Room {
-    start: max(@start, other.start),
-    alarm: min(@alarm, other.alarm),
-    limit: min(@limit, other.limit),
-    lightest_core: min(@lightest_core, other.lightest_core),
-  }
-}
+import ./units { Micros }
 
 // The most that an allowed state would save against staying awake, if the room ends by `length`.
-fn Room.saving(self, cluster_states: Ladder, length: Micros) -> i128 {
-  span = min(@alarm, length) - @start
+fn saving(room: Room, cluster_states: Ladder, length: Micros) -> i128 {
+  span = min(room.alarm, length) - room.start
   if span <= 0 { return 0 }
-  bounds = Bounds { until_timer: @alarm - @start, limit: @limit, lightest_core: @lightest_core }
+  bounds = room.bounds()
   if_awake = cluster_states.states[awake].costs.energy(span)
   var least = if_awake
   for state in cluster_states.states[1..] {
@@ -37,7 +21,7 @@ fn Room.saving(self, cluster_states: Ladder, length: Micros) -> i128 {
 pub data Neighbors {
   sleepers: Size = 0,
   others: Size = 0,      // the cores that aren't sleepers, apart from the one that's choosing
-  room: Room = Room {},  // what the sleepers leave
+  room: Room = Room {},  // what the sleepers leave, counted from now
 }
 
 // All that a core needs to count the cluster.
@@ -57,6 +41,6 @@ pub fn Outlook.share(self, bounds: Bounds, depth: Size, costs: Costs, length: Mi
 
   // Without this floor, two cores in light sleep would each wait for the other to go deeper.
   sharers = @neighbors.others + 1
-  if_first = own.saving(@cluster_states, length) / (sharers + @neighbors.sleepers)
-  max(if_first, own.within(@neighbors.room).saving(@cluster_states, length) / sharers)
+  if_first = saving(own, @cluster_states, length) / (sharers + @neighbors.sleepers)
+  max(if_first, saving(own.within(@neighbors.room), @cluster_states, length) / sharers)
 }

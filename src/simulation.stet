@@ -8,9 +8,10 @@ import ./core { Core, Load, no_turn }
 import ./domain { Domain, Plan, Policy, Stretch, plan_is_blind }
 import ./ledger { Ledger, Visit }
 import ./pins { Pins, lightest_other_pin }
-import ./sharing { Neighbors, Room }
+import ./room { Room, unlimited_depth }
+import ./sharing { Neighbors }
 import ./sources { Cause, Source, cause_count, own_timer }
-import ./states { Bounds, Ladder, awake }
+import ./states { Ladder, awake }
 import ./tally { Tally }
 import ./units { Micros, Microwatts, max_time }
 
@@ -270,7 +271,7 @@ spec fn is_left_by(room: Room, cores: [Core], now: Int) -> Bool {
           and member.plan is some(plan)
           and room.limit + plan.exit() == plan.bounds.limit
       ))
-    and (room.lightest_core == 1 << 56
+    and (room.lightest_core == unlimited_depth
       or cores.any(member => is_sleeper(member, now) and member.plan?.depth == room.lightest_core))
 }
 
@@ -290,45 +291,32 @@ fn find_neighbors(cores: [Core], now: Micros) -> Neighbors {
     plan = member.plan else continue
     if plan.depth == awake or min(plan.alarm, member.agenda.interrupts.next_at) <= now { continue }
     sleepers += 1
-    room = room.within(Room {
-      start: max(plan.asleep_at - now, 0),
-      alarm: plan.alarm - now,
-      limit: plan.bounds.limit - plan.exit(),
-      lightest_core: plan.depth,
-    })
+    room = room.within(plan.room().counted_from(now))
   }
 
   Neighbors { sleepers, others: cores.size - sleepers - 1, room }
 }
 
-// A time for which every core is asleep, as the last of them to rest sees it.
-data Overlap {
-  start: Micros,
-  alarm: Micros = max_time,
-  interrupt: Micros = max_time,
-  limit: Micros = max_time,  // what's left of the cores' limits after their own exits
-  lightest_core: Size = 1 << 56,
-}
-
-spec fn Overlap.suits(self, member: Core) -> Bool {
+// Whether the core has chosen to sleep, and the room is within its plan.
+spec fn suits(room: Room, member: Core) -> Bool {
   plan = member.plan else return false
   plan.depth != awake
-    and @lightest_core <= plan.depth
-    and plan.asleep_at <= @start
-    and @alarm <= plan.alarm
-    and @interrupt <= member.agenda.interrupts.next_at
-    and @limit + plan.exit() <= plan.bounds.limit
+    and room.lightest_core <= plan.depth
+    and plan.asleep_at <= room.start
+    and room.alarm <= plan.alarm
+    and room.limit + plan.exit() <= plan.bounds.limit
 }
 
-// Whether each of the overlap's bounds is set by some core's plan, and so by no interrupt.
-spec fn Overlap.is_tight(self, cores: [Core], not_before: Int) -> Bool {
-  (@start == not_before or cores.any(member => member.plan?.asleep_at == @start))
-    and (@alarm == max_time or cores.any(member => member.plan?.alarm == @alarm))
-    and (@limit == max_time
+// Whether each of the room's bounds is set by some core's plan, and so by no interrupt.
+spec fn is_tight(room: Room, cores: [Core], not_before: Int) -> Bool {
+  (room.start == not_before or cores.any(member => member.plan?.asleep_at == room.start))
+    and (room.alarm == max_time or cores.any(member => member.plan?.alarm == room.alarm))
+    and (room.limit == max_time
       or cores.any(
-        member => member.plan is some(plan) and @limit + plan.exit() == plan.bounds.limit
+        member => member.plan is some(plan) and room.limit + plan.exit() == plan.bounds.limit
       ))
-    and (@lightest_core == 1 << 56 or cores.any(member => member.plan?.depth == @lightest_core))
+    and (room.lightest_core == unlimited_depth
+      or cores.any(member => member.plan?.depth == room.lightest_core))
 }
 
 // Whether the core is asleep at this time, and no interrupt has come for it yet.
@@ -343,37 +331,39 @@ spec fn is_next_interrupt(cores: [Core], time: Int) -> Bool {
     and every member in cores { time <= member.agenda.interrupts.next_at }
 }
 
-fn find_overlap(cores: [Core], not_before: Micros) -> Overlap? {
-  claim if result is some(overlap) {
-    not_before <= overlap.start <= min(overlap.alarm, overlap.interrupt)
-      and overlap.is_tight(cores, not_before)
-      and is_next_interrupt(cores, overlap.interrupt)
-      and every member in cores { overlap.suits(member) and sleeps_at(member, overlap.start) }
+// Returns the room that all of the cores leave, and their next interrupt. It's none unless there's
+// a time at which they're all asleep.
+fn find_room(cores: [Core], not_before: Micros) -> (Room, Micros)? {
+  claim if result is some((room, interrupt)) {
+    not_before <= room.start <= min(room.alarm, interrupt)
+      and is_tight(room, cores, not_before)
+      and is_next_interrupt(cores, interrupt)
+      and every member in cores { suits(room, member) and sleeps_at(member, room.start) }
   } else {
     every time in not_before..max_time { cores.any(member => not sleeps_at(member, time)) }
   }
 
-  var overlap = Overlap { start: not_before }
+  var room = Room { start: not_before }, interrupt: Micros = max_time
   for at, member in cores {
-    invariant overlap.start >= not_before and overlap.is_tight(cores, not_before)
+    invariant room.start >= not_before and is_tight(room, cores, not_before)
 
-    // The overlap only narrows, so it goes on suiting the cores that came before.
-    invariant every seen in cores[..at] { overlap.suits(seen) }
-    invariant at == 0 or overlap.start < min(overlap.alarm, overlap.interrupt)
-    invariant overlap.interrupt == max_time
-      or cores.any(other => other.agenda.interrupts.next_at == overlap.interrupt)
+    // The room only narrows, so it goes on suiting the cores that came before.
+    invariant every seen in cores[..at] {
+      suits(room, seen) and interrupt <= seen.agenda.interrupts.next_at
+    }
+
+    invariant at == 0 or room.start < min(room.alarm, interrupt)
+    invariant interrupt == max_time
+      or cores.any(other => other.agenda.interrupts.next_at == interrupt)
 
     plan = try member.plan
     if plan.depth == awake { return none }
-    overlap.start = max(overlap.start, plan.asleep_at)
-    overlap.alarm = min(overlap.alarm, plan.alarm)
-    overlap.interrupt = min(overlap.interrupt, member.agenda.interrupts.next_at)
-    overlap.limit = min(overlap.limit, plan.bounds.limit - plan.exit())
-    overlap.lightest_core = min(overlap.lightest_core, plan.depth)
-    if overlap.start >= min(overlap.alarm, overlap.interrupt) { return none }
+    room = room.within(plan.room())
+    interrupt = min(interrupt, member.agenda.interrupts.next_at)
+    if room.start >= min(room.alarm, interrupt) { return none }
   }
 
-  overlap
+  (room, interrupt)
 }
 
 // Takes the cluster through an idle stretch, if it has one before the next core wakes.
@@ -408,50 +398,46 @@ fn rest_cluster(edit cluster: Domain, cores: [Core]) -> (Stretch, Cause)? {
 
   claim before Domain.rest(chooser, _, _, _) { chooser.policy == old cluster.policy }
   claim before Domain.rest(_, plan, _, _) {
-    any overlap: Overlap {
-      overlap.is_tight(cores, old cluster.ledger.clock)
-        and every member in cores { overlap.suits(member) }
-        and plan.start == overlap.start
-        and plan.given.until_timer == overlap.alarm - overlap.start
-        and plan.given.limit == overlap.limit
-        and plan.given.lightest_core == overlap.lightest_core
+    any left: Room {
+      is_tight(left, cores, old cluster.ledger.clock)
+        and every member in cores { suits(left, member) }
+        and plan.start == left.start
+        and plan.given.until_timer == left.alarm - left.start
+        and plan.given.limit == left.limit
+        and plan.given.lightest_core == left.lightest_core
     }
   }
 
   // The cluster is woken by a real interrupt, and never ahead of one.
-  claim before Domain.rest(_, _, interrupt, _) { is_next_interrupt(cores, interrupt) }
+  claim before Domain.rest(_, _, woken_by, _) { is_next_interrupt(cores, woken_by) }
 
-  overlap = try find_overlap(cores, not_before: cluster.ledger.clock)
-  cluster.stay_busy(overlap.start - cluster.ledger.clock)
-  bounds = Bounds {
-    until_timer: overlap.alarm - overlap.start,
-    limit: overlap.limit,
-    lightest_core: overlap.lightest_core,
-  }
+  (room, interrupt) = try find_room(cores, not_before: cluster.ledger.clock)
+  cluster.stay_busy(room.start - cluster.ledger.clock)
+  bounds = room.bounds()
 
   // The plan is given the next interrupt, but only foresight looks at it.
-  proof plan_is_blind(cluster, bounds, overlap.interrupt, Neighbors {})
-  chosen = cluster.plan(bounds, overlap.interrupt)
-  stretch = cluster.rest(chosen, overlap.interrupt)
+  proof plan_is_blind(cluster, bounds, interrupt, Neighbors {})
+  chosen = cluster.plan(bounds, interrupt)
+  stretch = cluster.rest(chosen, interrupt)
   prove every member in cores { member.agenda.load.permits(cluster.ladder, stretch.visit) }
-  (stretch, cluster_cause(chosen, overlap, cores))
+  (stretch, cluster_cause(chosen, room, interrupt, cores))
 }
 
 // Every core's interrupts count for the cluster, and its timer is the first of their planned exits.
-fn cluster_cause(chosen: Plan, overlap: Overlap, cores: [Core]) -> Cause {
+fn cluster_cause(chosen: Plan, room: Room, interrupt: Micros, cores: [Core]) -> Cause {
   var first = cause_count
-  if chosen.is_cut_short_by(overlap.interrupt) {
+  if chosen.is_cut_short_by(interrupt) {
     for member in cores {
       interrupts = member.agenda.interrupts
-      if interrupts.next_at == overlap.interrupt { first = min(first, interrupts.next_due().cause) }
+      if interrupts.next_at == interrupt { first = min(first, interrupts.next_due().cause) }
     }
-  } else if chosen.timer() < overlap.alarm {
+  } else if chosen.timer() < room.alarm {
     first = own_timer
   } else {
     for member in cores {
-      if member.plan?.alarm == overlap.alarm { first = min(first, member.timer_cause) }
+      if member.plan?.alarm == room.alarm { first = min(first, member.timer_cause) }
     }
   }
 
-  Cause.of(first) else panic("the overlap's interrupt and its alarm are each some core's")
+  Cause.of(first) else panic("the interrupt and the room's alarm are each some core's")
 }
