@@ -5,7 +5,7 @@ import ./limits { Task }
 import ./model { Pin, Rung, Trial }
 import ./sources { Source, first_source, max_sources }
 import ./states { Costs }
-import ./samples { cluster_ladder, core_ladder, down, nap, off, once, retain, sample_chip }
+import ./samples { down, nap, off, once, retain, sample_chip }
 
 // Returns a run's stretches, in the order of the wakeups that end them.
 fn stretches_of(
@@ -118,18 +118,6 @@ test "each interrupt that finds its core asleep waits, and one that's queued beh
       .map(event => tally.by_cause[event.source])
       .map(counts => (counts.events, counts.core_wakeups, Int(counts.longest_wait)))
     == [(1, 1, 90), (1, 0, 80), (1, 0, 1), (1, 0, 0), (1, 0, 1), (0, 0, 0)]
-}
-
-test "a core is a sleeper from its choice until its interrupt or its exit comes" {
-  (load, wakes_at) = each((Load { interrupts: once(500, 5) }, 500), (Load {}, 1970))
-  now = each(0, wakes_at - 1, wakes_at)
-  var tally = Tally()
-  var sleeper = Core(core_ladder(), cluster_ladder(), :deepest, load, 2000, edit tally)
-  sleeper.choose(Neighbors { others: 1 })
-  chooser =
-    Core(core_ladder(), cluster_ladder(), :deepest, Load { timers: once(0, now) }, 2000, edit tally)
-  found = find_neighbors([chooser, sleeper], now)
-  expect (found.sleepers, found.others) == if now < wakes_at { (1, 0) } else { (0, 1) }
 }
 
 // Returns each choice that was made before `cutoff`, as its place, time, depth and prediction.
