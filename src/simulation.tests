@@ -3,9 +3,10 @@ import ./events { Event, Schedule, Series }
 import ./ledger { Visit }
 import ./limits { Task }
 import ./model { Pin, Rung, Trial }
+import ./samples { down, nap, off, once, retain, sample_chip }
 import ./sources { Source, first_source, max_sources }
 import ./states { Costs }
-import ./samples { down, nap, off, once, retain, sample_chip }
+import ./units { max_time }
 
 // Returns a run's stretches, in the order of the wakeups that end them.
 fn stretches_of(
