@@ -87,11 +87,16 @@ pub fn Choice.by_price(
   Choice { depth: cheapest(ladder, bounds, predicted, outlook), predicted, bounds }
 }
 
-// With 4, a deep sleep is worth trying if about one stretch in four goes uninterrupted.
+// The governor looks no further than a horizon, which is this many times the stretch that the best
+// state for a silence needs. With 4, that state is worth trying if about one stretch in four goes
+// uninterrupted.
 const horizon_factor = 4
 
-// Chooses by the history of interrupts, looking no further than a horizon that's a few times what
-// the deepest useful state needs. If it chooses a lighter state, it wakes there to choose again.
+// An interrupt is overdue once a stretch has lasted this many times its prediction.
+const overdue_factor = 4
+
+// Chooses by the history of interrupts. If it takes a state that would be wrong for a silence, it
+// sets a timer to choose again, either at the horizon or for when the interrupt is overdue.
 //
 // Without that wakeup, the last interrupt of a burst could leave it in a light sleep for hours. And
 // without the horizon, the faintest chance of such a silence would call for deep sleep mid-burst.
@@ -107,25 +112,42 @@ pub fn choose_by_history(
   // The horizon, and whether to wake there, go by energy alone, with no share.
   if_quiet = cheapest(ladder, bounds, bounds.until_timer)
   horizon = horizon_factor * ladder.states[if_quiet].beats_lighter
-  near = Bounds { ..bounds, until_timer: min(horizon, bounds.until_timer) }
-  predicted = history.predict(near.until_timer)
-  if near == bounds or cheapest(ladder, near, predicted) != if_quiet {
-    return Choice.by_price(ladder, near, predicted, outlook)
+
+  // The next timer comes soon enough to choose again then.
+  if bounds.until_timer <= horizon {
+    return Choice.by_price(ladder, bounds, history.predict(bounds.until_timer), outlook)
   }
 
-  Choice.by_price(ladder, bounds, history.predict(bounds.until_timer), outlook)
-    .checked_for_silence(ladder, outlook)
+  // An interrupt is expected too soon for the state that suits a silence, so wake at the horizon.
+  near = Bounds { ..bounds, until_timer: horizon }
+  predicted_near = history.predict(horizon)
+  if cheapest(ladder, near, predicted_near) != if_quiet {
+    return Choice.by_price(ladder, near, predicted_near, outlook)
+  }
+
+  // The state that suits the prediction may still be wrong if no interrupt comes, as when a share
+  // has tipped a core into a light sleep.
+  choice = Choice.by_price(ladder, bounds, history.predict(bounds.until_timer), outlook)
+  overdue = overdue_factor * choice.predicted
+  if overdue >= bounds.until_timer or suits_silence(ladder, bounds, choice.depth, outlook) {
+    return choice
+  }
+
+  Choice.by_price(ladder, Bounds { ..bounds, until_timer: overdue }, choice.predicted, outlook)
 }
 
-// A state that suits the prediction may be the wrong one if no interrupt comes, as when a share has
-// tipped a core into a light sleep. The governor then wakes to choose again.
-fn Choice.checked_for_silence(self, ladder: Ladder, outlook: Outlook?) -> Choice {
-  require @depth < ladder.states.size and @bounds.allows(ladder.states[@depth])
+// Whether no other allowed state would have a lower price if the stretch lasted until its timer.
+fn suits_silence(ladder: Ladder, bounds: Bounds, depth: Size, outlook: Outlook?) -> Bool {
+  require depth < ladder.states.size and bounds.allows(ladder.states[depth])
+  claim result == has_lowest_price(ladder, bounds, depth, bounds.until_timer, outlook)
 
-  horizon = horizon_factor * @predicted
-  if horizon >= @bounds.until_timer { return self }
-  if judge(ladder, @bounds, @depth, @bounds.until_timer, outlook).verdict == :right { return self }
-  Choice.by_price(ladder, Bounds { ..@bounds, until_timer: horizon }, @predicted, outlook)
+  own = price(ladder, bounds, depth, bounds.until_timer, outlook)
+  for other, state in ladder.states {
+    if other == depth or not bounds.allows(state) { continue }
+    if price(ladder, bounds, other, bounds.until_timer, outlook) < own { return false }
+  }
+
+  true
 }
 
 // Returns the depth of the lightest sleep that's allowed, or `awake` if none is.
