@@ -32,8 +32,6 @@ Options is cli.Cli {
   pin as "--pin CORE=STATE"
 }
 
-fn Options.given_pins(self) -> List<Text> { @pin.map(pin => pin.text()) }
-
 const max_line_bytes = 4096  // before the newline
 const byte_order_mark = "\u{feff}"
 
@@ -84,7 +82,7 @@ fn read_inputs(options: Options) -> (Chip, Workload, Pins) {
   (chip, core_count) = read_chip(options.chip)
   workload = read_workload(options.workload, core_count)
   left_out = Set.of(options.without.map(name => find_source(workload, name)))
-  pins = read_pins(options.given_pins(), chip.core_states, core_count)
+  pins = read_pins(options.pin.map(pin => pin.text()), chip.core_states, core_count)
   (chip, workload.without(left_out), pins)
 }
 
@@ -100,7 +98,7 @@ fn print_report(chip: Chip, workload: Workload, pins: Pins, options: Options) {
   policy = options.governor
 
   // Foresight's run has no pins, so that the gap shows what they cost.
-  runs: List<(Policy, Pins)> = [(policy, pins), (:foresight, Map())]
+  runs: List<(Policy, Pins)> = [(policy, pins), (:foresight, Pins {})]
   outcomes = parallel.map(runs, ((chosen, pinned)) => {
     simulation.run(chip, workload, chosen, (_, _, _) => {}, pinned)
   })
@@ -112,8 +110,7 @@ fn print_report(chip: Chip, workload: Workload, pins: Pins, options: Options) {
   }
 
   io.with_stdout(add => {
-    given = options.given_pins()
-    add(report.summary(chip, workload.length, policy, given, pins, outcomes[0], ideal: outcomes[1]))
+    add(report.summary(chip, workload.length, policy, pins, outcomes[0], ideal: outcomes[1]))
     add(tables)
   })
 }

@@ -562,14 +562,14 @@ pub fn Trial.pinned(self, pins: [Pin]) -> Trial {
   trial
 }
 
-// The pins as the program is given them.
+// The pins as a run is given them.
 pub fn Trial.pins(self) -> Pins {
-  var depths: Pins = Map()
+  var depths = Map<Size, Size>()
   for index, unit in @cores {
     if unit.pin is some(depth) { depths[index] = depth }
   }
 
-  depths
+  Pins { depths }
 }
 
 pub fn Trial.workload(self) -> Workload { Workload { length: @end, loads: @loads } }

@@ -1,8 +1,10 @@
 // A pin gives a core one fixed sleep state, in place of the governor's choice.
 import ./states { Ladder }
 
-// The depth that each pinned core takes, by the core's number.
-pub type Pins = Map<Size, Size>
+pub data Pins {
+  given: List<Text> = [],           // as the user wrote them, even those that are overridden
+  depths: Map<Size, Size> = Map(),  // what each pinned core takes, by the core's number
+}
 
 pub table Problem | message: Str {
   malformed       | "should be CORE=STATE, where CORE is a number or 'all'"
@@ -16,22 +18,22 @@ const digits = ascii_set("0123456789")
 
 // Reads pins such as 1=off and all=retain. Where two cover one core, the later one wins.
 pub fn read_pins(given: [Text], core_states: Ladder, core_count: Size) -> Pins {
-  var pins: Pins = Map()
+  var depths = Map<Size, Size>()
   for pin in given {
     (core, some(state)) = pin.cut('=') else fail WrongPin { pin, problem: :malformed }
     is_number = not core.is_empty() and core.skip(0, digits) == core.size
     if not is_number and core != "all" { fail WrongPin { pin, problem: :malformed } }
     depth = core_states.find(state) else fail WrongPin { pin, problem: :unknown_state }
     if core == "all" {
-      for index in 0..core_count { pins[index] = depth }
+      for index in 0..core_count { depths[index] = depth }
     } else if core.parse_digits(10) is some(index) and index < core_count {
-      pins[index] = depth
+      depths[index] = depth
     } else {
       fail WrongPin { pin, problem: :unknown_core }
     }
   }
 
-  pins
+  Pins { given, depths }
 }
 
 // Returns the lightest of the pinned depths, apart from a core's own. So cores with the same pin

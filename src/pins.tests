@@ -3,7 +3,7 @@ import ./states { awake }
 
 fn depths(given: [Text]) -> List<Size?> {
   pins = read_pins(given, core_ladder(), 3)
-  List.filled_by(3, index => pins.get(index))
+  List.filled_by(3, index => pins.depths.get(index))
 }
 
 test "a pin covers one core or all of them, and the later of two wins" {

@@ -43,17 +43,24 @@ fn percent(part: i128, whole: i128) -> Text {
   if whole == 0 { "" } else { " ({units.ratio(100 * part, whole, 1)}%)" }
 }
 
-// Returns how many of the pinned cores' choices the governor made, and how many there were in all.
-// It chooses only when a pin's state isn't allowed, so it never takes that state.
-fn count_pinned_choices(pins: Pins, outcome: Outcome) -> (Int, Int) {
-  var choices = 0, held = 0
-  for index, depth in pins {
+// The summary's rows about pins. The governor chooses for a pinned core only when the pin's state
+// isn't allowed, so the pin gave way in just the visits to other states.
+fn pin_rows(pins: Pins, outcome: Outcome) -> List<List<Text>> {
+  if pins.given.is_empty() { return [] }
+  var choices = 0, gave_way = 0
+  for index, depth in pins.depths {
     usages = outcome.cores[index].by_depth
-    choices += usages.sum(usage => usage.visits)
-    held += usages[depth].visits
+    visits = usages.sum(usage => usage.visits)
+    choices += visits
+    gave_way += visits - usages[depth].visits
   }
 
-  (choices - held, choices)
+  var rows: List<List<Text>> = [["Pinned", pins.given.join(" ")]]
+  if gave_way > 0 {
+    rows.push(["Pins gave way", "{gave_way.with_commas()} of {choices.with_commas()}"])
+  }
+
+  rows
 }
 
 // `ideal` is the outcome of the same workload under perfect foresight, with no pins.
@@ -61,7 +68,6 @@ pub fn summary(
   chip: Chip,
   length: Micros,
   policy: Policy,
-  given_pins: [Text],
   pins: Pins,
   outcome: Outcome,
   ideal: Outcome,
@@ -75,8 +81,9 @@ pub fn summary(
   too_deep = usages.sum(usage => usage.too_deep)
   too_light = usages.sum(usage => usage.too_light)
 
-  var rows: List<List<Text>> = [
-    ["Governor", policy.name],
+  var rows: List<List<Text>> = [["Governor", policy.name]]
+  rows.append(pin_rows(pins, outcome))
+  rows.append([
     ["Run", units.time.show(length)],
     ["Energy", "{units.energy.show(energy)}, a mean of {units.power.show(mean_power)}"],
     ["With foresight", units.energy.show(ideal_energy)],
@@ -84,13 +91,7 @@ pub fn summary(
     ["Choices", choices.with_commas()],
     ["Too deep", "{too_deep.with_commas()}{percent(too_deep, choices)}"],
     ["Too light", "{too_light.with_commas()}{percent(too_light, choices)}"],
-  ]
-
-  if not given_pins.is_empty() { rows.insert(1, ["Pinned", given_pins.join(" ")]) }
-  (gave_way, pinned_choices) = count_pinned_choices(pins, outcome)
-  if gave_way > 0 {
-    rows.insert(2, ["Pins gave way", "{gave_way.with_commas()} of {pinned_choices.with_commas()}"])
-  }
+  ])
 
   if outcome.unfinished > 0 or ideal.unfinished > 0 {
     (left, ideal_left) = (units.time.show(outcome.unfinished), units.time.show(ideal.unfinished))

@@ -44,7 +44,7 @@ pub fn run<E>(
   workload: Workload,
   policy: Policy,
   observe: fn(Place, Stretch, Cause) fails E,
-  pins: Pins = Map(),
+  pins: Pins = Pins {},
 ) -> Outcome {
   claim if succeeds {
     result.cores.size == workload.loads.size
@@ -65,7 +65,13 @@ pub fn run<E>(
   claim if succeeds {
     every index, load in workload.loads {
       every visit in result.cores[index].visits {
-        load.honors(pins.get(index), chip.core_states, visit.depth, visit.start, workload.length)
+        load.honors(
+          pins.depths.get(index),
+          chip.core_states,
+          visit.depth,
+          visit.start,
+          workload.length,
+        )
       }
     }
   }
@@ -105,7 +111,7 @@ pub fn run<E>(
       member.agenda.load == workload.loads[at]
         and member.agenda.end() == workload.length
         and member.domain.ladder == chip.core_states
-        and member.domain.pin == pins.get(at)
+        and member.domain.pin == pins.depths.get(at)
     }
 
     invariant every member in cores { goes_with(member, cluster) }
@@ -152,17 +158,17 @@ fn start_cores(
       and member.agenda.end() == workload.length
       and member.domain.ladder == chip.core_states
       and member.domain.policy == policy
-      and member.domain.pin == pins.get(at)
+      and member.domain.pin == pins.depths.get(at)
       and member.last_turn_at == 0
       and member.domain.ledger.sleeps() == 0
   }
 
   claim tally.wakeups() == (old tally).wakeups()
 
-  pinned_depths = Set.of(pins.values())
+  pinned_depths = Set.of(pins.depths.values())
   var cores = List<Core>()
   for index, load in workload.loads {
-    pin = pins.get(index)
+    pin = pins.depths.get(index)
 
     // A core earns no share of a state that another's pin rules out, even while that pin gives way.
     shared_states = if lightest_other_pin(pinned_depths, pin) is some(depth) {

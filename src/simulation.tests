@@ -13,7 +13,7 @@ fn stretches_of(
   chip: Chip,
   workload: Workload,
   policy: Policy,
-  pins: Pins = Map(),
+  pins: Pins = Pins {},
 ) -> List<(Place, Stretch)> {
   var stretches = List<(Place, Stretch)>()
   _ = run(chip, workload, policy, (place, stretch, _) => stretches.push((place, stretch)), pins)
@@ -30,7 +30,7 @@ fn visits(
   loads: List<Load>,
   length: Micros = 2000,
   policy: Policy = :predictive,
-  pins: Pins = Map(),
+  pins: Pins = Pins {},
 ) -> List<Visit> {
   stretches_of(sample_chip(), Workload { length, loads }, policy, pins)
     .filter_map(((seen, stretch)) => if seen == place { stretch.visit } else { none })
@@ -233,7 +233,7 @@ test "a core wakes and sleeps, and the cluster enters and leaves, all in one mic
 
 // Returns the depth, start and end of each stretch of a lone core that's pinned.
 fn pinned_visits(pin: Size, policy: Policy, load: Load, length: Micros) -> List<(Int, Int, Int)> {
-  visits(:core(0), [load], length, policy, pins: Map.of_pairs([(0, pin)]))
+  visits(:core(0), [load], length, policy, pins: Pins { depths: Map.of_pairs([(0, pin)]) })
     .map(visit => (Int(visit.depth), Int(visit.start), Int(visit.ready_at)))
 }
 

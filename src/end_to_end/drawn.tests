@@ -116,7 +116,7 @@ test "the report owns up to every stretch in which a pinned core took another st
   with_tool(() => {
     timeline = output_for(trial, "--timeline {options}")
     var choices = 0, held = 0
-    for index, depth in trial.pins() {
+    for index, depth in trial.pins().depths {
       choices += timeline.count("\ncore {index}\t")
       held += timeline.count("\ncore {index}\t{transcript.state_name("c", depth)}\t")
     }
