@@ -176,7 +176,7 @@ fn Agenda.work_until_idle(edit self, edit domain: Domain, edit tally: Tally) {
 
 pub fn Core.new(
   ladder: Ladder,
-  cluster_states: Ladder,
+  shareable_states: Ladder,
   policy: Policy,
   load: Load,
   end: Micros,
@@ -190,7 +190,7 @@ pub fn Core.new(
   claim result.domain.ledger.visits.is_empty()
   claim tally.wakeups() == (old tally).wakeups()
 
-  var domain = Domain(ladder, policy, cluster_states, pin)
+  var domain = Domain(ladder, policy, shareable_states, pin)
   var agenda = Agenda {
     timers: Feed(load.timers, end),
     interrupts: Feed(load.interrupts, end),

@@ -55,7 +55,7 @@ pub type Domain {
   pub readonly policy: Policy,
   pub readonly pin: Size?,  // the depth that a core takes whenever that's allowed
   predictor: Predictor,
-  cluster_states: Ladder?,  // those that a core may earn a share of; the cluster has none
+  shareable_states: Ladder?,  // those of the cluster's that a core may earn a share of
 } where (pin else awake) < ladder.states.size
   // No stretch is empty, so no prediction is zero, and a timer that's set by one lets time pass.
   claim @predictor.has_no_empty_stretch()
@@ -63,7 +63,7 @@ pub type Domain {
 pub fn Domain.new(
   ladder: Ladder,
   policy: Policy,
-  take cluster_states: Ladder? = none,
+  take shareable_states: Ladder? = none,
   pin: Size? = none,
 ) -> Domain {
   Domain {
@@ -72,12 +72,17 @@ pub fn Domain.new(
     policy,
     pin,
     predictor: Predictor(),
-    cluster_states,
+    shareable_states,
   }
 }
 
+// The cluster itself earns no share, and so has no outlook.
 fn Domain.outlook(self, neighbors: Neighbors) -> Outlook? {
-  if @cluster_states is some(cluster_states) { Outlook { cluster_states, neighbors } } else { none }
+  if @shareable_states is some(shareable_states) {
+    Outlook { shareable_states, neighbors }
+  } else {
+    none
+  }
 }
 
 pub fn Domain.stay_busy(edit self, length: Micros) { @ledger.add_busy(length) }

@@ -22,9 +22,9 @@ test "even a wild prediction can't choose a state that breaks even after the tim
 
 // Over 200 us, nap takes 10,100 pJ and off 11,000 pJ. A core in off lets the cluster go down.
 test "a core chooses by its energy less its share, and the cluster by its energy" {
-  var cluster_states = Ladder(60)
-  cluster_states.add("down", states.Costs { power: 0 }, needs: off)
-  outlook = Outlook { cluster_states, neighbors: Neighbors {} }
+  var shareable_states = Ladder(60)
+  shareable_states.add("down", states.Costs { power: 0 }, needs: off)
+  outlook = Outlook { shareable_states, neighbors: Neighbors {} }
   choice = Choice { depth: nap, predicted: 200, bounds: roomy }
   expect Choice.by_price(core_ladder(), roomy, 200, outlook) == Choice { ..choice, depth: off }
   expect Choice.by_price(core_ladder(), roomy, 200, none) == choice

@@ -1,5 +1,5 @@
 // A pin gives a core one fixed sleep state, in place of the governor's choice.
-import ./states { Ladder }
+import ./states { Ladder, awake }
 
 pub data Pins {
   given: List<Text> = [],           // as the user wrote them, even those that are overridden
@@ -36,8 +36,24 @@ pub fn read_pins(given: [Text], core_states: Ladder, core_count: Size) -> Pins {
   Pins { given, depths }
 }
 
-// Returns the lightest of the pinned depths, apart from a core's own. So cores with the same pin
-// ignore each other's, or a pin on them all could never be judged too light for the cluster.
-pub fn lightest_other_pin(depths: Set<Size>, own: Size?) -> Size? {
-  depths.keys().filter(depth => depth != own).min()
+// Returns, for each core, the cluster's states that it may earn a share of. Another core's pin
+// rules out those that it's too light for, even while it gives way. Cores with the same pin ignore
+// each other's, or a pin on them all could never be judged too light for the cluster.
+pub fn Pins.shareable_states(self, cluster_states: Ladder, core_count: Size) -> List<Ladder> {
+  pinned_depths = Set.of(@depths.values()).keys()
+  List.filled_by(core_count, index => {
+    own = @depths.get(index)
+    lightest_other = pinned_depths.filter(depth => depth != own).min() else return cluster_states
+    reachable_states(cluster_states, lightest_other)
+  })
+}
+
+// The cluster's states that are left if some core goes no deeper than this.
+fn reachable_states(cluster_states: Ladder, core_depth: Size) -> Ladder {
+  var kept = List<Size>()
+  for depth in 1..cluster_states.states.size {
+    if core_depth != awake and cluster_states.states[depth].needs <= core_depth { kept.push(depth) }
+  }
+
+  cluster_states.keeping(kept)
 }

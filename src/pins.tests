@@ -1,5 +1,4 @@
-import ./samples { core_ladder, nap, off }
-import ./states { awake }
+import ./samples { cluster_ladder, core_ladder, nap, off }
 
 fn depths(given: [Text]) -> List<Size?> {
   pins = read_pins(given, core_ladder(), 3)
@@ -30,4 +29,20 @@ test "a wrong pin is refused, even if a later one overrides it" {
     ("all=off=off", Problem.unknown_state),
   )
   expect depths(["0=nap", pin, "all=nap"]) fails WrongPin { pin, problem }
+}
+
+// The cluster's retain needs only that every core sleeps, and down needs them all to be off.
+test "a core may share just the cluster's states that no other pin than its own rules out" {
+  (given, counts) = each<(List<Text>, List<Size>)>(
+    ([], [3, 3, 3]),
+    (["0=off"], [3, 3, 3]),
+    (["0=nap"], [3, 2, 2]),
+    (["all=nap"], [3, 3, 3]),
+    (["all=nap", "2=off"], [3, 3, 2]),
+    (["0=nap", "1=awake"], [1, 2, 1]),
+  )
+
+  whole = cluster_ladder()
+  shareable = read_pins(given, core_ladder(), 3).shareable_states(whole, 3)
+  expect shareable.map(ladder => ladder.states) == counts.map(count => copy whole.states[..count])
 }

@@ -4,13 +4,13 @@ import ./states { Bounds, Costs, Ladder, awake }
 import ./units { Micros }
 
 // The most that an allowed state would save against staying awake, if the room ends by `length`.
-fn saving(room: Room, cluster_states: Ladder, length: Micros) -> i128 {
+fn saving(room: Room, shareable_states: Ladder, length: Micros) -> i128 {
   span = min(room.alarm, length) - room.start
   if span <= 0 { return 0 }
   bounds = room.bounds()
-  if_awake = cluster_states.states[awake].costs.energy(span)
+  if_awake = shareable_states.states[awake].costs.energy(span)
   var least = if_awake
-  for state in cluster_states.states[1..] {
+  for state in shareable_states.states[1..] {
     if bounds.allows(state) { least = min(least, state.costs.energy(span)) }
   }
 
@@ -25,7 +25,7 @@ pub data Neighbors {
 }
 
 // All that a core needs to count the cluster.
-pub data Outlook { cluster_states: read Ladder, neighbors: Neighbors }
+pub data Outlook { shareable_states: read Ladder, neighbors: Neighbors }
 
 // The picojoules that a core earns by taking an allowed state for a stretch of this length.
 pub fn Outlook.share(self, bounds: Bounds, depth: Size, costs: Costs, length: Micros) -> i128 {
@@ -41,6 +41,6 @@ pub fn Outlook.share(self, bounds: Bounds, depth: Size, costs: Costs, length: Mi
 
   // Without this floor, two cores in light sleep would each wait for the other to go deeper.
   sharers = @neighbors.others + 1
-  if_first = saving(own, @cluster_states, length) / (sharers + @neighbors.sleepers)
-  max(if_first, saving(own.within(@neighbors.room), @cluster_states, length) / sharers)
+  if_first = saving(own, @shareable_states, length) / (sharers + @neighbors.sleepers)
+  max(if_first, saving(own.within(@neighbors.room), @shareable_states, length) / sharers)
 }

@@ -8,7 +8,7 @@ fn share_of(
   bounds: Bounds = roomy,
   length: Micros = 1050,
 ) -> i128 {
-  outlook = Outlook { cluster_states: cluster_ladder(), neighbors }
+  outlook = Outlook { shareable_states: cluster_ladder(), neighbors }
   outlook.share(bounds, depth, core_ladder().states[depth].costs, length)
 }
 

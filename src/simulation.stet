@@ -7,7 +7,7 @@ import ./cluster { goes_with, rest_cluster, sleeps_through }
 import ./core { Core, Load, no_turn }
 import ./domain { Domain, Policy, Stretch }
 import ./ledger { Ledger }
-import ./pins { Pins, lightest_other_pin }
+import ./pins { Pins }
 import ./sleepers { find_neighbors }
 import ./sources { Cause, Source }
 import ./states { Ladder, awake }
@@ -165,20 +165,12 @@ fn start_cores(
 
   claim tally.wakeups() == (old tally).wakeups()
 
-  pinned_depths = Set.of(pins.depths.values())
+  shareable = pins.shareable_states(chip.cluster_states, workload.loads.size)
   var cores = List<Core>()
   for index, load in workload.loads {
     pin = pins.depths.get(index)
-
-    // A core earns no share of a state that another's pin rules out, even while that pin gives way.
-    shared_states = if lightest_other_pin(pinned_depths, pin) is some(depth) {
-      chip.cluster_states.reachable(depth)
-    } else {
-      chip.cluster_states
-    }
-
     cores.push(
-      Core(chip.core_states, shared_states, policy, load, workload.length, edit tally, pin)
+      Core(chip.core_states, shareable[index], policy, load, workload.length, edit tally, pin)
     )
   }
 

@@ -105,10 +105,9 @@ pub fn Ladder.add(edit self, name: Str, costs: Costs, needs: Size = 0) {
   @states.push(State { name, costs, break_even, beats_lighter, needs })
 }
 
-// The cluster's states that are left if some core goes no deeper than this.
-pub fn Ladder.reachable(self, core_depth: Size) -> Ladder {
-  sleeps = @states[1..].filter(state => core_depth != awake and state.needs <= core_depth)
-  Ladder { states: [@states[awake]] + sleeps }
+// Returns a ladder of just `awake` and the states at these depths.
+pub fn Ladder.keeping(self, depths: [Size]) -> Ladder {
+  Ladder { states: [@states[awake]] + depths.map(depth => @states[depth]) }
 }
 
 // Returns the depth of the state with this name.
