@@ -155,6 +155,8 @@ pub spec fn Domain.can_take_pin(self, bounds: Bounds) -> Bool {
     and state.needs <= bounds.lightest_core
 }
 
+// Where a pin gives way, the choice is the one that the governor would make with no pin. README.md
+// promises this. It compares two calls, so it has to be a lemma, which nothing needs to call.
 pub proof fn governor_makes_other_choices(
   domain: Domain,
   bounds: Bounds,
@@ -167,18 +169,6 @@ pub proof fn governor_makes_other_choices(
     == Domain { ..domain, pin: none }.plan(bounds, interrupt, neighbors)
 }
 
-pub proof fn only_foresight_looks_ahead(
-  domain: Domain,
-  bounds: Bounds,
-  neighbors: Neighbors,
-  a: Micros,
-  b: Micros,
-) {
-  require domain.policy != :foresight, domain.ledger.clock + bounds.until_timer <= units.max_time
-  require domain.ledger.clock <= min(a, b)
-  claim domain.plan(bounds, a, neighbors) == domain.plan(bounds, b, neighbors)
-}
-
 // Whether this is the plan that the governor would have made if no interrupt were ever to come.
 pub spec fn Domain.chose_blind(self, plan: Plan) -> Bool {
   opaque
@@ -186,6 +176,8 @@ pub spec fn Domain.chose_blind(self, plan: Plan) -> Bool {
     and (@policy == :foresight or plan == @plan(plan.given, units.max_time, plan.neighbors))
 }
 
+// Only foresight's plan depends on when the next interrupt will come. `rest` requires this of every
+// plan, and its callers prove it by this lemma.
 pub proof fn plan_is_blind(
   domain: Domain,
   bounds: Bounds,
@@ -237,6 +229,7 @@ pub fn Domain.rest(edit self, plan: Plan, interrupt: Micros, powered_at: Micros 
 }
 
 // An interrupt that comes after a stretch leaves no trace in it, or in what's learned from it.
+// Nothing calls this. It's here to be proved, and isn't a lemma only because `rest` edits.
 pub fn rest_ignores_later_interrupts(
   domain: Domain,
   plan: Plan,

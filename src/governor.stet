@@ -182,11 +182,7 @@ pub fn judge(
   outlook: Outlook? = none,
 ) -> Hindsight {
   require depth < ladder.states.size and bounds.allows(ladder.states[depth])
-  claim (result.verdict == :right) == every other, state in ladder.states {
-    if bounds.allows(state) {
-      price(ladder, bounds, depth, length, outlook) <= price(ladder, bounds, other, length, outlook)
-    }
-  }
+  claim (result.verdict == :right) == has_lowest_price(ladder, bounds, depth, length, outlook)
 
   best = cheapest(ladder, bounds, length, outlook)
   if best == depth { return Hindsight { verdict: :right, wasted: 0 } }

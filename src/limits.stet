@@ -48,6 +48,8 @@ pub spec fn Window.is_for(self, tasks: [Task], now: Int) -> Bool {
     and every time in now + 1..@until { not changes_at(tasks, now, @limit, time) }
 }
 
+// `is_for` leaves no choice of window, so a claim that uses it leaves no way for an interrupt to
+// sway a core's limit or its next timer. Nothing needs to call this lemma.
 pub proof fn window_is_unique(tasks: [Task], now: Int, a: Window, b: Window) {
   require a.is_for(tasks, now), b.is_for(tasks, now)
   claim a == b

@@ -177,6 +177,9 @@ fn start_cores(
   cores
 }
 
+// This is here for the proof of `run`. It turns what `Core.wake` claims into `goes_with` and a
+// count of sleeps, for one core. If `run` calls `Core.wake` itself, the prover has to do that
+// within the whole list of cores, and gives up.
 fn wake_core(edit member: Core, cluster: Domain, edit tally: Tally) -> Stretch {
   proved require goes_with(member, cluster)
   claim goes_with(member, cluster) and member.last_turn_at == (old member).turn_at()
