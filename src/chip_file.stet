@@ -1,7 +1,7 @@
 // Reads the description of a chip. README.md gives the format.
 import ./simulation { Chip }
 import ./states { Costs, Ladder }
-import ./syntax { Line, invalid }
+import ./syntax { FileReader, Line, invalid }
 import ./units { Microwatts }
 
 // Each wakeup looks at every core, which suits the handful that share a real cluster.
@@ -11,28 +11,33 @@ data Cores { count: Size, busy_power: Microwatts, states: Ladder }
 
 pub type Reader { cores: Cores? = none, cluster: Ladder? = none }
 
-pub fn Reader.new() -> Reader { Reader {} }
-
-pub fn Reader.add_line(edit self, bytes: [u8]) {
-  var line = Line(bytes)
-  if line.is_empty() { return }
-  match line.word("a keyword") {
-    "cores" => @read_cores(edit line)
-    "cluster" => @read_cluster(edit line)
-    "core-state" => {
-      edit cores = @cores else fail invalid("the 'cores' line has to come first")
-      read_state(edit line, edit cores.states, states.awake)
+pub Reader is FileReader {
+  fn add_line(edit self, edit line: Line) {
+    match line.word("a keyword") {
+      "cores" => @read_cores(edit line)
+      "cluster" => @read_cluster(edit line)
+      "core-state" => {
+        edit cores = @cores else fail invalid("the 'cores' line has to come first")
+        read_state(edit line, edit cores.states, states.awake)
+      }
+      "cluster-state" => {
+        needs = if line.field("needs") is some(name) { @core_depth(name) } else { states.awake }
+        edit ladder = @cluster else fail invalid("the 'cluster' line has to come first")
+        read_state(edit line, edit ladder, needs)
+      }
+      else => fail invalid("expected cores, core-state, cluster or cluster-state")
     }
-    "cluster-state" => {
-      needs = if line.field("needs") is some(name) { @core_depth(name) } else { states.awake }
-      edit ladder = @cluster else fail invalid("the 'cluster' line has to come first")
-      read_state(edit line, edit ladder, needs)
-    }
-    else => fail invalid("expected cores, core-state, cluster or cluster-state")
   }
 
-  line.expect_end()
+  // Returns the chip, and how many cores it has.
+  fn finish(take self) -> (Chip, Size) {
+    cores = @cores else fail invalid("there's no 'cores' line")
+    cluster_states = @cluster else fail invalid("there's no 'cluster' line")
+    (Chip { busy_power: cores.busy_power, core_states: cores.states, cluster_states }, cores.count)
+  }
 }
+
+pub fn Reader.new() -> Reader { Reader {} }
 
 fn Reader.read_cores(edit self, edit line: Line) {
   if @cores is not none { fail invalid("there's already a 'cores' line") }
@@ -68,11 +73,4 @@ fn read_state(edit line: Line, edit ladder: Ladder, needs: Size) {
       :saves_no_power => "'{name}' has to draw less power than the state before it"
     })
   }
-}
-
-// Returns the chip, and how many cores it has.
-pub fn Reader.finish(take self) -> (Chip, Size) {
-  cores = @cores else fail invalid("there's no 'cores' line")
-  cluster_states = @cluster else fail invalid("there's no 'cluster' line")
-  (Chip { busy_power: cores.busy_power, core_states: cores.states, cluster_states }, cores.count)
 }

@@ -2,7 +2,7 @@ import ./samples { chip_text, sample_chip }
 
 fn parse(text: Str) -> (Chip, Size) {
   var reader = Reader()
-  for line in text.lines() { reader.add_line(line) }
+  for line in text.lines() { syntax.read_line(edit reader, line) }
   reader.finish()
 }
 

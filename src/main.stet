@@ -9,7 +9,7 @@ import ./pins { Pins, WrongPin, read_pins }
 import ./report { Rerun }
 import ./simulation { Chip, Workload }
 import ./sources { Source }
-import ./syntax { Invalid, invalid }
+import ./syntax { Invalid, read_file }
 import ./workload_file
 
 // Runs an idle governor on a workload, and reports its energy, its mistaken choices and its gap
@@ -32,42 +32,6 @@ Options is cli.Cli {
   pin as "--pin CORE=STATE"
 }
 
-const max_line_bytes = 4096  // before the newline
-const byte_order_mark = "\u{feff}"
-
-// Passes on each line, and adds the file's name and the line's number to any complaint.
-fn read_lines(name: Str, path: Path?, add_line: fn([u8]) fails Invalid) {
-  var input = io.reader_or_stdin(path), number = 1
-  _ = input.fill(byte_order_mark.size)
-  has_mark = input.buffered().starts_with(byte_order_mark)
-  too_long = "the line is over {max_line_bytes.with_commas()} bytes"
-  input.each_line(max_line_bytes + 1, line => {
-    // The reader leaves room for a newline, which the last line may lack, and drops any mark.
-    dropped = if has_mark and number == 1 { byte_order_mark.size } else { 0 }
-    if dropped + line.size > max_line_bytes { fail invalid(too_long) }
-    add_line(line)
-    number += 1
-  }) catch e {
-    match e {
-      Invalid(problem) => fail invalid("{name}:{number}: {problem.message}")
-      io.Error { reason: :too_large, .. } => fail invalid("{name}:{number}: {too_long}")
-      io.Error(other) => fail other
-    }
-  }
-}
-
-fn read_chip(file: cli.File) -> (Chip, Size) {
-  var reader = chip_file.Reader()
-  read_lines(file.text(), file.path(), line => reader.add_line(line))
-  reader.finish() catch e { fail invalid("{file.text()}: {e.message}") }
-}
-
-fn read_workload(file: cli.FileOrDash, core_count: Size) -> Workload {
-  var reader = workload_file.Reader(core_count)
-  read_lines(file.text(), file.path(), line => reader.add_line(line))
-  reader.finish() catch e { fail invalid("{file.text()}: {e.message}") }
-}
-
 data UnknownSource { name: Text }
 
 fn find_source(workload: Workload, name: Str) -> Source {
@@ -79,8 +43,9 @@ fn find_source(workload: Workload, name: Str) -> Source {
 }
 
 fn read_inputs(options: Options) -> (Chip, Workload, Pins) {
-  (chip, core_count) = read_chip(options.chip)
-  workload = read_workload(options.workload, core_count)
+  (chip, core_count) = read_file(options.chip.text(), options.chip.path(), chip_file.Reader())
+  workload =
+    read_file(options.workload.text(), options.workload.path(), workload_file.Reader(core_count))
   left_out = Set.of(options.without.map(name => find_source(workload, name)))
   pins = read_pins(options.pin.map(pin => pin.text()), chip.core_states, core_count)
   (chip, workload.without(left_out), pins)

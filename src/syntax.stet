@@ -1,15 +1,58 @@
 // The form that both input files share. A line has some words, then `key=value` fields in any
 // order, and then perhaps a comment that begins with #.
+import io
 import ./units { Quantity }
 
 pub data Invalid { message: Text }
 
 pub fn invalid(take message: Text) -> Invalid { Invalid { message } }
 
+// What gives the lines of one kind of file their meaning.
+pub trait FileReader {
+  type Contents
+  add_line(edit self, edit line: Line) fails Invalid
+  finish(take self) -> Self.Contents fails Invalid
+}
+
+const max_line_bytes = 4096  // before the newline
+const byte_order_mark = "\u{feff}"
+
+// Reads standard input if there's no path. A complaint gains the file's name, and the number of any
+// line that it's about.
+pub fn read_file<R: FileReader + Owned>(name: Str, path: Path?, take reader: R) -> R.Contents {
+  var input = io.reader_or_stdin(path), number = 1
+  _ = input.fill(byte_order_mark.size)
+  has_mark = input.buffered().starts_with(byte_order_mark)
+  too_long = "the line is over {max_line_bytes.with_commas()} bytes"
+  input.each_line(max_line_bytes + 1, bytes => {
+    // `each_line` leaves room for a newline, which the last line may lack, and drops any mark.
+    dropped = if has_mark and number == 1 { byte_order_mark.size } else { 0 }
+    if dropped + bytes.size > max_line_bytes { fail invalid(too_long) }
+    read_line(edit reader, bytes)
+    number += 1
+  }) catch e {
+    match e {
+      Invalid(problem) => fail invalid("{name}:{number}: {problem.message}")
+      io.Error { reason: :too_large, .. } => fail invalid("{name}:{number}: {too_long}")
+      io.Error(other) => fail other
+    }
+  }
+
+  reader.finish() catch e { fail invalid("{name}: {e.message}") }
+}
+
+// Passes on a line that has any words, and refuses it unless they're all read.
+pub fn read_line<R: FileReader + Owned>(edit reader: R, bytes: [u8]) {
+  var line = Line(bytes)
+  if line.is_empty() { return }
+  reader.add_line(edit line)
+  line.expect_end()
+}
+
 // The words that haven't been read yet.
 pub type Line { words: List<Str> }
 
-pub fn Line.new(bytes: [u8]) -> Line {
+fn Line.new(bytes: [u8]) -> Line {
   // What follows a carriage return looks like a line of its own, and a comment would hide it.
   if bytes.cut('\r').1 is some(rest) and rest.any(byte => byte != '\r') {
     fail invalid("a carriage return may only come at the end of a line")
@@ -19,7 +62,7 @@ pub fn Line.new(bytes: [u8]) -> Line {
   Line { words: text.words().list() }
 }
 
-pub fn Line.is_empty(self) -> Bool { @words.is_empty() }
+fn Line.is_empty(self) -> Bool { @words.is_empty() }
 
 pub fn Line.word(edit self, meaning: Str) -> Str {
   from self
@@ -44,7 +87,7 @@ pub fn Line.required(edit self, key: Str, quantity: Quantity) -> Int {
 }
 
 // Refuses whatever wasn't read, such as a field that's misspelled or given twice.
-pub fn Line.expect_end(self) {
+fn Line.expect_end(self) {
   if @words.first() is some(word) { fail invalid("didn't expect '{word}'") }
 }
 

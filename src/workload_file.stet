@@ -4,7 +4,7 @@ import ./events { Event, Schedule, Series }
 import ./limits { Task }
 import ./simulation { Workload }
 import ./sources { Source, first_source, max_sources }
-import ./syntax { Line, invalid }
+import ./syntax { FileReader, Line, invalid }
 import ./units { Micros, max_time, time }
 
 pub type Reader {
@@ -14,30 +14,40 @@ pub type Reader {
   sources: Map<Text, Source> = Map(),  // numbered as they come, until `finish`
 }
 
-pub fn Reader.new(core_count: Size) -> Reader { Reader { loads: List.filled(core_count, Load {}) } }
-
-pub fn Reader.add_line(edit self, bytes: [u8]) {
-  var line = Line(bytes)
-  if line.is_empty() { return }
-  match line.word("a keyword") {
-    "interrupt" => {
-      (index, source) = (@read_core(edit line), @read_source(edit line, "interrupt"))
-      read_events(edit line, source, edit @loads[index].interrupts, edit @series_count)
+pub Reader is FileReader {
+  fn add_line(edit self, edit line: Line) {
+    match line.word("a keyword") {
+      "interrupt" => {
+        (index, source) = (@read_core(edit line), @read_source(edit line, "interrupt"))
+        read_events(edit line, source, edit @loads[index].interrupts, edit @series_count)
+      }
+      "timer" => {
+        (index, source) = (@read_core(edit line), @read_source(edit line, "timer"))
+        read_events(edit line, source, edit @loads[index].timers, edit @series_count)
+      }
+      "task" => {
+        (index, source) = (@read_core(edit line), @read_source(edit line, "task"))
+        @loads[index].tasks.push(read_task(edit line, source))
+      }
+      "run" => @read_length(edit line)
+      else => fail invalid("expected run, task, timer or interrupt")
     }
-    "timer" => {
-      (index, source) = (@read_core(edit line), @read_source(edit line, "timer"))
-      read_events(edit line, source, edit @loads[index].timers, edit @series_count)
-    }
-    "task" => {
-      (index, source) = (@read_core(edit line), @read_source(edit line, "task"))
-      @loads[index].tasks.push(read_task(edit line, source))
-    }
-    "run" => @read_length(edit line)
-    else => fail invalid("expected run, task, timer or interrupt")
   }
 
-  line.expect_end()
+  fn finish(take self) -> Workload {
+    length = @length else fail invalid("there's no 'run' line")
+    var names = Map<Source, Text>(), ranks = List.filled(@sources.size, Source(first_source))
+    for index, (name, source) in @sources.map((name, source) => (name, source)).sorted() {
+      names[first_source + index] = name
+      ranks[source - first_source] = first_source + index
+    }
+
+    for edit load in @loads { renumber(edit load, source => ranks[source - first_source]) }
+    Workload { length, loads: @loads, names }
+  }
 }
+
+pub fn Reader.new(core_count: Size) -> Reader { Reader { loads: List.filled(core_count, Load {}) } }
 
 fn Reader.read_length(edit self, edit line: Line) {
   if @length is not none { fail invalid("there's already a 'run' line") }
@@ -102,18 +112,6 @@ fn read_events(edit line: Line, source: Source, edit schedule: Schedule, edit se
   series_count += 1
   if at == max_time { return }  // Every run has ended by then.
   schedule.series.push(Series { first: Event { at, work, source }, period, until, jitter, seed })
-}
-
-pub fn Reader.finish(take self) -> Workload {
-  length = @length else fail invalid("there's no 'run' line")
-  var names = Map<Source, Text>(), ranks = List.filled(@sources.size, Source(first_source))
-  for index, (name, source) in @sources.map((name, source) => (name, source)).sorted() {
-    names[first_source + index] = name
-    ranks[source - first_source] = first_source + index
-  }
-
-  for edit load in @loads { renumber(edit load, source => ranks[source - first_source]) }
-  Workload { length, loads: @loads, names }
 }
 
 fn renumber(edit load: Load, rank: fn(Source) -> Source) {

@@ -1,6 +1,6 @@
 fn parse(text: Str) -> Workload {
   var reader = Reader(2)
-  for line in text.lines() { reader.add_line(line) }
+  for line in text.lines() { syntax.read_line(edit reader, line) }
   reader.finish()
 }
 
