@@ -1,14 +1,14 @@
 // doze CHIP WORKLOAD
 import cli
 import io
-import parallel
 import system
 import ./chip_file
+import ./comparisons { rerun_without_each, run_beside_foresight }
 import ./domain { Policy }
 import ./pins { Pins, WrongPin, read_pins }
-import ./report { Rerun }
+import ./report
 import ./simulation { Chip, Workload }
-import ./sources { Source }
+import ./sources { UnknownSource, find_source }
 import ./syntax { Invalid, read_file }
 import ./workload_file
 
@@ -32,50 +32,26 @@ Options is cli.Cli {
   pin as "--pin CORE=STATE"
 }
 
-data UnknownSource { name: Text }
-
-fn find_source(workload: Workload, name: Str) -> Source {
-  for source, known in workload.names {
-    if known == name { return source }
-  }
-
-  fail UnknownSource { name }
-}
-
 fn read_inputs(options: Options) -> (Chip, Workload, Pins) {
   (chip, core_count) = read_file(options.chip.text(), options.chip.path(), chip_file.Reader())
   workload =
     read_file(options.workload.text(), options.workload.path(), workload_file.Reader(core_count))
-  left_out = Set.of(options.without.map(name => find_source(workload, name)))
+  left_out = Set.of(options.without.map(name => find_source(workload.names, name)))
   pins = read_pins(options.pin.map(pin => pin.text()), chip.core_states, core_count)
   (chip, workload.without(left_out), pins)
 }
 
-fn rerun_without_each(chip: Chip, workload: Workload, policy: Policy, pins: Pins) -> List<Rerun> {
-  parallel.map(workload.names.keys(), source => {
-    rest = workload.without(Set.of([source]))
-    outcome = simulation.run(chip, rest, policy, (_, _, _) => {}, pins)
-    Rerun { source, energy: report.total_energy(chip, outcome) }
-  })
-}
-
 fn print_report(chip: Chip, workload: Workload, pins: Pins, options: Options) {
   policy = options.governor
-
-  // Foresight's run has no pins, so that the gap shows what they cost.
-  runs: List<(Policy, Pins)> = [(policy, pins), (:foresight, Pins {})]
-  outcomes = parallel.map(runs, ((chosen, pinned)) => {
-    simulation.run(chip, workload, chosen, (_, _, _) => {}, pinned)
-  })
-
+  (outcome, ideal) = run_beside_foresight(chip, workload, policy, pins)
   tables = if options.sources {
-    report.by_source(chip, workload, outcomes[0], rerun_without_each(chip, workload, policy, pins))
+    report.by_source(chip, workload, outcome, rerun_without_each(chip, workload, policy, pins))
   } else {
-    report.details(chip, outcomes[0])
+    report.details(chip, outcome)
   }
 
   io.with_stdout(add => {
-    add(report.summary(chip, workload.length, policy, pins, outcomes[0], ideal: outcomes[1]))
+    add(report.summary(chip, workload.length, policy, pins, outcome, ideal))
     add(tables)
   })
 }

@@ -14,6 +14,16 @@ pub const cause_count = first_source + max_sources
 pub type Cause = Int where 0 <= it < cause_count
 pub type Source = Int where first_source <= it < cause_count
 
+pub data UnknownSource { name: Text }
+
+pub fn find_source(names: Map<Source, Text>, name: Str) -> Source {
+  for source, known in names {
+    if known == name { return source }
+  }
+
+  fail UnknownSource { name }
+}
+
 // Something that could end a stretch, and when.
 pub data Due { at: Micros, cause: Cause }
 
