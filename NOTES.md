@@ -20,7 +20,6 @@
 
 ## Other rules
 Sleeping and waking:
-- There's one cluster, whose cores are all alike.
 - Under a sleeping cluster, a core's wakeup delay is the cluster's entry and exit plus the core's exit.
 - A state's break-even time counts no share, and is never less than its entry plus its exit.
 - An entry can't be abandoned. An interrupt's work begins once its core has left its state, and work that arrives meanwhile queues behind it, even a timer's.
@@ -34,8 +33,7 @@ The workload:
 - Jitter is the same in every run and for every governor. It depends on the order of the `every=` lines, counting those that are left out.
 
 The report:
-- A mistake is measured over the one stretch, priced as if the exit had ended just as the interrupt came. A late exit also shortens the next stretch, which isn't counted. So `wasted` isn't what the run would have saved, most of all for stretches that are shorter than a state's wakeup delay, or where a share was a wrong guess.
-- Work that doesn't fit in the run is reported as left undone.
+- A mistake is priced as if the exit had ended just as the interrupt came. A late exit also shortens the next stretch, which `wasted` doesn't count.
 - A percentage is left out when it would be a share of zero. One that's just below zero shows as -0.0%.
 - An interrupt's wait counts even if it isn't the stretch's cause, as when it comes second or during the exit. An event counts even if its work is left undone.
 
